@@ -1,0 +1,21 @@
+# Notes
+
+## Open questions about the spec
+1. **Should a pass on any pair really clear a net?** A break splits a net in two, and a pair on one side of it still passes. So SPEC.md's "a net that passes any retest is reported clean" can ship a real open. The package keeps that rule, and narrows the risk by the pairs that it chooses (below). The risk remains when the sweep's measurements don't link all of a net's pads, and when one net has both a false and a real open.
+2. **Do two failures in the sweep confirm an open by themselves?** The package counts them, but retests first if some untried pair spans one of the failures, and a pass there clears the net. If no such pair is left, the net is confirmed open without a retest, since a pass elsewhere would say nothing about the failures. That's safer than clean or unresolved, but it condemns a good net whose dirty pad was in all of the sweep's pairs.
+3. **What is a net that reaches its limit undecided?** SPEC.md calls a net unresolved only for having no untried pair. The package calls this one unresolved too, and gives the reason.
+
+## Rules that must always hold
+1. A net is confirmed open only when two measurements on different pad pairs have failed. Pads 1 and 2 are the same pair as pads 2 and 1.
+2. A net that passes a retest is reported clean, and no other net is.
+3. No retest runs before the sweep has ended.
+4. No net is retested more often than its limit.
+5. A retest uses two pads of its own net, in a pair that the sweep didn't try.
+6. Every queued net is reported, once. It's said to have no untried pair only if it has none.
+
+## Other rules
+- A retest spans a failed pair if it can: one of its pads is, or passed the sweep as connected to, each end of that pair.
+- Among such pads, it prefers those that were in the fewest failed or unread measurements.
+- If a net has one failed pair and nothing spans it, the retest keeps one pad of that pair if it can, and otherwise takes any untried pair.
+- A pair that gave no reading still counts as untried, and may be chosen again.
+- A pad that's listed twice is one pad, and a pair that's listed twice is one measurement. A pair that both passed and failed in the sweep counts as failed, and also as connecting its pads.
