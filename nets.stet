@@ -1,0 +1,32 @@
+// Describes a suspect net, as the sweep left it.
+
+// A pad's number on the fixture.
+pub type Pad = Int
+
+// Two different pads. They're kept in order, so the way that they were given makes no difference.
+pub type Pair { pub readonly low: Pad, pub readonly high: Pad } where low < high
+
+Pair is Shown {
+  fn text(self) -> Text { "{@low}-{@high}" }
+}
+
+pub fn Pair.new(a: Pad, b: Pad) -> Pair {
+  require a != b
+  claim (result.low == a and result.high == b) or (result.low == b and result.high == a)
+
+  Pair { low: min(a, b), high: max(a, b) }
+}
+
+pub proof fn pairs_are_unordered(a: Pad, b: Pad) {
+  require a != b
+  claim Pair(a, b) == Pair(b, a)
+}
+
+// A net that failed continuity in the sweep.
+pub data Suspect {
+  net: Text,
+  pads: List<Pad>,
+  failed: List<Pair>,  // The pairs that the sweep found open.
+  passed: List<Pair>,  // The pairs that the sweep found connected.
+  limit: Size,         // The most retests that this net may have.
+}
