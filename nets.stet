@@ -30,3 +30,12 @@ pub data Suspect {
   passed: List<Pair>,  // The pairs that the sweep found connected.
   limit: Size,         // The most retests that this net may have.
 }
+
+// Whether both pads are on this net, and the sweep didn't measure them as a pair.
+pub spec fn Suspect.is_untried(self, pair: Pair) -> Bool {
+  @pads.has(pair.low) and @pads.has(pair.high) and not @failed.has(pair) and not @passed.has(pair)
+}
+
+pub spec fn Suspect.has_tried_all(self) -> Bool {
+  every pair: Pair { not @is_untried(pair) }
+}

@@ -1,0 +1,90 @@
+// Chooses the pad pair for a net's next retest.
+//
+// A break splits a net in two, and any pair on one side of it passes. So the choice matters: only a
+// pair that spans the suspected break can tell a false open from a real one.
+import graph
+import ./nets { Pad, Pair, Suspect }
+import ./verdicts
+
+// Returns a pair that the sweep didn't try, or none if there's none that is worth a retest.
+// `unread` has the pairs of the earlier retests, which gave no reading.
+pub fn choose(suspect: Suspect, unread: [Pair]) -> Pair? {
+  claim if result is some(pair) { suspect.is_untried(pair) }
+  claim if result is none and not verdicts.has_different_pairs(suspect.failed) {
+    suspect.has_tried_all()
+  }
+
+  tried = Set.of(suspect.failed + suspect.passed)
+  pads = least_troubled_first(suspect.pads, suspect.failed + unread)
+  if spanning_pair(suspect, pads, tried) is some(pair) { return pair }
+
+  // The sweep has confirmed this open, and a pass that spans none of its failures would clear the
+  // net without refuting any of them.
+  if verdicts.has_different_pairs(suspect.failed) { return none }
+
+  ends = pads.filter(pad => suspect.failed.any(pair => pad == pair.low or pad == pair.high))
+  first_untried(ends, pads, tried) else first_untried(pads, pads, tried)
+}
+
+// A pad that has failed or gone unread may be dirty or out of reach, so the others go first.
+fn least_troubled_first(pads: [Pad], troubled: [Pair]) -> List<Pad> {
+  var troubles = Map<Pad, Int>()
+  for pair in troubled {
+    troubles.increment(pair.low)
+    troubles.increment(pair.high)
+  }
+
+  pads.sorted_by(pad => troubles.get(pad) else 0)
+}
+
+// Returns an untried pair that has a pad in the island at each end of some failed pair. An island
+// is a group of pads that the sweep's passes connect.
+fn spanning_pair(suspect: Suspect, pads: [Pad], tried: Set<Pair>) -> Pair? {
+  claim if result is some(pair) {
+    pads.has(pair.low) and pads.has(pair.high) and not tried.has(pair)
+  }
+
+  island_of = label_islands(pads, suspect.passed)
+  islands = pads.group_by(pad => island_of[pad])
+
+  // Many failures may lie between the same two islands, which only need one search.
+  gaps = Set.of(suspect.failed.map(pair => (island_of[pair.low], island_of[pair.high])))
+  for (from, to) in gaps {
+    if first_untried(islands[from], islands[to], tried) is some(pair) { return pair }
+  }
+
+  none
+}
+
+// Gives two pads the same label if a chain of these pairs connects them.
+fn label_islands(pads: [Pad], connected: [Pair]) -> Map<Pad, Int> {
+  var positions = Map<Pad, Size>(), sets = graph.UnionFind.new()
+  for position, pad in pads { positions[pad] = position }
+  for pair in connected { _ = sets.union(positions[pair.low], positions[pair.high]) }
+
+  labels = sets.labels(pads.size)
+  Map.of(pads, pad => (pad, Int(labels[positions[pad]])))
+}
+
+// Returns the first untried pair that has a pad from each list.
+fn first_untried(left: [Pad], right: [Pad], tried: Set<Pair>) -> Pair? {
+  claim if result is some(pair) {
+    not tried.has(pair)
+      and ((left.has(pair.low) and right.has(pair.high))
+        or (left.has(pair.high) and right.has(pair.low)))
+  }
+
+  claim if result is none {
+    every a in left {
+      every b in right { a == b or tried.has(Pair(a, b)) }
+    }
+  }
+
+  for a in left {
+    for b in right {
+      if a != b and not tried.has(Pair(a, b)) { return Pair(a, b) }
+    }
+  }
+
+  none
+}

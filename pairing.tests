@@ -1,0 +1,46 @@
+fn swept(pad_count: Size, take failed: List<Pair>, take passed: List<Pair> = []) -> Suspect {
+  Suspect { net: "CLK", pads: List.filled_by(pad_count, i => i + 1), failed, passed, limit: 3 }
+}
+
+test "a retest spans the failed pair, and avoids its pads if it can" {
+  suspect = swept(4, [Pair(2, 3)], [Pair(1, 2), Pair(3, 4)])
+  expect choose(suspect, []) == Pair(1, 4)
+}
+
+test "a pad that nothing has reached is in the retest" {
+  suspect = swept(4, [Pair(3, 4)], [Pair(1, 2), Pair(2, 3)])
+  expect choose(suspect, []) == Pair(1, 4)
+}
+
+test "after no reading, it moves to another pair that spans the failure" {
+  suspect = swept(4, [Pair(3, 4)], [Pair(1, 2), Pair(2, 3)])
+  expect choose(suspect, [Pair(1, 4)]) == Pair(2, 4)
+}
+
+test "it would sooner repeat an unread pair than take one that spans nothing" {
+  suspect = swept(4, [Pair(3, 4)], [Pair(1, 2), Pair(2, 3)])
+  expect choose(suspect, [Pair(1, 4), Pair(2, 4)]) == Pair(1, 4)
+}
+
+test "if nothing spans the one failure, the retest keeps a pad of it" {
+  expect choose(swept(4, [Pair(3, 4)]), []) == Pair(1, 3)
+}
+
+test "as a last resort, any untried pair will do" {
+  passed = [Pair(1, 2), Pair(1, 3), Pair(2, 3), Pair(1, 4), Pair(2, 4)].list()
+  expect choose(swept(4, [Pair(1, 2)], passed), []) == Pair(3, 4)
+}
+
+test "two failures get a retest only if it spans one of them" {
+  expect choose(swept(4, [Pair(1, 2), Pair(2, 3)], [Pair(3, 4)]), []) == Pair(2, 4)
+  expect choose(swept(4, [Pair(1, 2), Pair(1, 3), Pair(1, 4)]), []) is none
+}
+
+test "a net whose pairs were all tried has none to choose" {
+  expect choose(swept(2, [Pair(2, 1)]), []) is none
+  expect choose(swept(3, [Pair(1, 2)], [Pair(3, 1), Pair(3, 2)]), []) is none
+}
+
+test "a pad that's listed twice isn't paired with itself" {
+  expect choose(Suspect { ..swept(2, [Pair(1, 2)]), pads: [1, 2, 2, 1] }, []) is none
+}
