@@ -1,0 +1,59 @@
+// Retests one net, until it gets a reading or reaches its limit.
+import ./nets { Pair, Suspect }
+import ./pairing
+import ./verdicts { Reading, Retest, Verdict }
+
+// What became of a net, with its retests in the order that they ran.
+pub data Finding { net: Text, verdict: Verdict, retests: List<Retest> }
+
+pub fn settle(suspect: Suspect, action: fn(Pair) -> Reading) -> Finding {
+  require not suspect.failed.is_empty()
+  claim is_sound(result, suspect)
+
+  // The finding lists just the retests that ran.
+  claim run_action.calls.map(call => call.result) == result.retests.map(retest => some(retest))
+
+  var retests = List<Retest>(), reason = verdicts.Reason.limit_reached
+  loop {
+    decreases suspect.limit - retests.size
+
+    pair = pairing.choose(suspect, retests.map(retest => retest.pair)) else {
+      reason = :no_untried_pair
+      break
+    }
+
+    if retests.size >= suspect.limit { break }
+
+    retest = run_action(pair, action)
+    retests.push(retest)
+
+    // The pair is new, so a failure settles the net just as a pass does.
+    if retest.reading != :no_reading { break }
+  }
+
+  verdict = verdicts.judge(suspect, retests) else :unresolved(reason)
+  Finding { net: suspect.net, verdict, retests }
+}
+
+// This is a function of its own so that claims can count its calls.
+fn run_action(pair: Pair, action: fn(Pair) -> Reading) -> Retest {
+  Retest { pair, reading: action(pair) }
+}
+
+// The rules that every finding keeps.
+pub spec fn is_sound(finding: Finding, suspect: Suspect) -> Bool {
+  retests = finding.retests
+  finding.net == suspect.net
+    and retests.size <= suspect.limit
+    and (every retest in retests { suspect.is_untried(retest.pair) })
+    and (finding.verdict == :clean) == verdicts.has_pass(retests)
+    and match finding.verdict {
+      :clean => true
+      :confirmed_open => verdicts.failed_on_two_pairs(suspect, retests)
+      :unresolved(reason) => not verdicts.failed_on_two_pairs(suspect, retests) and match reason {
+        :no_untried_pair => suspect.has_tried_all()
+        :limit_reached =>
+          retests.size == suspect.limit and retests.all(retest => retest.reading == :no_reading)
+      }
+    }
+}

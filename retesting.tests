@@ -1,0 +1,59 @@
+// A chain of four pads, whose last link failed.
+fn chain(limit: Size) -> Suspect {
+  Suspect {
+    net: "CLK",
+    pads: [1, 2, 3, 4],
+    failed: [Pair(3, 4)],
+    passed: [Pair(1, 2), Pair(2, 3)],
+    limit,
+  }
+}
+
+fn must_not_run(_pair: Pair) -> Reading { panic("this net has no retest") }
+
+test "a pass clears the net at once" {
+  expect settle(chain(3), _ => :passed) == Finding {
+    net: "CLK",
+    verdict: :clean,
+    retests: [Retest { pair: Pair(1, 4), reading: :passed }],
+  }
+}
+
+test "a failure confirms the open at once" {
+  finding = settle(chain(3), _ => :failed)
+  expect finding.verdict == :confirmed_open and finding.retests.size == 1
+}
+
+test "a retest with no reading is followed by another" {
+  finding = settle(chain(2), pair => if pair == Pair(1, 4) { :no_reading } else { :passed })
+  expect finding.verdict == :clean
+  expect finding.retests.map(retest => retest.pair) == [Pair(1, 4), Pair(2, 4)]
+}
+
+test "retests stop at the limit" {
+  limit = each(0, 1, 2, 5)
+  var runs = 0
+  finding = settle(chain(limit), _ => {
+    runs += 1
+    :no_reading
+  })
+
+  expect runs == limit and finding.verdict == :unresolved(:limit_reached)
+}
+
+test "a net of two pads is unresolved, whatever its limit" {
+  suspect = Suspect { net: "TX", pads: [1, 2], failed: [Pair(2, 1)], passed: [], limit: each(0, 3) }
+  expect settle(suspect, must_not_run).verdict == :unresolved(:no_untried_pair)
+}
+
+test "two failures in the sweep stand unless a retest passes" {
+  suspect = Suspect { ..chain(2), failed: [Pair(1, 2), Pair(2, 3)], passed: [Pair(3, 4)] }
+  expect settle(suspect, _ => :passed).verdict == :clean
+  expect settle(suspect, _ => :no_reading).verdict == :confirmed_open
+  expect settle(Suspect { ..suspect, limit: 0 }, must_not_run).verdict == :confirmed_open
+}
+
+test "a pad that failed against every other isn't cleared by a pair that leaves it out" {
+  suspect = Suspect { ..chain(3), failed: [Pair(1, 2), Pair(1, 3), Pair(1, 4)], passed: [] }
+  expect settle(suspect, must_not_run).verdict == :confirmed_open
+}
