@@ -31,6 +31,23 @@ pub data Suspect {
   limit: Size,         // The most retests that this net may have.
 }
 
+// Returns a pad that the sweep measured for this net, though it isn't one of the net's.
+pub fn Suspect.stray_pad(self) -> Pad? {
+  claim (result is none) == @has_no_stray_pad()
+
+  pads = Set.of(@pads)
+  for pair in @failed + @passed {
+    if not pads.has(pair.low) { return pair.low }
+    if not pads.has(pair.high) { return pair.high }
+  }
+
+  none
+}
+
+pub spec fn Suspect.has_no_stray_pad(self) -> Bool {
+  every pair in @failed + @passed { @pads.has(pair.low) and @pads.has(pair.high) }
+}
+
 // Whether both pads are on this net, and the sweep didn't measure them as a pair.
 pub spec fn Suspect.is_untried(self, pair: Pair) -> Bool {
   @pads.has(pair.low) and @pads.has(pair.high) and not @failed.has(pair) and not @passed.has(pair)

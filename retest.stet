@@ -1,8 +1,15 @@
 // Holds the retests of nets that failed continuity, and runs them once the sweep has ended.
+//
+//     findings = retest.run((edit queue) => {
+//       …  // Sweep the board, and for each net that fails:
+//       queue.defer(suspect, pair => probe(fixture, pair))
+//     })
 
 pub module
 
+import runs
 import ./nets
+import ./retesting
 import ./verdicts
 
 pub type Pad = nets.Pad
@@ -12,3 +19,82 @@ pub type Reading = verdicts.Reading
 pub type Retest = verdicts.Retest
 pub type Verdict = verdicts.Verdict
 pub type Reason = verdicts.Reason
+pub type Finding = retesting.Finding
+
+// The retests that are waiting for the sweep to end. Only `run` can make a queue or run its
+// retests. It's unique so that a net can't be added to a copy, and never be reported.
+pub unique type Queue { entries: List<Entry> = [], names: Set<Text> = Set() }
+  claim every name: Text {
+    @names.has(name) == any entry in @entries { entry.suspect.net == name }
+  }
+  claim every entry in @entries { not entry.suspect.failed.is_empty() }
+  // No net is queued twice, which would give it two limits and two verdicts.
+  claim every i in 0..@entries.size {
+    every j in 0..i { @entries[i].suspect.net != @entries[j].suspect.net }
+  }
+
+type Entry { suspect: Suspect, action: later fn(Pair) -> Reading }
+
+// Why a net wasn't queued.
+pub data Refused { net: Text, problem: Problem }
+pub type Problem = already_queued | no_failed_pair | pad_not_on_net(Pad)
+
+Refused is Shown {
+  fn text(self) -> Text {
+    match @problem {
+      :already_queued => "net {@net} is already queued"
+      :no_failed_pair => "net {@net} has no failed pair"
+      :pad_not_on_net(pad) => "net {@net} was measured at pad {pad}, which isn't one of its pads"
+    }
+  }
+}
+
+// Calls `sweep`, and once it has returned, retests the nets that it queued. Returns a finding for
+// each, in the order that they were queued. If the sweep fails, no retest runs.
+pub fn run<E>(sweep: scope fn(edit Queue) fails E) -> List<Finding> fails E {
+  claim before retesting.run_action(_) { collect returned _ }
+
+  runs.keeping(() => collect(sweep).retest_all())
+}
+
+// Queues a net. After the sweep, `action` is called with each pair that's chosen for a retest, and
+// has to measure that pair.
+pub fn Queue.defer(edit self, take suspect: Suspect, take action: later fn(Pair) -> Reading)
+    fails Refused {
+  claim fails
+    == ((old @names).has(old suspect.net)
+      or (old suspect).failed.is_empty()
+      or not (old suspect).has_no_stray_pad())
+  claim @suspects()
+    == if succeeds { (old self).suspects() + [old suspect] } else { (old self).suspects() }
+  claim never uses retesting.run_action
+
+  net = suspect.net
+  if @names.has(net) { fail Refused { net, problem: :already_queued } }
+  if suspect.failed.is_empty() { fail Refused { net, problem: :no_failed_pair } }
+  if suspect.stray_pad() is some(pad) { fail Refused { net, problem: :pad_not_on_net(pad) } }
+
+  @names.add(net)
+  @entries.push(Entry { suspect, action })
+}
+
+fn collect<E>(sweep: fn(edit Queue) fails E) -> Queue fails E {
+  var queue = Queue {}
+  sweep(edit queue)
+  queue
+}
+
+fn Queue.retest_all(self) -> List<Finding> {
+  claim result.size == @entries.size
+  claim every i, entry in @entries { retesting.is_sound(result[i], entry.suspect) }
+  claim retesting.settle.calls.size == @entries.size
+
+  var findings = List<Finding>()
+  for entry in @entries {
+    findings.push(retesting.settle(entry.suspect, pair => entry.action(pair)))
+  }
+
+  findings
+}
+
+spec fn Queue.suspects(self) -> [Suspect] { @entries.map(entry => entry.suspect) }
