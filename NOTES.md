@@ -15,7 +15,8 @@
 
 ## Other rules
 - A retest spans a failed pair if it can: one of its pads is, or passed the sweep as connected to, each end of that pair.
-- Among such pads, it prefers those that were in the fewest failed or unread measurements.
+- Among such pads, it prefers those that were in the fewest retests with no reading, and then in the fewest failed pairs.
+- A pad that stays dirty through its retest can't be told from one that's cut off, so its net is confirmed open.
 - If a net has one failed pair and nothing spans it, the retest keeps one pad of that pair if it can, and otherwise takes any untried pair.
 - A pair that gave no reading still counts as untried, and may be chosen again.
 - A pad that's listed twice is one pad, and a pair that's listed twice is one measurement. A pair that both passed and failed in the sweep counts as failed, and also as connecting its pads.

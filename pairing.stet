@@ -15,7 +15,7 @@ pub fn choose(suspect: Suspect, unread: [Pair]) -> Pair? {
   }
 
   tried = Set.of(suspect.failed + suspect.passed)
-  pads = least_troubled_first(suspect.pads, suspect.failed + unread)
+  pads = least_troubled_first(suspect, unread)
   if spanning_pair(suspect, pads, tried) is some(pair) { return pair }
 
   // The sweep has confirmed this open, and a pass that spans none of its failures would clear the
@@ -26,15 +26,22 @@ pub fn choose(suspect: Suspect, unread: [Pair]) -> Pair? {
   first_untried(ends, pads, tried) else first_untried(pads, pads, tried)
 }
 
-// A pad that has failed or gone unread may be dirty or out of reach, so the others go first.
-fn least_troubled_first(pads: [Pad], troubled: [Pair]) -> List<Pad> {
-  var troubles = Map<Pad, Int>()
-  for pair in troubled {
-    troubles.increment(pair.low)
-    troubles.increment(pair.high)
+// A pad that has gone unread may be out of reach, so it goes last. One that has failed may be
+// dirty, but is likelier to give a reading.
+fn least_troubled_first(suspect: Suspect, unread: [Pair]) -> List<Pad> {
+  unread_counts = count_by_pad(unread)
+  failed_counts = count_by_pad(suspect.failed)
+  suspect.pads.sorted_by(pad => (unread_counts.get(pad) else 0, failed_counts.get(pad) else 0))
+}
+
+fn count_by_pad(pairs: [Pair]) -> Map<Pad, Int> {
+  var counts = Map<Pad, Int>()
+  for pair in pairs {
+    counts.increment(pair.low)
+    counts.increment(pair.high)
   }
 
-  pads.sorted_by(pad => troubles.get(pad) else 0)
+  counts
 }
 
 // Returns an untried pair that has a pad in the island at each end of some failed pair. An island

@@ -21,6 +21,25 @@ pub type Verdict = verdicts.Verdict
 pub type Reason = verdicts.Reason
 pub type Finding = retesting.Finding
 
+// The tester's probe head, on the fixture device at this path. A program provides it, and calls it
+// from its sweep and its actions. The package never does, so it needs no access to the device.
+pub port ProbeHead {
+  // Puts a probe on each pad of the pair.
+  move(fixture: Path, pair: Pair) writes fixture within 10s -> placed | blocked | device_error
+
+  // Measures continuity between the pads that the probes are on.
+  measure(fixture: Path) reads fixture within 2s -> connected | open | not_placed | device_error
+}
+
+// Only a complete answer from the meter is a pass or a failure. A fault in the tester says nothing
+// about the board.
+pub table reading_of(answer: ProbeHead.measure) -> Reading {
+  :connected                   => :passed
+  :open                        => :failed
+  :not_placed or :device_error => :no_reading
+  :timed_out or :canceled or :malformed or :cut_short(_) => :no_reading
+}
+
 // The retests that are waiting for the sweep to end. Only `run` can make a queue or run its
 // retests. It's unique so that a net can't be added to a copy, and never be reported.
 pub unique type Queue { entries: List<Entry> = [], names: Set<Text> = Set() }

@@ -1,0 +1,26 @@
+// A small test program, which sees only what an importer would.
+import retest { Finding, Pad, Pair, ProbeHead, Reading, Suspect }
+
+pub fn probe(pair: Pair) -> Reading {
+  fixture: Path = "fixture0"
+  :placed = ProbeHead.move(fixture, pair) else return :no_reading
+  retest.reading_of(ProbeHead.measure(fixture))
+}
+
+// Measures each of these pairs. Returns none if they all pass.
+pub fn sweep(pads: [Pad], pairs: [Pair], limit: Size) -> Suspect? {
+  var suspect = Suspect { net: "CLK", pads, failed: [], passed: [], limit }
+  for pair in pairs {
+    match probe(pair) {
+      :passed => suspect.passed.push(pair)
+      :failed => suspect.failed.push(pair)
+      :no_reading => {}
+    }
+  }
+
+  if suspect.failed.is_empty() { none } else { suspect }
+}
+
+pub fn retest_one(suspect: Suspect) -> Finding {
+  retest.run((edit queue) => queue.defer(suspect, probe))[0]
+}

@@ -1,0 +1,62 @@
+import retest { Pair, ProbeHead, Suspect }
+import ./bench { probe, retest_one, sweep }
+
+with retest
+
+fn sweep_chain() -> Suspect {
+  sweep([1, 2, 3, 4], [Pair(1, 2), Pair(2, 3), Pair(3, 4)], 2) else panic("the sweep found no open")
+}
+
+test "a false open on any pad is cleared" {
+  ProbeHead.spoil(each(1..=4))
+  expect retest_one(sweep_chain()).verdict == :clean
+}
+
+test "a dirty pad that spoiled both of its links is cleared" {
+  ProbeHead.spoil(2, times: 2)
+  suspect = sweep_chain()
+  expect suspect.failed.size == 2 and retest_one(suspect).verdict == :clean
+}
+
+test "a pad that stays dirty can't be told from one that's cut off" {
+  ProbeHead.spoil(4, times: 100)
+  expect retest_one(sweep_chain()).verdict == :confirmed_open
+}
+
+test "a real open is confirmed on a different pair" {
+  ProbeHead.cut([3, 4])
+  expect retest_one(sweep_chain()).verdict == :confirmed_open
+  expect ProbeHead.measured == [Pair(1, 2), Pair(2, 3), Pair(3, 4), Pair(1, 4)]
+}
+
+test "the retests go round a pad that the head can't reach" {
+  ProbeHead.cut([3, 4])
+  suspect = sweep_chain()
+  ProbeHead.block(1)
+  finding = retest_one(suspect)
+  expect finding.verdict == :confirmed_open
+  expect finding.retests.map(retest => retest.reading) == [:no_reading, :failed]
+}
+
+test "a fault in the tester neither condemns a net nor clears it" {
+  ProbeHead.spoil(4)
+  suspect = Suspect { ..sweep_chain(), limit: 1 }
+  ProbeHead.measure.answer_next(
+    each(
+      :not_placed,
+      :device_error,
+      :timed_out,
+      :malformed,
+      :cut_short(:open),
+      :cut_short(:connected),
+    )
+  )
+
+  expect retest_one(suspect).verdict == :unresolved(:limit_reached)
+}
+
+test "the fake measures nothing after a blocked move" {
+  ProbeHead.block(3)
+  expect probe(Pair(1, 2)) == :passed and probe(Pair(1, 3)) == :no_reading
+  expect ProbeHead.measure("fixture0") == :not_placed
+}
