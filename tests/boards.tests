@@ -1,0 +1,106 @@
+// Tries the package on generated nets, and judges it by what the head really measured.
+import retest { Pad, Pair, ProbeHead, Reading, Suspect }
+import ./bench { probe, retest_one, sweep }
+
+with retest
+
+type SmallPad = Int where 0 <= it <= 4
+type SmallLimit = Int where 0 <= it <= 4
+
+// Links pad i + 1 to an earlier pad. That gives chains, stars and every tree between them.
+fn tree(parents: [u8]) -> List<Pair> {
+  List.filled_by(parents.size, i => Pair(Int(parents[i]) % (i + 1), i + 1))
+}
+
+fn numbered(count: Size) -> List<Pad> { List.filled_by(count, i => i) }
+
+// The harm that matters most is a broken board that's shipped.
+test "a real open is confirmed if the sweep linked every pad" (
+  parents: List<u8>,
+  cuts: List<List<u8>>,
+) {
+  pads = numbered(parents.size + 1)
+  for cut in cuts { ProbeHead.cut(cut.map(pad => Int(pad) % pads.size)) }
+  suspect = sweep(pads, tree(parents), 1) else return
+
+  expect retest_one(suspect).verdict
+    == if pads.size == 2 { :unresolved(:no_untried_pair) } else { :confirmed_open }
+}
+
+test "pads out of reach never get a real open cleared" (
+  parents: List<u8>,
+  cut: List<u8>,
+  blocked: List<u8>,
+  limit: SmallLimit,
+) {
+  pads = numbered(parents.size + 1)
+  ProbeHead.cut(cut.map(pad => Int(pad) % pads.size))
+  suspect = sweep(pads, tree(parents), limit) else return
+  for pad in blocked { ProbeHead.block(Int(pad) % pads.size) }
+
+  expect retest_one(suspect).verdict != :clean
+}
+
+// The next is a good board that's scrapped.
+test "one missed probe is cleared if the sweep linked every pad" (parents: List<u8>, missed: u8) {
+  pads = numbered(parents.size + 1)
+  ProbeHead.spoil(Int(missed) % pads.size)
+  suspect = sweep(pads, tree(parents), 1) else return
+
+  expect retest_one(suspect).verdict
+    == if pads.size == 2 { :unresolved(:no_untried_pair) } else { :clean }
+}
+
+data Swept { a: SmallPad, b: SmallPad, has_passed: Bool }
+
+// The sweep here may repeat a pair, reverse it, contradict itself or leave pads out, and the meter
+// may answer anything. Pairs are compared as plain numbers, so that nothing rests on Pair's `==`.
+test "the spec's rules hold for any sweep and any readings" (
+  spare_pads: List<SmallPad>,
+  swept: List<Swept>,
+  readings: [Reading; 4],
+  limit: SmallLimit,
+) {
+  rows = swept.first_items(8).filter(row => row.a != row.b)
+  var failures = Set.of(rows.filter(row => not row.has_passed).map(row => code(row.a, row.b)))
+  if failures.is_empty() { return }
+
+  for reading in readings {
+    ProbeHead.measure.answer_next(match reading {
+      :passed => :connected
+      :failed => :open
+      :no_reading => :device_error
+    })
+  }
+
+  pads = spare_pads.map(pad => Int(pad)) + rows.flat_map(row => [Int(row.a), row.b].list())
+  finding = retest_one(Suspect {
+    net: "CLK",
+    pads,
+    failed: rows.filter(row => not row.has_passed).map(row => Pair(row.a, row.b)),
+    passed: rows.filter(row => row.has_passed).map(row => Pair(row.a, row.b)),
+    limit,
+  })
+
+  tried = Set.of(rows.map(row => code(row.a, row.b)))
+  probed = ProbeHead.move.calls.map(call => call.args.pair)
+  expect probed.size <= limit and finding.retests.map(each_one => each_one.pair) == probed
+  for at, pair in probed {
+    expect pads.has(pair.low) and pads.has(pair.high) and not tried.has(code(pair.low, pair.high))
+    expect finding.retests[at].reading == readings[at]
+    if readings[at] == :failed { _ = failures.add(code(pair.low, pair.high)) }
+  }
+
+  has_untried = pads.any(a => pads.any(b => a != b and not tried.has(code(a, b))))
+  if readings[..probed.size].has(:passed) {
+    expect finding.verdict == :clean
+  } else if failures.size >= 2 {
+    expect finding.verdict == :confirmed_open
+  } else if has_untried {
+    expect finding.verdict == :unresolved(:limit_reached) and probed.size == limit
+  } else {
+    expect finding.verdict == :unresolved(:no_untried_pair)
+  }
+}
+
+fn code(a: Int, b: Int) -> Int { min(a, b) * 10 + max(a, b) }
