@@ -27,8 +27,10 @@ pub port ProbeHead {
   // Puts a probe on each pad of the pair.
   move(fixture: Path, pair: Pair) writes fixture within 10s -> placed | blocked | device_error
 
-  // Measures continuity between the pads that the probes are on.
-  measure(fixture: Path) reads fixture within 2s -> connected | open | not_placed | device_error
+  // Measures continuity between the pads that the probes are on. It writes as well as reads, since
+  // a driver has to tell the meter to start.
+  measure(fixture: Path) reads fixture, writes fixture within 2s
+    -> connected | open | not_placed | device_error
 }
 
 // Only a complete answer from the meter is a pass or a failure. A fault in the tester says nothing
@@ -37,7 +39,8 @@ pub table reading_of(answer: ProbeHead.measure) -> Reading {
   :connected                   => :passed
   :open                        => :failed
   :not_placed or :device_error => :no_reading
-  :timed_out or :canceled or :malformed or :cut_short(_) => :no_reading
+  :timed_out or :canceled      => :no_reading
+  :malformed or :cut_short(_)  => :no_reading
 }
 
 // The retests that are waiting for the sweep to end. Only `run` can make a queue or run its
