@@ -1,0 +1,44 @@
+// Runs a board far larger than a real one. Work that grew with the square of the number of nets, or
+// of a net's pads, would take hours here.
+import retest { Pair, Suspect }
+
+const net_count = 100_000
+const plane_pads = 100_000
+
+// A ground plane that was swept as a chain, or as a star from pad 0.
+fn plane(name: Str, is_star: Bool, has_failed: fn(Int) -> Bool) -> Suspect {
+  pads = List.filled_by(plane_pads, i => i)
+  var suspect = Suspect { net: name, pads, failed: [], passed: [], limit: 3 }
+  for pad in 1..plane_pads {
+    pair = Pair(if is_star { 0 } else { pad - 1 }, pad)
+    if has_failed(pad) { suspect.failed.push(pair) } else { suspect.passed.push(pair) }
+  }
+
+  suspect
+}
+
+fn signal(number: Int) -> Suspect {
+  Suspect {
+    net: "N{number}",
+    pads: [1, 2, 3],
+    failed: [Pair(2, 3)],
+    passed: [Pair(1, 2)],
+    limit: 3,
+  }
+}
+
+fn main() -> u8 {
+  findings = retest.run((edit queue) => {
+    queue.defer(plane("one break", false, pad => pad == 500), _ => :no_reading)
+    queue.defer(plane("every link", false, _ => true), _ => :failed)
+    queue.defer(plane("hub cut off", true, _ => true), _ => :failed)
+    for number in 0..net_count { queue.defer(signal(number), _ => :passed) }
+  })
+
+  is_right = findings.size == net_count + 3
+    and findings[0].verdict == :unresolved(:limit_reached)
+    and findings[1..3].all(finding => finding.verdict == :confirmed_open)
+    and findings[3..].all(finding => finding.verdict == :clean)
+
+  if is_right { 0 } else { 1 }
+}
