@@ -6,6 +6,13 @@ import ./verdicts { Reading, Retest, Verdict }
 // What became of a net, with its retests in the order that they ran.
 pub data Finding { net: Text, verdict: Verdict, retests: List<Retest> }
 
+Finding is Shown {
+  fn text(self) -> Text {
+    retests = @retests.map(retest => " ({retest.pair} {retest.reading})")
+    "{@net}: {@verdict}{retests.join("")}"
+  }
+}
+
 pub fn settle(suspect: Suspect, action: fn(Pair) -> Reading) -> Finding {
   require not suspect.failed.is_empty()
   claim is_sound(result, suspect)

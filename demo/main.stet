@@ -40,10 +40,7 @@ fn main() {
     })
   }
 
-  for finding in findings {
-    retests = finding.retests.map(one => " ({one.pair} {one.reading})")
-    Console.print("{finding.net}: {finding.verdict}{retests.join("")}")
-  }
+  for finding in findings { Console.print("{finding}") }
 }
 
 // Stands in for a driver. Its probe misses pad 6 once, and pads 10 and 12 are really cut off.
