@@ -9,6 +9,7 @@ import ./verdicts
 // Returns a pair that the sweep didn't try, or none if there's none that is worth a retest.
 // `unread` has the pairs of the earlier retests, which gave no reading.
 pub fn choose(suspect: Suspect, unread: [Pair]) -> Pair? {
+  proved require suspect.has_no_stray_pad()  // Each measured pad is looked up among the net's.
   claim if result is some(pair) { suspect.is_untried(pair) }
   claim if result is none and not verdicts.has_different_pairs(suspect.failed) {
     suspect.has_tried_all()

@@ -49,7 +49,9 @@ pub unique type Queue { entries: List<Entry> = [], names: Set<Text> = Set() }
   claim every name: Text {
     @names.has(name) == any entry in @entries { entry.suspect.net == name }
   }
-  claim every entry in @entries { not entry.suspect.failed.is_empty() }
+  claim every entry in @entries {
+    not entry.suspect.failed.is_empty() and entry.suspect.has_no_stray_pad()
+  }
   // No net is queued twice, which would give it two limits and two verdicts.
   claim every i in 0..@entries.size {
     every j in 0..i { @entries[i].suspect.net != @entries[j].suspect.net }

@@ -14,7 +14,7 @@ Finding is Shown {
 }
 
 pub fn settle(suspect: Suspect, action: fn(Pair) -> Reading) -> Finding {
-  require not suspect.failed.is_empty()
+  proved require not suspect.failed.is_empty(), suspect.has_no_stray_pad()
   claim is_sound(result, suspect)
 
   // The finding lists just the retests that ran.
