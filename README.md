@@ -81,7 +81,7 @@ These hold for any sweep and any readings. They take an action's word for what i
 
 ## What's only tested
 - Which untried pair is chosen. On generated nets whose sweep linked every pad, a real open is never cleared (these nets have no false open as well), and a single missed probe is cleared if the net has three or more pads.
-- That `run` returns the queue's findings unchanged, and that each net gets its own action.
+- That `run` returns the queue's findings unchanged, and that each retest is one call of its own net's action.
 - `reading_of`, the fake and the demo.
 - Size: test/large_board.stet runs 100,000 nets, and nets of 100,000 pads.
 
