@@ -43,6 +43,9 @@ pub table reading_of(answer: ProbeHead.measure) -> Reading {
   :malformed or :cut_short(_)  => :no_reading
 }
 
+claim every answer: ProbeHead.measure { (reading_of(answer) == :passed) == (answer is :connected) }
+claim every answer: ProbeHead.measure { (reading_of(answer) == :failed) == (answer is :open) }
+
 // The retests that are waiting for the sweep to end. Only `run` can make a queue or run its
 // retests. It's unique so that a net can't be added to a copy, and never be reported.
 pub unique type Queue { entries: List<Entry> = [], names: Set<Text> = Set() }

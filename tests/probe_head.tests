@@ -1,4 +1,5 @@
 import retest { Pair, ProbeHead, Suspect }
+import tasks
 import ./bench { probe, retest_one, sweep }
 
 with retest
@@ -46,6 +47,7 @@ test "a fault in the tester neither condemns a net nor clears it" {
       :not_placed,
       :device_error,
       :timed_out,
+      :canceled,
       :malformed,
       :cut_short(:open),
       :cut_short(:connected),
@@ -53,6 +55,20 @@ test "a fault in the tester neither condemns a net nor clears it" {
   )
 
   expect retest_one(suspect).verdict == :unresolved(:limit_reached)
+}
+
+test "a program that's canceled after its sweep neither condemns a net nor clears it" {
+  ProbeHead.spoil(4, times: each(1, 100))
+  suspect = sweep_chain()
+  finding = tasks.cancel_when(
+    () => {
+      _ = tasks.sleep(1s)
+      retest_one(suspect)
+    },
+    () => {},
+  )
+
+  expect finding.verdict == :unresolved(:limit_reached)
 }
 
 test "the fake measures nothing after a blocked move" {
