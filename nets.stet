@@ -34,6 +34,7 @@ pub data Suspect {
 // Returns a pad that the sweep measured for this net, though it isn't one of the net's.
 pub fn Suspect.stray_pad(self) -> Pad? {
   claim (result is none) == @has_no_stray_pad()
+  claim if result is some(pad) { @is_stray(pad) }
 
   pads = Set.of(@pads)
   for pair in @failed + @passed {
@@ -42,6 +43,10 @@ pub fn Suspect.stray_pad(self) -> Pad? {
   }
 
   none
+}
+
+pub spec fn Suspect.is_stray(self, pad: Pad) -> Bool {
+  not @pads.has(pad) and any pair in @failed + @passed { pad == pair.low or pad == pair.high }
 }
 
 pub spec fn Suspect.has_no_stray_pad(self) -> Bool {

@@ -92,6 +92,14 @@ pub fn Queue.defer(edit self, take suspect: Suspect, take action: later fn(Pair)
     == ((old @names).has(old suspect.net)
       or (old suspect).failed.is_empty()
       or not (old suspect).has_no_stray_pad())
+  claim if fails Refused { net, problem } {
+    net == (old suspect).net and match problem {
+      :already_queued => (old @names).has(net)
+      :no_failed_pair => (old suspect).failed.is_empty()
+      :pad_not_on_net(pad) => (old suspect).is_stray(pad)
+    }
+  }
+
   claim @suspects()
     == if succeeds { (old self).suspects() + [old suspect] } else { (old self).suspects() }
   claim never uses retesting.run_action

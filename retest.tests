@@ -80,3 +80,6 @@ test "a net that's described wrongly is refused, and can be queued once it's men
 
 expect "{Refused { net: "CLK", problem: :pad_not_on_net(9) }}"
   == "net CLK was measured at pad 9, which isn't one of its pads"
+
+expect "{Refused { net: "CLK", problem: :already_queued }}" == "net CLK is already queued"
+expect "{Refused { net: "CLK", problem: :no_failed_pair }}" == "net CLK has no failed pair"

@@ -59,8 +59,9 @@ pub spec fn is_sound(finding: Finding, suspect: Suspect) -> Bool {
       :confirmed_open => verdicts.failed_on_two_pairs(suspect, retests)
       :unresolved(reason) => not verdicts.failed_on_two_pairs(suspect, retests) and match reason {
         :no_untried_pair => suspect.has_tried_all()
-        :limit_reached =>
-          retests.size == suspect.limit and retests.all(retest => retest.reading == :no_reading)
+        :limit_reached => not suspect.has_tried_all()
+          and retests.size == suspect.limit
+          and retests.all(retest => retest.reading == :no_reading)
       }
     }
 }
