@@ -31,8 +31,9 @@ pub fn choose(suspect: Suspect, unread: [Pair]) -> Pair? {
 // dirty, but is likelier to give a reading.
 fn least_troubled_first(suspect: Suspect, unread: [Pair]) -> List<Pad> {
   unread_counts = count_by_pad(unread)
-  failed_counts = count_by_pad(suspect.failed)
-  suspect.pads.sorted_by(pad => (unread_counts.get(pad) else 0, failed_counts.get(pad) else 0))
+  failed_counts = count_by_pad(Set.of(suspect.failed).keys())
+  pads = Set.of(suspect.pads).keys()
+  pads.sorted_by(pad => (unread_counts.get(pad) else 0, failed_counts.get(pad) else 0))
 }
 
 fn count_by_pad(pairs: [Pair]) -> Map<Pad, Int> {

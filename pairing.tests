@@ -44,3 +44,15 @@ test "a net whose pairs were all tried has none to choose" {
 test "a pad that's listed twice isn't paired with itself" {
   expect choose(Suspect { ..swept(2, [Pair(1, 2)]), pads: [1, 2, 2, 1] }, []) is none
 }
+
+test "a pad in a later failed pair is avoided too" {
+  suspect = swept(5, [Pair(1, 2), Pair(3, 5)], [Pair(2, 3), Pair(3, 4)])
+  expect choose(suspect, []) == Pair(1, 4)
+}
+
+test "a failed pair that's listed twice counts once against its pads" {
+  passed = [Pair(1, 2), Pair(3, 4)].list()
+  once = swept(6, [Pair(2, 3), Pair(1, 5), Pair(4, 6)], passed)
+  twice = Suspect { ..once, failed: once.failed + [Pair(5, 1)] }
+  expect choose(once, []) == Pair(1, 3) and choose(twice, []) == Pair(1, 3)
+}

@@ -17,6 +17,12 @@ fn plane(name: Str, is_star: Bool, has_failed: fn(Int) -> Bool) -> Suspect {
   suspect
 }
 
+// The same net, from a program that lists both pads of each pair that it measures.
+fn with_repeated_pads(suspect: Suspect) -> Suspect {
+  pairs = suspect.failed + suspect.passed
+  Suspect { ..suspect, pads: pairs.flat_map(pair => [pair.low, pair.high].list()) }
+}
+
 fn signal(number: Int) -> Suspect {
   Suspect {
     net: "N{number}",
@@ -32,13 +38,14 @@ fn main() -> u8 {
     queue.defer(plane("one break", false, pad => pad == 500), _ => :no_reading)
     queue.defer(plane("every link", false, _ => true), _ => :failed)
     queue.defer(plane("hub cut off", true, _ => true), _ => :failed)
+    queue.defer(with_repeated_pads(plane("hub repeated", true, _ => true)), _ => :failed)
     for number in 0..net_count { queue.defer(signal(number), _ => :passed) }
   })
 
-  is_right = findings.size == net_count + 3
+  is_right = findings.size == net_count + 4
     and findings[0].verdict == :unresolved(:limit_reached)
-    and findings[1..3].all(finding => finding.verdict == :confirmed_open)
-    and findings[3..].all(finding => finding.verdict == :clean)
+    and findings[1..4].all(finding => finding.verdict == :confirmed_open)
+    and findings[4..].all(finding => finding.verdict == :clean)
 
   if is_right { 0 } else { 1 }
 }
