@@ -15,7 +15,7 @@
 
 ## Other rules
 - A retest spans a failed pair if it can: one of its pads is, or passed the sweep as connected to, each end of that pair.
-- Among such pads, it prefers those that were in the fewest retests with no reading, and then in the fewest failed pairs.
+- Among such pads, it prefers those that were in the fewest retests with no reading, and then in the fewest failed pairs. The counts of a pair's two pads are added, and all pairs that span any failure compete.
 - A pad that stays dirty through its retest can't be told from one that's cut off, so its net is confirmed open.
 - If a net has one failed pair and nothing spans it, the retest keeps one pad of that pair if it can, and otherwise takes any untried pair.
 - A pair that gave no reading still counts as untried, and may be chosen again.

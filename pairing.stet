@@ -4,6 +4,7 @@
 // pair that spans the suspected break can tell a false open from a real one.
 import graph
 import ./nets { Pad, Pair, Suspect }
+import ./troubles { Troubles }
 import ./verdicts
 
 // Returns a pair that the sweep didn't try, or none if there's none that is worth a retest.
@@ -16,39 +17,21 @@ pub fn choose(suspect: Suspect, unread: [Pair]) -> Pair? {
   }
 
   tried = Set.of(suspect.failed + suspect.passed)
-  pads = least_troubled_first(suspect, unread)
-  if spanning_pair(suspect, pads, tried) is some(pair) { return pair }
+  troubles = Troubles(suspect, unread)
+  pads = troubles.least_first(suspect.pads)
+  if spanning_pair(suspect, pads, tried, troubles) is some(pair) { return pair }
 
   // The sweep has confirmed this open, and a pass that spans none of its failures would clear the
   // net without refuting any of them.
   if verdicts.has_different_pairs(suspect.failed) { return none }
 
   ends = pads.filter(pad => suspect.failed.any(pair => pad == pair.low or pad == pair.high))
-  first_untried(ends, pads, tried) else first_untried(pads, pads, tried)
+  best_untried(ends, pads, tried, troubles) else best_untried(pads, pads, tried, troubles)
 }
 
-// A pad that has gone unread may be out of reach, so it goes last. One that has failed may be
-// dirty, but is likelier to give a reading.
-fn least_troubled_first(suspect: Suspect, unread: [Pair]) -> List<Pad> {
-  unread_counts = count_by_pad(unread)
-  failed_counts = count_by_pad(Set.of(suspect.failed).keys())
-  pads = Set.of(suspect.pads).keys()
-  pads.sorted_by(pad => (unread_counts.get(pad) else 0, failed_counts.get(pad) else 0))
-}
-
-fn count_by_pad(pairs: [Pair]) -> Map<Pad, Int> {
-  var counts = Map<Pad, Int>()
-  for pair in pairs {
-    counts.increment(pair.low)
-    counts.increment(pair.high)
-  }
-
-  counts
-}
-
-// Returns an untried pair that has a pad in the island at each end of some failed pair. An island
-// is a group of pads that the sweep's passes connect.
-fn spanning_pair(suspect: Suspect, pads: [Pad], tried: Set<Pair>) -> Pair? {
+// Returns the least troubled untried pair that has a pad in the island at each end of some failed
+// pair. An island is a group of pads that the sweep's passes connect.
+fn spanning_pair(suspect: Suspect, pads: [Pad], tried: Set<Pair>, troubles: Troubles) -> Pair? {
   claim if result is some(pair) {
     pads.has(pair.low) and pads.has(pair.high) and not tried.has(pair)
   }
@@ -58,11 +41,13 @@ fn spanning_pair(suspect: Suspect, pads: [Pad], tried: Set<Pair>) -> Pair? {
 
   // Many failures may lie between the same two islands, which only need one search.
   gaps = Set.of(suspect.failed.map(pair => (island_of[pair.low], island_of[pair.high])))
+  var best: Pair? = none
   for (from, to) in gaps {
-    if first_untried(islands[from], islands[to], tried) is some(pair) { return pair }
+    pair = best_untried(islands[from], islands[to], tried, troubles) else continue
+    best = troubles.better(best, pair)
   }
 
-  none
+  best
 }
 
 // Gives two pads the same label if a chain of these pairs connects them.
@@ -75,8 +60,9 @@ fn label_islands(pads: [Pad], connected: [Pair]) -> Map<Pad, Int> {
   Map.of(pads, pad => (pad, Int(labels[positions[pad]])))
 }
 
-// Returns the first untried pair that has a pad from each list.
-fn first_untried(left: [Pad], right: [Pad], tried: Set<Pair>) -> Pair? {
+// Returns the least troubled untried pair that has a pad from each list. Both lists have their
+// least troubled pads first.
+fn best_untried(left: [Pad], right: [Pad], tried: Set<Pair>, troubles: Troubles) -> Pair? {
   claim if result is some(pair) {
     not tried.has(pair)
       and ((left.has(pair.low) and right.has(pair.high))
@@ -89,11 +75,14 @@ fn first_untried(left: [Pad], right: [Pad], tried: Set<Pair>) -> Pair? {
     }
   }
 
+  var best: Pair? = none
   for a in left {
-    for b in right {
-      if a != b and not tried.has(Pair(a, b)) { return Pair(a, b) }
-    }
+    b = right.first_where(pad => pad != a and not tried.has(Pair(a, pad))) else continue
+    best = troubles.better(best, Pair(a, b))
+
+    // No later pad can do better. This saves walking a large island once for each of its gaps.
+    if b == right[0] { break }
   }
 
-  none
+  best
 }

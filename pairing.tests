@@ -45,6 +45,18 @@ test "a pad that's listed twice isn't paired with itself" {
   expect choose(Suspect { ..swept(2, [Pair(1, 2)]), pads: [1, 2, 2, 1] }, []) is none
 }
 
+test "an unread pad is avoided even if that means spanning another failure" {
+  suspect = swept(5, [Pair(2, 3), Pair(3, 4)], [Pair(1, 2), Pair(4, 5)])
+  expect choose(suspect, []) == Pair(1, 3)
+  expect choose(suspect, [Pair(1, 3)]) == Pair(3, 5)
+}
+
+test "a pad that has failed is preferred to one that has gone unread" {
+  suspect = swept(6, [Pair(1, 4), Pair(2, 5)], [Pair(1, 2), Pair(2, 3), Pair(4, 5), Pair(5, 6)])
+  expect choose(suspect, []) == Pair(3, 6)
+  expect choose(suspect, [Pair(3, 6)]) == Pair(1, 5)
+}
+
 test "a pad in a later failed pair is avoided too" {
   suspect = swept(5, [Pair(1, 2), Pair(3, 5)], [Pair(2, 3), Pair(3, 4)])
   expect choose(suspect, []) == Pair(1, 4)

@@ -39,13 +39,17 @@ fn main() -> u8 {
     queue.defer(plane("every link", false, _ => true), _ => :failed)
     queue.defer(plane("hub cut off", true, _ => true), _ => :failed)
     queue.defer(with_repeated_pads(plane("hub repeated", true, _ => true)), _ => :failed)
+    queue.defer(plane("many gaps", true, pad => pad % 2 == 0), _ => :failed)
     for number in 0..net_count { queue.defer(signal(number), _ => :passed) }
   })
 
-  is_right = findings.size == net_count + 4
+  is_right = findings.size == net_count + 5
     and findings[0].verdict == :unresolved(:limit_reached)
-    and findings[1..4].all(finding => finding.verdict == :confirmed_open)
-    and findings[4..].all(finding => finding.verdict == :clean)
+    and findings[0].retests.size == 3
+    and findings[0].retests.all(retest => retest.pair.low < 500 <= retest.pair.high)
+    and findings[1..5].all(finding => finding.verdict == :confirmed_open)
+    and findings[4].retests.size == 1
+    and findings[5..].all(finding => finding.verdict == :clean)
 
   if is_right { 0 } else { 1 }
 }

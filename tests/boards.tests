@@ -1,4 +1,5 @@
 // Tries the package on generated nets, and judges it by what the head really measured.
+import random
 import retest { Pad, Pair, ProbeHead, Reading, Suspect }
 import ./bench { probe, retest_one, sweep }
 
@@ -104,3 +105,57 @@ test "the spec's rules hold for any sweep and any readings" (
 }
 
 fn code(a: Int, b: Int) -> Int { min(a, b) * 10 + max(a, b) }
+
+// For each pad, the pads that a chain of these passes links it to.
+fn islands_of(pad_count: Size, passed: [Pair]) -> List<Set<Pad>> {
+  List.filled_by(pad_count, start => {
+    var island = Set.of([start])
+    for _ in 0..pad_count {
+      for pair in passed {
+        if island.has(pair.low) or island.has(pair.high) { island.extend([pair.low, pair.high]) }
+      }
+    }
+
+    island
+  })
+}
+
+fn trouble_of(pair: Pair, unread: [Pair], failed: Set<Pair>) -> (Int, Int) {
+  (
+    unread.sum(other => shared_pads(pair, other)),
+    failed.keys().sum(other => shared_pads(pair, other)),
+  )
+}
+
+fn shared_pads(a: Pair, b: Pair) -> Int {
+  [a.low, a.high].count(pad => pad == b.low or pad == b.high)
+}
+
+// This model of NOTES.md's rules for choosing looks at every pair of the net.
+test "each retest takes the least troubled pair that spans a failure" (seed: Int) {
+  var rng = random.new(seed)
+  pads = numbered(8)
+  pairs = pads.flat_map(high => List.filled_by(high, low => Pair(low, high)))
+  failed = List.filled_by(1 + rng.below(5), _ => pairs[rng.below(pairs.size)])
+  passed = List.filled_by(rng.below(9), _ => pairs[rng.below(pairs.size)])
+
+  islands = islands_of(pads.size, passed)
+  spanning = pairs.filter(
+    pair => not failed.has(pair)
+      and not passed.has(pair)
+      and failed.any(
+        gap => (islands[gap.low].has(pair.low) and islands[gap.high].has(pair.high))
+          or (islands[gap.low].has(pair.high) and islands[gap.high].has(pair.low))
+      )
+  )
+  if spanning.is_empty() { return }
+
+  for pad in pads { ProbeHead.block(pad) }
+  probed = retest_one(Suspect { net: "CLK", pads, failed, passed, limit: 6 }).retests
+    .map(retest => retest.pair)
+  expect probed.size == 6
+  for at, pair in probed {
+    least = spanning.map(other => trouble_of(other, probed[..at], Set.of(failed))).min()
+    expect spanning.has(pair) and trouble_of(pair, probed[..at], Set.of(failed)) == least
+  }
+}

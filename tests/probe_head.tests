@@ -39,6 +39,14 @@ test "the retests go round a pad that the head can't reach" {
   expect finding.retests.map(retest => retest.reading) == [:no_reading, :failed]
 }
 
+test "a pad out of reach doesn't condemn a good net that has another pair to try" {
+  ProbeHead.spoil(3, times: 2)
+  pairs = [Pair(1, 2), Pair(2, 3), Pair(3, 4), Pair(4, 5)]
+  suspect = sweep([1, 2, 3, 4, 5], pairs, 3) else panic("the sweep found no open")
+  ProbeHead.block(1)
+  expect "{retest_one(suspect)}" == "CLK: clean (1-3 no_reading) (3-5 passed)"
+}
+
 test "a fault in the tester neither condemns a net nor clears it" {
   ProbeHead.spoil(4)
   suspect = Suspect { ..sweep_chain(), limit: 1 }
