@@ -2,7 +2,7 @@
 //
 // A break splits a net in two, and any pair on one side of it passes. So the choice matters: only a
 // pair that spans the suspected break can tell a false open from a real one.
-import graph
+import ./islands { are_linked, can_span, label_islands, spans_a_failure }
 import ./nets { Pad, Pair, Suspect }
 import ./troubles { Troubles }
 import ./verdicts
@@ -15,6 +15,8 @@ pub fn choose(suspect: Suspect, unread: [Pair]) -> Pair? {
   claim if result is none and not verdicts.has_different_pairs(suspect.failed) {
     suspect.has_tried_all()
   }
+
+  claim if can_span(suspect) { result is some(pair) and spans_a_failure(suspect, pair) }
 
   tried = Set.of(suspect.failed + suspect.passed)
   troubles = Troubles(suspect, unread)
@@ -32,17 +34,52 @@ pub fn choose(suspect: Suspect, unread: [Pair]) -> Pair? {
 // Returns the least troubled untried pair that has a pad in the island at each end of some failed
 // pair. An island is a group of pads that the sweep's passes connect.
 fn spanning_pair(suspect: Suspect, pads: [Pad], tried: Set<Pair>, troubles: Troubles) -> Pair? {
-  claim if result is some(pair) {
-    pads.has(pair.low) and pads.has(pair.high) and not tried.has(pair)
+  proved require suspect.has_no_stray_pad(),
+    every pad: Pad { pads.has(pad) == suspect.pads.has(pad) }
+  proved require every pair: Pair {
+    tried.has(pair) == (suspect.failed.has(pair) or suspect.passed.has(pair))
   }
+
+  claim if result is some(pair) { suspect.is_untried(pair) and spans_a_failure(suspect, pair) }
+  claim if result is none { not can_span(suspect) }
 
   island_of = label_islands(pads, suspect.passed)
   islands = pads.group_by(pad => island_of[pad])
+  prove every label, island in islands {
+    every pad: Pad {
+      island.has(pad) == (pads.has(pad) and island_of[pad] == label)
+    }
+  }
 
   // Many failures may lie between the same two islands, which only need one search.
   gaps = Set.of(suspect.failed.map(pair => (island_of[pair.low], island_of[pair.high])))
+  prove every pair: Pair {
+    if suspect.is_untried(pair) {
+      spans_a_failure(suspect, pair)
+        == any gap in gaps { joins(pair, islands[gap.0], islands[gap.1]) }
+    }
+  } by {
+    prove every failure in suspect.failed {
+      gaps.has((island_of[failure.low], island_of[failure.high]))
+    }
+  }
+
   var best: Pair? = none
   for (from, to) in gaps {
+    invariant if best is some(found) {
+      suspect.is_untried(found) and spans_a_failure(suspect, found)
+    }
+
+    invariant if best is none {
+      every gap in gaps {
+        if not _rest.has(gap) {
+          every other: Pair {
+            tried.has(other) or not joins(other, islands[gap.0], islands[gap.1])
+          }
+        }
+      }
+    }
+
     pair = best_untried(islands[from], islands[to], tried, troubles) else continue
     best = troubles.better(best, pair)
   }
@@ -50,29 +87,12 @@ fn spanning_pair(suspect: Suspect, pads: [Pad], tried: Set<Pair>, troubles: Trou
   best
 }
 
-// Gives two pads the same label if a chain of these pairs connects them.
-fn label_islands(pads: [Pad], connected: [Pair]) -> Map<Pad, Int> {
-  var positions = Map<Pad, Size>(), sets = graph.UnionFind.new()
-  for position, pad in pads { positions[pad] = position }
-  for pair in connected { _ = sets.union(positions[pair.low], positions[pair.high]) }
-
-  labels = sets.labels(pads.size)
-  Map.of(pads, pad => (pad, Int(labels[positions[pad]])))
-}
-
 // Returns the least troubled untried pair that has a pad from each list. Both lists have their
 // least troubled pads first.
 fn best_untried(left: [Pad], right: [Pad], tried: Set<Pair>, troubles: Troubles) -> Pair? {
-  claim if result is some(pair) {
-    not tried.has(pair)
-      and ((left.has(pair.low) and right.has(pair.high))
-        or (left.has(pair.high) and right.has(pair.low)))
-  }
-
+  claim if result is some(pair) { not tried.has(pair) and joins(pair, left, right) }
   claim if result is none {
-    every a in left {
-      every b in right { a == b or tried.has(Pair(a, b)) }
-    }
+    every pair: Pair { tried.has(pair) or not joins(pair, left, right) }
   }
 
   var best: Pair? = none
@@ -85,4 +105,8 @@ fn best_untried(left: [Pad], right: [Pad], tried: Set<Pair>, troubles: Troubles)
   }
 
   best
+}
+
+spec fn joins(pair: Pair, left: [Pad], right: [Pad]) -> Bool {
+  (left.has(pair.low) and right.has(pair.high)) or (left.has(pair.high) and right.has(pair.low))
 }

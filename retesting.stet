@@ -1,4 +1,5 @@
 // Retests one net, until it gets a reading or reaches its limit.
+import ./islands { can_span, spans_a_failure }
 import ./nets { Pair, Suspect }
 import ./pairing
 import ./verdicts { Reading, Retest, Verdict }
@@ -23,6 +24,13 @@ pub fn settle(suspect: Suspect, action: fn(Pair) -> Reading) -> Finding {
   var retests = List<Retest>(), reason = verdicts.Reason.limit_reached
   loop {
     decreases suspect.limit - retests.size
+    invariant every done in retests {
+      done.reading == :no_reading and suspect.is_untried(done.pair)
+    }
+
+    invariant if can_span(suspect) {
+      every done in retests { spans_a_failure(suspect, done.pair) }
+    }
 
     pair = pairing.choose(suspect, retests.map(retest => retest.pair)) else {
       reason = :no_untried_pair
@@ -53,6 +61,9 @@ pub spec fn is_sound(finding: Finding, suspect: Suspect) -> Bool {
   finding.net == suspect.net
     and retests.size <= suspect.limit
     and (every retest in retests { suspect.is_untried(retest.pair) })
+    and (if can_span(suspect) {
+      every retest in retests { spans_a_failure(suspect, retest.pair) }
+    })
     and (finding.verdict == :clean) == verdicts.has_pass(retests)
     and match finding.verdict {
       :clean => true
