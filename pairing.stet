@@ -12,10 +12,7 @@ import ./verdicts
 pub fn choose(suspect: Suspect, unread: [Pair]) -> Pair? {
   proved require suspect.has_no_stray_pad()  // Each measured pad is looked up among the net's.
   claim if result is some(pair) { suspect.is_untried(pair) }
-  claim if result is none and not verdicts.has_different_pairs(suspect.failed) {
-    suspect.has_tried_all()
-  }
-
+  claim (result is not none) == is_worth_retesting(suspect)
   claim if can_span(suspect) { result is some(pair) and spans_a_failure(suspect, pair) }
 
   tried = Set.of(suspect.failed + suspect.passed)
@@ -29,6 +26,16 @@ pub fn choose(suspect: Suspect, unread: [Pair]) -> Pair? {
 
   ends = pads.filter(pad => suspect.failed.any(pair => pad == pair.low or pad == pair.high))
   best_untried(ends, pads, tried, troubles) else best_untried(pads, pads, tried, troubles)
+}
+
+// A net that failed on one pair is retested on any pair that's left. One that failed on two is only
+// retested on a pair that spans a failure.
+pub spec fn is_worth_retesting(suspect: Suspect) -> Bool {
+  if verdicts.failed_on_two_pairs(suspect, []) {
+    can_span(suspect)
+  } else {
+    not suspect.has_tried_all()
+  }
 }
 
 // Returns the least troubled untried pair that has a pad in the island at each end of some failed

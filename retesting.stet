@@ -57,22 +57,34 @@ fn run_action(pair: Pair, action: fn(Pair) -> Reading) -> Retest {
 
 // The rules that every finding keeps.
 pub spec fn is_sound(finding: Finding, suspect: Suspect) -> Bool {
-  retests = finding.retests
   finding.net == suspect.net
-    and retests.size <= suspect.limit
-    and (every retest in retests { suspect.is_untried(retest.pair) })
-    and (if can_span(suspect) {
-      every retest in retests { spans_a_failure(suspect, retest.pair) }
-    })
-    and (finding.verdict == :clean) == verdicts.has_pass(retests)
-    and match finding.verdict {
-      :clean => true
-      :confirmed_open => verdicts.failed_on_two_pairs(suspect, retests)
-      :unresolved(reason) => not verdicts.failed_on_two_pairs(suspect, retests) and match reason {
-        :no_untried_pair => suspect.has_tried_all()
-        :limit_reached => not suspect.has_tried_all()
-          and retests.size == suspect.limit
-          and retests.all(retest => retest.reading == :no_reading)
-      }
+    and (every retest in finding.retests { is_well_chosen(retest.pair, suspect) })
+    and ran_when_due(finding.retests, suspect)
+    and is_supported(finding.verdict, finding.retests, suspect)
+}
+
+spec fn is_well_chosen(pair: Pair, suspect: Suspect) -> Bool {
+  suspect.is_untried(pair) and if can_span(suspect) { spans_a_failure(suspect, pair) }
+}
+
+// A net that's worth retesting is retested until its first reading or its limit, and no other is.
+spec fn ran_when_due(retests: [Retest], suspect: Suspect) -> Bool {
+  if not pairing.is_worth_retesting(suspect) { return retests.is_empty() }
+
+  retests.size <= suspect.limit
+    and (every at in 0..retests.size - 1 { retests[at].reading == :no_reading })
+    and (retests.size == suspect.limit or any retest in retests { retest.reading != :no_reading })
+}
+
+spec fn is_supported(verdict: Verdict, retests: [Retest], suspect: Suspect) -> Bool {
+  (verdict == :clean) == verdicts.has_pass(retests) and match verdict {
+    :clean => true
+    :confirmed_open => verdicts.failed_on_two_pairs(suspect, retests)
+    :unresolved(reason) => not verdicts.failed_on_two_pairs(suspect, retests) and match reason {
+      :no_untried_pair => suspect.has_tried_all()
+      :limit_reached => not suspect.has_tried_all()
+        and retests.size == suspect.limit
+        and retests.all(retest => retest.reading == :no_reading)
     }
+  }
 }

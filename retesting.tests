@@ -57,3 +57,16 @@ test "a pad that failed against every other isn't cleared by a pair that leaves 
   suspect = Suspect { ..chain(3), failed: [Pair(1, 2), Pair(1, 3), Pair(1, 4)], passed: [] }
   expect settle(suspect, must_not_run).verdict == :confirmed_open
 }
+
+test "a net is retested however many of its pairs failed, if a pair spans one" {
+  count = each(2, 3, 4, 300)
+  suspect = Suspect {
+    net: "GND",
+    pads: List.filled_by(count + 2, i => i),
+    failed: List.filled_by(count, i => Pair(i, i + 1)),
+    passed: [Pair(count, count + 1)],
+    limit: 1,
+  }
+
+  expect "{settle(suspect, _ => :passed)}" == "GND: clean ({count - 1}-{count + 1} passed)"
+}

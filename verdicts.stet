@@ -23,7 +23,13 @@ pub fn judge(suspect: Suspect, retests: [Retest]) -> Verdict? {
   if has_different_pairs(failures) { :confirmed_open } else { none }
 }
 
-pub fn has_different_pairs(pairs: [Pair]) -> Bool { pairs.any(pair => pair != pairs[0]) }
+pub fn has_different_pairs(pairs: [Pair]) -> Bool {
+  claim result == any a in pairs {
+    any b in pairs { a != b }
+  }
+
+  pairs.any(pair => pair != pairs[0])
+}
 
 pub spec fn has_pass(retests: [Retest]) -> Bool {
   any retest in retests { retest.reading == :passed }
