@@ -13,15 +13,18 @@ pub spec fn are_linked(pairs: [Pair], a: Pad, b: Pad) -> Bool {
     or (are_linked(rest, a, last.high) and are_linked(rest, last.low, b))
 }
 
-// Whether the sweep's passes link one pad of the pair to each end of some failed pair.
+// Whether the passes link one pad of the pair to each end of the failure.
+pub spec fn spans(pair: Pair, failure: Pair, passed: [Pair]) -> Bool {
+  opaque
+
+  (are_linked(passed, pair.low, failure.low) and are_linked(passed, pair.high, failure.high))
+    or (are_linked(passed, pair.high, failure.low) and are_linked(passed, pair.low, failure.high))
+}
+
 pub spec fn spans_a_failure(suspect: Suspect, pair: Pair) -> Bool {
   opaque
 
-  passed = suspect.passed
-  any failure in suspect.failed {
-    (are_linked(passed, pair.low, failure.low) and are_linked(passed, pair.high, failure.high))
-      or (are_linked(passed, pair.high, failure.low) and are_linked(passed, pair.low, failure.high))
-  }
+  any failure in suspect.failed { spans(pair, failure, suspect.passed) }
 }
 
 // Whether any pair that the sweep didn't try spans a failure.
@@ -29,8 +32,67 @@ pub spec fn can_span(suspect: Suspect) -> Bool {
   any pair: Pair { suspect.is_untried(pair) and spans_a_failure(suspect, pair) }
 }
 
+// Whether the pair has a pad from each list.
+pub spec fn joins(pair: Pair, left: [Pad], right: [Pad]) -> Bool {
+  (left.has(pair.low) and right.has(pair.high)) or (left.has(pair.high) and right.has(pair.low))
+}
+
+// Whether every two of these pads are in `pads`, in the same order.
+pub spec fn keeps_order(island: [Pad], pads: [Pad]) -> Bool {
+  every j in 0..island.size {
+    every i in 0..j {
+      any late in 0..pads.size {
+        any early in 0..late { pads[early] == island[i] and pads[late] == island[j] }
+      }
+    }
+  }
+}
+
+pub data Islands {
+  members: Map<Int, List<Pad>>,  // Each island's pads, by its label.
+  gaps: Set<(Int, Int)>,  // The labels at each failure's ends. Many failures may share one gap.
+}
+
+// `pads` has the net's pads, in the order that each island is to list them.
+pub fn Islands.new(suspect: Suspect, pads: [Pad]) -> Islands {
+  proved require suspect.has_no_stray_pad(),
+    every pad: Pad { pads.has(pad) == suspect.pads.has(pad) }
+  claim every _, island in result.members { keeps_order(island, pads) }
+  claim every gap in result.gaps { result.members.has(gap.0) and result.members.has(gap.1) }
+  claim every pair: Pair {
+    (pads.has(pair.low) and pads.has(pair.high) and spans_a_failure(suspect, pair))
+      == any gap in result.gaps { joins(pair, result.members[gap.0], result.members[gap.1]) }
+  }
+
+  label_of = label_islands(pads, suspect.passed)
+  members = group_by_label(pads, label_of)
+  gaps = Set.of(suspect.failed.map(pair => (label_of[pair.low], label_of[pair.high])))
+  prove every failure in suspect.failed {
+    gaps.has((label_of[failure.low], label_of[failure.high]))
+  }
+
+  prove every gap in gaps {
+    any failure in suspect.failed {
+      gap.0 == label_of[failure.low] and gap.1 == label_of[failure.high]
+    }
+  }
+
+  prove every failure in suspect.failed {
+    members.has(label_of[failure.low]) and members.has(label_of[failure.high])
+  }
+
+  prove every failure in suspect.failed {
+    every pair: Pair {
+      joins(pair, members[label_of[failure.low]], members[label_of[failure.high]])
+        == (pads.has(pair.low) and pads.has(pair.high) and spans(pair, failure, suspect.passed))
+    }
+  }
+
+  Islands { members, gaps }
+}
+
 // Gives two pads the same label exactly when they're linked.
-pub fn label_islands(pads: [Pad], connected: [Pair]) -> Map<Pad, Int> {
+fn label_islands(pads: [Pad], connected: [Pair]) -> Map<Pad, Int> {
   proved require every pair in connected { pads.has(pair.low) and pads.has(pair.high) }
   claim every pad in pads { result.has(pad) }
   claim every a in pads {
@@ -58,4 +120,18 @@ pub fn label_islands(pads: [Pad], connected: [Pair]) -> Map<Pad, Int> {
 
   labels = sets.labels(pads.size)
   Map.of(pads, pad => (pad, Int(labels[positions[pad]])))
+}
+
+fn group_by_label(pads: [Pad], label_of: Map<Pad, Int>) -> Map<Int, List<Pad>> {
+  proved require every pad in pads { label_of.has(pad) }
+  claim every pad in pads { result.has(label_of[pad]) }
+  claim every label, island in result {
+    every pad: Pad {
+      island.has(pad) == (pads.has(pad) and label_of[pad] == label)
+    }
+  }
+
+  claim every _, island in result { keeps_order(island, pads) }
+
+  pads.group_by(pad => label_of[pad])
 }

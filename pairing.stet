@@ -2,18 +2,17 @@
 //
 // A break splits a net in two, and any pair on one side of it passes. So the choice matters: only a
 // pair that spans the suspected break can tell a false open from a real one.
-import ./islands { are_linked, can_span, label_islands, spans_a_failure }
+import ./islands { Islands, can_span, joins, spans_a_failure }
 import ./nets { Pad, Pair, Suspect }
-import ./troubles { Troubles }
+import ./troubles { Troubles, trouble_of }
 import ./verdicts
 
 // Returns a pair that the sweep didn't try, or none if there's none that is worth a retest.
 // `unread` has the pairs of the earlier retests, which gave no reading.
 pub fn choose(suspect: Suspect, unread: [Pair]) -> Pair? {
   proved require suspect.has_no_stray_pad()  // Each measured pad is looked up among the net's.
-  claim if result is some(pair) { suspect.is_untried(pair) }
+  claim if result is some(pair) { is_well_chosen(pair, suspect, unread) }
   claim (result is not none) == is_worth_retesting(suspect)
-  claim if can_span(suspect) { result is some(pair) and spans_a_failure(suspect, pair) }
 
   tried = Set.of(suspect.failed + suspect.passed)
   troubles = Troubles(suspect, unread)
@@ -38,38 +37,47 @@ pub spec fn is_worth_retesting(suspect: Suspect) -> Bool {
   }
 }
 
-// Returns the least troubled untried pair that has a pad in the island at each end of some failed
-// pair. An island is a group of pads that the sweep's passes connect.
+// The rules for the pair of a retest, which follows the retests of `unread`.
+pub spec fn is_well_chosen(pair: Pair, suspect: Suspect, unread: [Pair]) -> Bool {
+  if not suspect.is_untried(pair) { return false }
+
+  if can_span(suspect) {
+    spans_a_failure(suspect, pair) and every other: Pair {
+      if suspect.is_untried(other) and spans_a_failure(suspect, other) {
+        trouble_of(pair, suspect, unread) <= trouble_of(other, suspect, unread)
+      }
+    }
+  } else {
+    keeps_a_failed_pad(pair, suspect) or every other: Pair {
+      not (suspect.is_untried(other) and keeps_a_failed_pad(other, suspect))
+    }
+  }
+}
+
+spec fn keeps_a_failed_pad(pair: Pair, suspect: Suspect) -> Bool {
+  any failure in suspect.failed {
+    any pad in [failure.low, failure.high] { pad == pair.low or pad == pair.high }
+  }
+}
+
+// Returns the least troubled untried pair that spans a failure.
 fn spanning_pair(suspect: Suspect, pads: [Pad], tried: Set<Pair>, troubles: Troubles) -> Pair? {
   proved require suspect.has_no_stray_pad(),
     every pad: Pad { pads.has(pad) == suspect.pads.has(pad) }
+  proved require troubles.are_in_order(pads)
   proved require every pair: Pair {
     tried.has(pair) == (suspect.failed.has(pair) or suspect.passed.has(pair))
   }
 
   claim if result is some(pair) { suspect.is_untried(pair) and spans_a_failure(suspect, pair) }
-  claim if result is none { not can_span(suspect) }
-
-  island_of = label_islands(pads, suspect.passed)
-  islands = pads.group_by(pad => island_of[pad])
-  prove every label, island in islands {
-    every pad: Pad {
-      island.has(pad) == (pads.has(pad) and island_of[pad] == label)
+  claim every other: Pair {
+    if suspect.is_untried(other) and spans_a_failure(suspect, other) {
+      troubles.is_no_worse(result, other)
     }
   }
 
-  // Many failures may lie between the same two islands, which only need one search.
-  gaps = Set.of(suspect.failed.map(pair => (island_of[pair.low], island_of[pair.high])))
-  prove every pair: Pair {
-    if suspect.is_untried(pair) {
-      spans_a_failure(suspect, pair)
-        == any gap in gaps { joins(pair, islands[gap.0], islands[gap.1]) }
-    }
-  } by {
-    prove every failure in suspect.failed {
-      gaps.has((island_of[failure.low], island_of[failure.high]))
-    }
-  }
+  Islands { members, gaps } = Islands(suspect, pads)
+  prove every _, island in members { troubles.are_in_order(island) }
 
   var best: Pair? = none
   for (from, to) in gaps {
@@ -77,17 +85,11 @@ fn spanning_pair(suspect: Suspect, pads: [Pad], tried: Set<Pair>, troubles: Trou
       suspect.is_untried(found) and spans_a_failure(suspect, found)
     }
 
-    invariant if best is none {
-      every gap in gaps {
-        if not _rest.has(gap) {
-          every other: Pair {
-            tried.has(other) or not joins(other, islands[gap.0], islands[gap.1])
-          }
-        }
-      }
+    invariant every gap in gaps {
+      _rest.has(gap) or beats_all(best, members[gap.0], members[gap.1], tried, troubles)
     }
 
-    pair = best_untried(islands[from], islands[to], tried, troubles) else continue
+    pair = best_untried(members[from], members[to], tried, troubles) else continue
     best = troubles.better(best, pair)
   }
 
@@ -97,13 +99,15 @@ fn spanning_pair(suspect: Suspect, pads: [Pad], tried: Set<Pair>, troubles: Trou
 // Returns the least troubled untried pair that has a pad from each list. Both lists have their
 // least troubled pads first.
 fn best_untried(left: [Pad], right: [Pad], tried: Set<Pair>, troubles: Troubles) -> Pair? {
+  proved require troubles.are_in_order(left), troubles.are_in_order(right)
   claim if result is some(pair) { not tried.has(pair) and joins(pair, left, right) }
-  claim if result is none {
-    every pair: Pair { tried.has(pair) or not joins(pair, left, right) }
-  }
+  claim beats_all(result, left, right, tried, troubles)
 
   var best: Pair? = none
-  for a in left {
+  for at, a in left {
+    invariant if best is some(pair) { not tried.has(pair) and joins(pair, left, right) }
+    invariant beats_all(best, left[..at], right, tried, troubles)
+
     b = right.first_where(pad => pad != a and not tried.has(Pair(a, pad))) else continue
     best = troubles.better(best, Pair(a, b))
 
@@ -114,6 +118,15 @@ fn best_untried(left: [Pad], right: [Pad], tried: Set<Pair>, troubles: Troubles)
   best
 }
 
-spec fn joins(pair: Pair, left: [Pad], right: [Pad]) -> Bool {
-  (left.has(pair.low) and right.has(pair.high)) or (left.has(pair.high) and right.has(pair.low))
+// Whether `best` is no worse than any untried pair that has a pad from each list.
+spec fn beats_all(
+  best: Pair?,
+  left: [Pad],
+  right: [Pad],
+  tried: Set<Pair>,
+  troubles: Troubles,
+) -> Bool {
+  every other: Pair {
+    if joins(other, left, right) and not tried.has(other) { troubles.is_no_worse(best, other) }
+  }
 }

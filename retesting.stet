@@ -1,5 +1,4 @@
 // Retests one net, until it gets a reading or reaches its limit.
-import ./islands { can_span, spans_a_failure }
 import ./nets { Pair, Suspect }
 import ./pairing
 import ./verdicts { Reading, Retest, Verdict }
@@ -24,13 +23,8 @@ pub fn settle(suspect: Suspect, action: fn(Pair) -> Reading) -> Finding {
   var retests = List<Retest>(), reason = verdicts.Reason.limit_reached
   loop {
     decreases suspect.limit - retests.size
-    invariant every done in retests {
-      done.reading == :no_reading and suspect.is_untried(done.pair)
-    }
-
-    invariant if can_span(suspect) {
-      every done in retests { spans_a_failure(suspect, done.pair) }
-    }
+    invariant are_well_chosen(retests, suspect)
+    invariant every done in retests { done.reading == :no_reading }
 
     pair = pairing.choose(suspect, retests.map(retest => retest.pair)) else {
       reason = :no_untried_pair
@@ -58,13 +52,15 @@ fn run_action(pair: Pair, action: fn(Pair) -> Reading) -> Retest {
 // The rules that every finding keeps.
 pub spec fn is_sound(finding: Finding, suspect: Suspect) -> Bool {
   finding.net == suspect.net
-    and (every retest in finding.retests { is_well_chosen(retest.pair, suspect) })
+    and are_well_chosen(finding.retests, suspect)
     and ran_when_due(finding.retests, suspect)
     and is_supported(finding.verdict, finding.retests, suspect)
 }
 
-spec fn is_well_chosen(pair: Pair, suspect: Suspect) -> Bool {
-  suspect.is_untried(pair) and if can_span(suspect) { spans_a_failure(suspect, pair) }
+spec fn are_well_chosen(retests: [Retest], suspect: Suspect) -> Bool {
+  every at, retest in retests {
+    pairing.is_well_chosen(retest.pair, suspect, retests[..at].map(earlier => earlier.pair))
+  }
 }
 
 // A net that's worth retesting is retested until its first reading or its limit, and no other is.

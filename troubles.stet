@@ -6,17 +6,50 @@ import ./nets { Pad, Pair, Suspect }
 // reading.
 pub type Trouble = (Int, Int)
 
+// The trouble of a pair's two pads, added. A failed pair counts once, however often it's listed.
+pub spec fn trouble_of(pair: Pair, suspect: Suspect, unread: [Pair]) -> (Int, Int) {
+  opaque
+
+  failed = SpecSet.of(suspect.failed).keys()
+  (
+    times_in(unread, pair.low) + times_in(unread, pair.high),
+    times_in(failed, pair.low) + times_in(failed, pair.high),
+  )
+}
+
+spec fn times_in(pairs: [Pair], pad: Pad) -> Int {
+  pairs.count(pair => pair.low == pad or pair.high == pad)
+}
+
 pub type Troubles { unread: Map<Pad, Int>, failed: Map<Pad, Int> }
 
 pub fn Troubles.new(suspect: Suspect, unread: [Pair]) -> Troubles {
-  Troubles { unread: count_by_pad(unread), failed: count_by_pad(Set.of(suspect.failed).keys()) }
+  claim every pair: Pair { result.sum_for(pair) == trouble_of(pair, suspect, unread) }
+
+  failed = Set.of(suspect.failed).keys()
+  proof same_members_same_times(failed, SpecSet.of(suspect.failed).keys())
+  Troubles { unread: count_by_pad(unread), failed: count_by_pad(failed) }
 }
 
 pub fn Troubles.of_pad(self, pad: Pad) -> Trouble {
   (@unread.get(pad) else 0, @failed.get(pad) else 0)
 }
 
-pub fn Troubles.of_pair(self, pair: Pair) -> Trouble {
+pub spec fn Troubles.sum_for(self, pair: Pair) -> (Int, Int) {
+  (@of_pad(pair.low).0 + @of_pad(pair.high).0, @of_pad(pair.low).1 + @of_pad(pair.high).1)
+}
+
+pub spec fn Troubles.is_no_worse(self, best: Pair?, other: Pair) -> Bool {
+  best is some(pair) and @sum_for(pair) <= @sum_for(other)
+}
+
+pub spec fn Troubles.are_in_order(self, pads: [Pad]) -> Bool {
+  every j in 0..pads.size {
+    every i in 0..j { @of_pad(pads[i]) <= @of_pad(pads[j]) }
+  }
+}
+
+fn Troubles.of_pair(self, pair: Pair) -> Trouble {
   low = @of_pad(pair.low)
   high = @of_pad(pair.high)
   (low.0 + high.0, low.1 + high.1)
@@ -25,21 +58,39 @@ pub fn Troubles.of_pair(self, pair: Pair) -> Trouble {
 // Returns each of these pads once, with the least troubled first.
 pub fn Troubles.least_first(self, pads: [Pad]) -> List<Pad> {
   claim every pad: Pad { result.has(pad) == pads.has(pad) }
+  claim @are_in_order(result)
 
   Set.of(pads).keys().sorted_by(pad => @of_pad(pad))
 }
 
 // Returns the less troubled pair, or `best` if they tie.
 pub fn Troubles.better(self, best: Pair?, other: Pair) -> Pair {
+  claim result == other or best == result
+  claim @sum_for(result) <= @sum_for(other)
+  claim if best is some(pair) { @sum_for(result) <= @sum_for(pair) }
+
   if best is some(pair) and @of_pair(pair) <= @of_pair(other) { pair } else { other }
 }
 
 fn count_by_pad(pairs: [Pair]) -> Map<Pad, Int> {
+  claim every pad: Pad { (result.get(pad) else 0) == times_in(pairs, pad) }
+
   var counts = Map<Pad, Int>()
-  for pair in pairs {
+  for at, pair in pairs {
+    invariant every pad: Pad { (counts.get(pad) else 0) == times_in(pairs[..at], pad) }
+
     counts.increment(pair.low)
     counts.increment(pair.high)
   }
 
   counts
+}
+
+proof fn same_members_same_times(a: [Pair], b: [Pair]) {
+  require a.all_distinct(pair => pair), b.all_distinct(pair => pair)
+  require every pair: Pair { a.has(pair) == b.has(pair) }
+  claim every pad: Pad { times_in(a, pad) == times_in(b, pad) }
+
+  prove every pair in a + b { a.count_of(pair) == 1 and b.count_of(pair) == 1 }
+  prove is_permutation(a, b)
 }
