@@ -80,6 +80,11 @@ Refused is Shown {
 // each, in the order that they were queued. If the sweep fails, no retest runs.
 pub fn run<E>(sweep: scope fn(edit Queue) fails E) -> List<Finding> fails E {
   claim before retesting.run_action(_) { collect returned _ }
+  claim if succeeds {
+    result.map(finding => some(finding)) == retesting.settle.calls.map(call => call.result)
+  }
+
+  claim every retesting.settle(suspect, _) returned finding { retesting.is_sound(finding, suspect) }
 
   runs.keeping(() => collect(sweep).retest_all())
 }
@@ -132,4 +137,5 @@ fn Queue.retest_all(self) -> List<Finding> {
   findings
 }
 
-spec fn Queue.suspects(self) -> [Suspect] { @entries.map(entry => entry.suspect) }
+// The nets that are queued, in order.
+pub spec fn Queue.suspects(self) -> [Suspect] { @entries.map(entry => entry.suspect) }
