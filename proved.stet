@@ -1,5 +1,9 @@
 // Claims about the package as an importer calls it. Nothing imports this file.
-import ./retest { Finding, Pair, Queue, Reading, Suspect }
+
+part proofs/chains
+
+import ./islands { are_linked, can_span, spans, spans_a_failure }
+import ./retest { Finding, Pad, Pair, Queue, Reading, Suspect }
 import ./retesting { is_sound }
 
 // Nothing provides this, so the proofs cover any readings, and not just those of the demo.
@@ -33,5 +37,55 @@ spec fn are_acceptable(suspects: [Suspect]) -> Bool {
     not suspect.failed.is_empty()
       and suspect.has_no_stray_pad()
       and every earlier in 0..at { suspects[earlier].net != suspect.net }
+  }
+}
+
+// The rest says what a sound finding means for the board. It's worded from the side of whoever
+// ships or scraps it, in case a rule in `is_sound` is wrong, or is loosened later.
+
+// A net as it really is: the piece of copper that each pad is on.
+pub type Copper = Map<Pad, Int>
+
+spec fn is_connected(pair: Pair, copper: Copper) -> Bool {
+  copper.get(pair.low) == copper.get(pair.high)
+}
+
+// A net isn't reported clean if its failures are real, and no measurement passes across a break.
+pub proof fn a_broken_net_is_not_cleared(finding: Finding, suspect: Suspect, copper: Copper) {
+  require is_sound(finding, suspect), not suspect.failed.is_empty(), suspect.has_no_stray_pad()
+  require every pair in suspect.failed { not is_connected(pair, copper) }
+  require every pair in suspect.passed { is_connected(pair, copper) }
+  require every retest in finding.retests {
+    if retest.reading == :passed { is_connected(retest.pair, copper) }
+  }
+
+  claim if can_span(suspect) or links_every_pad(suspect) { finding.verdict != :clean }
+
+  linked_pads_share_copper(suspect.passed, copper)
+  prove every pair: Pair {
+    if spans_a_failure(suspect, pair) { not is_connected(pair, copper) }
+  }
+
+  prove every retest in finding.retests {
+    if links_every_pad(suspect) { can_span(suspect) }
+  } by {
+    one_real_failure_can_be_spanned(suspect, copper, retest.pair)
+  }
+}
+
+// A net isn't condemned on the sweep's word while a retest could refute one of its failures.
+pub proof fn a_net_gets_its_retest(finding: Finding, suspect: Suspect) {
+  require is_sound(finding, suspect), suspect.limit > 0, can_span(suspect)
+  claim if finding.verdict == :confirmed_open {
+    (any retest in finding.retests { retest.reading == :failed })
+      or (finding.retests.size == suspect.limit
+        and every retest in finding.retests { retest.reading == :no_reading })
+  }
+}
+
+// Whether the sweep's measurements, passed or failed, join all of the net's pads.
+pub spec fn links_every_pad(suspect: Suspect) -> Bool {
+  every a in suspect.pads {
+    every b in suspect.pads { are_linked(suspect.passed + suspect.failed, a, b) }
   }
 }
