@@ -91,6 +91,5 @@ proof fn same_members_same_times(a: [Pair], b: [Pair]) {
   require every pair: Pair { a.has(pair) == b.has(pair) }
   claim every pad: Pad { times_in(a, pad) == times_in(b, pad) }
 
-  prove every pair in a + b { a.count_of(pair) == 1 and b.count_of(pair) == 1 }
   prove is_permutation(a, b)
 }

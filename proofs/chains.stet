@@ -26,7 +26,9 @@ proof fn one_real_failure_can_be_spanned(suspect: Suspect, copper: Copper, untri
     linked_pads_share_copper(suspect.passed, copper)
     a_pad_is_linked_to_itself(suspect.passed, far)
     prove spans(Pair(third, far), failure, suspect.passed)
-    prove suspect.is_untried(Pair(third, far)) and spans_a_failure(suspect, Pair(third, far))
+
+    // It lies across a real break, so it didn't pass, and it isn't the one pair that failed.
+    prove suspect.is_untried(Pair(third, far))
   }
 }
 
@@ -52,7 +54,6 @@ proof fn a_chain_reaches_a_failure(passed: [Pair], failed: [Pair], from: Pad, to
 
   if failed.last() is some(last) {
     rest = failed[..failed.size - 1]
-    prove (passed + failed)[..passed.size + rest.size] == passed + rest
     a_chain_reaches_a_failure(passed, rest, from, to)
     a_chain_reaches_a_failure(passed, rest, from, last.low)
     a_chain_reaches_a_failure(passed, rest, from, last.high)
