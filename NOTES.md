@@ -1,7 +1,7 @@
 # Notes
 
 ## Open questions about the spec
-1. **Should a pass on any pair really clear a net?** A break splits a net in two, and a pair on one side of it still passes. So SPEC.md's "a net that passes any retest is reported clean" can ship a real open. The package keeps that rule, and narrows the risk by the pairs that it chooses (below). The risk remains when the sweep's measurements don't link all of a net's pads, and when one net has both a false and a real open.
+1. **Should a pass on any pair really clear a net?** A break splits a net in two, and a pair on one side of it still passes. So SPEC.md's "a net that passes any retest is reported clean" can ship a real open. The package keeps that rule, and narrows the risk by the pairs that it chooses (below). The risk remains when the sweep's measurements don't link all of a net's pads, and when one net has both a false and a real open. In that case the retest may span either, and the preference for pads with few failures doesn't favor the real one.
 2. **Do two failures in the sweep confirm an open by themselves?** The package counts them, but retests first if some untried pair spans one of the failures, and a pass there clears the net. If no such pair is left, the net is confirmed open without a retest, since a pass elsewhere would say nothing about the failures. That's safer than clean or unresolved, but it condemns a good net whose dirty pad was in all of the sweep's pairs.
 3. **What is a net that reaches its limit undecided?** SPEC.md calls a net unresolved only for having no untried pair. The package calls this one unresolved too, and gives the reason.
 
@@ -11,7 +11,8 @@
 3. No retest runs before the sweep has ended.
 4. No net is retested more often than its limit.
 5. A retest uses two pads of its own net, in a pair that the sweep didn't try.
-6. Every queued net is reported, once. It's said to have no untried pair only if it has none.
+6. Every queued net is reported, once. An unresolved net is said to have no untried pair exactly when it has none.
+7. A fault in the tester, or a canceled measurement, is neither a pass nor a failure.
 
 ## Other rules
 - A retest spans a failed pair if it can: one of its pads is, or passed the sweep as connected to, each end of that pair.

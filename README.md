@@ -70,19 +70,42 @@ test "a real open is confirmed" with retest {
 | `measured` | Lists the pairs that were measured, in order. |
 
 ## What's proved
-These hold for any sweep and any readings. They take an action's word for what it measured.
+These hold of what `run` returns, for any nets and any readings. A pair *spans* a failed pair if it has a pad for each end of it: the end itself, or one that the sweep's passes link to it.
+
+**Verdicts**
 - A net is confirmed open exactly when two different pairs failed and no retest passed. A pair is the same either way round.
 - A net is reported clean exactly when one of its retests passed.
+- Any other net is unresolved. Its reason is `:no_untried_pair` exactly when it has none, and otherwise it has used up its limit with no reading.
+- `reading_of` gives a pass only for `:connected`, and a failure only for `:open`. So a canceled, late or broken measurement is no reading.
+
+**Retests**
 - No retest runs until the sweep has returned.
-- No net is retested more than its limit, and none can be queued twice. A finding lists just the retests that ran.
+- No net is retested more than its limit. A finding lists just the retests that ran.
 - A retest uses two pads of its net, in a pair that the sweep didn't try.
-- A net is unresolved only if it has no untried pair, or has used up its limit with no reading, and the reason says which.
-- A net is refused only for the three reasons above. Running the queue gives one finding for each net in it, in order.
+- If any untried pair spans a failure, every retest does, and no such pair comes before it in NOTES.md's order of preference. If none does, a retest keeps a pad of the failed pair if it can.
+- A net is retested until its first reading or its limit, unless it has no untried pair, or two pairs failed in the sweep and no untried pair spans a failure. Those nets get no retest. So a net is confirmed open without a retest only if nothing spans its failures, or its limit is 0.
+
+**The queue**
+- A net is refused exactly when one of the three reasons above holds, and the refusal names one that does. So none is queued twice.
+- `run` returns one finding for each net that was queued, in order.
+
+**The board**
+- A broken net is never reported clean, provided that all of its failures in the sweep were real opens, that no measurement passed across a break, and that the sweep's pairs link all of its pads or some untried pair spans a failure.
+
+### Where the proofs stop
+- They take a `Suspect`'s word for what the sweep measured, and an action's word for its reading.
+- They say nothing of a call that panics or never returns, except that no retest runs before the sweep has returned.
+- They assume that a sweep only adds nets to its queue, and that neither it nor an action calls `run`.
+- A net that has both a false and a real open can be reported clean (NOTES.md, question 1).
+
+proved.stet has the claims from an importer's side, and `is_sound` in retesting.stet has the rules for a finding.
 
 ## What's only tested
-- Which untried pair is chosen. On generated nets whose sweep linked every pad, a real open is never cleared (these nets have no false open as well), and a single missed probe is cleared if the net has three or more pads.
-- That `run` returns the queue's findings unchanged, and that each retest is one call of its own net's action.
-- `reading_of`, the fake and the demo.
+- That each retest is one call of its own net's action, and that no action is called otherwise.
+- That `run` passes on a sweep's failure.
+- That a single missed probe is cleared, on generated nets of three or more pads whose sweep linked them all.
+- That the compiler refuses an importer who runs, empties or copies the queue (test/misuse.sh).
+- How findings and refusals print, the fake and the demo.
 - Size: test/large_board.stet runs 100,000 nets, and nets of 100,000 pads.
 
 That a pair's pads differ is checked at run time, and `Pair(4, 4)` panics. So are the lookups that group a net's pads, which only a bug in the package could break.
