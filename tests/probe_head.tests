@@ -30,6 +30,25 @@ test "a real open is confirmed on a different pair" {
   expect ProbeHead.measured == [Pair(1, 2), Pair(2, 3), Pair(3, 4), Pair(1, 4)]
 }
 
+test "a false open that the sweep has disproved doesn't get a real one cleared" {
+  ProbeHead.cut([5])
+  ProbeHead.spoil(1)
+  pairs = [Pair(1, 3), Pair(1, 2), Pair(2, 3), Pair(3, 4), Pair(4, 5)]
+  suspect = sweep([1, 2, 3, 4, 5], pairs, 3) else panic("the sweep found no open")
+  expect suspect.failed == [Pair(1, 3), Pair(4, 5)]
+  expect "{retest_one(suspect)}" == "CLK: confirmed_open (2-5 failed)"
+}
+
+test "a pad that failed against every other isn't cleared by a false open elsewhere" {
+  ProbeHead.cut([4])
+  ProbeHead.spoil(1)
+
+  // The sweep measures 1-2 again, and it passes.
+  pairs = [Pair(1, 2), Pair(1, 2), Pair(2, 3), Pair(1, 4), Pair(2, 4), Pair(3, 4)]
+  suspect = sweep([1, 2, 3, 4], pairs, 3) else panic("the sweep found no open")
+  expect "{retest_one(suspect)}" == "CLK: confirmed_open"
+}
+
 test "the retests go round a pad that the head can't reach" {
   ProbeHead.cut([3, 4])
   suspect = sweep_chain()
