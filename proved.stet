@@ -5,6 +5,7 @@ part proofs/chains
 import ./islands { are_linked, can_span, spans, spans_a_failure }
 import ./retest { Finding, Pad, Pair, Queue, Reading, Suspect }
 import ./retesting { is_sound }
+import ./verdicts { failed_on_two_pairs }
 
 // Nothing provides this, so the proofs cover any readings, and not just those of the demo.
 pub port Meter {
@@ -50,26 +51,34 @@ spec fn is_connected(pair: Pair, copper: Copper) -> Bool {
   copper.get(pair.low) == copper.get(pair.high)
 }
 
-// A net isn't reported clean if its failures are real, and no measurement passes across a break.
+// A net isn't reported clean if it has a real failure, the sweep's passes disprove any false ones,
+// and no measurement passes across a break.
 pub proof fn a_broken_net_is_not_cleared(finding: Finding, suspect: Suspect, copper: Copper) {
-  require is_sound(finding, suspect), not suspect.failed.is_empty(), suspect.has_no_stray_pad()
-  require every pair in suspect.failed { not is_connected(pair, copper) }
+  require is_sound(finding, suspect), suspect.has_no_stray_pad()
+  require any pair in suspect.failed { not is_connected(pair, copper) }
+  require every pair in suspect.failed {
+    not is_connected(pair, copper) or are_linked(suspect.passed, pair.low, pair.high)
+  }
+
   require every pair in suspect.passed { is_connected(pair, copper) }
   require every retest in finding.retests {
     if retest.reading == :passed { is_connected(retest.pair, copper) }
   }
 
-  claim if can_span(suspect) or links_every_pad(suspect) { finding.verdict != :clean }
+  claim if can_span(suspect) or links_every_pad(suspect) or failed_on_two_pairs(suspect, []) {
+    finding.verdict != :clean
+  }
 
   linked_pads_share_copper(suspect.passed, copper)
   prove every pair: Pair {
     if spans_a_failure(suspect, pair) { not is_connected(pair, copper) }
   }
 
-  prove every retest in finding.retests {
-    if links_every_pad(suspect) { can_span(suspect) }
-  } by {
-    one_real_failure_can_be_spanned(suspect, copper, retest.pair)
+  if links_every_pad(suspect) and not failed_on_two_pairs(suspect, []) {
+    prove every pair in suspect.failed { pair == suspect.failed[0] }
+    prove every retest in finding.retests { can_span(suspect) } by {
+      one_real_failure_can_be_spanned(suspect, copper, retest.pair)
+    }
   }
 }
 
