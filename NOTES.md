@@ -1,7 +1,7 @@
 # Notes
 
 ## Open questions about the spec
-1. **Should a pass on any pair really clear a net?** A break splits a net in two, and a pair on one side of it still passes. So SPEC.md's "a net that passes any retest is reported clean" can ship a real open. The package keeps that rule, and narrows the risk by the pairs that it chooses (below). The risk remains when the sweep's measurements don't link all of a net's pads, and when one net has both a false and a real open. In that case the retest may span either, and the preference for pads with few failures doesn't favor the real one.
+1. **Should a pass on any pair really clear a net?** A break splits a net in two, and a pair on one side of it still passes. So SPEC.md's "a net that passes any retest is reported clean" can ship a real open. The package keeps that rule, and narrows the risk by the pairs that it chooses (below). The risk remains when the sweep's measurements don't link all of a net's pads, and when one net has both a real open and a false one that the sweep didn't disprove. In that case the retest may span either, and the preference for pads with few failures doesn't favor the real one.
 2. **Do two failures in the sweep confirm an open by themselves?** The package counts them, but retests first if some untried pair spans one of the failures, and a pass there clears the net. If no such pair is left, the net is confirmed open without a retest, since a pass elsewhere would say nothing about the failures. That's safer than clean or unresolved, but it condemns a good net whose dirty pad was in all of the sweep's pairs.
 3. **What is a net that reaches its limit undecided?** SPEC.md calls a net unresolved only for having no untried pair. The package calls this one unresolved too, and gives the reason.
 
@@ -16,7 +16,8 @@
 
 ## Other rules
 - A retest spans a failed pair if it can: one of its pads is, or passed the sweep as connected to, each end of that pair.
-- Among such pads, it prefers those that were in the fewest retests with no reading, and then in the fewest failed pairs. The counts of a pair's two pads are added, and all pairs that span any failure compete.
+- A failure is disproved if the sweep's passes link its two ends. While a net has a failure that isn't, the disproved ones aren't spanned. They still count as failed pairs.
+- Among such pads, it prefers those that were in the fewest retests with no reading, and then in the fewest failed pairs. The counts of a pair's two pads are added, and all the spanning pairs compete.
 - A pad that stays dirty through its retest can't be told from one that's cut off, so its net is confirmed open.
 - If a net has one failed pair and nothing spans it, the retest keeps one pad of that pair if it can, and otherwise takes any untried pair.
 - A pair that gave no reading still counts as untried, and may be chosen again.

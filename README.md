@@ -70,7 +70,7 @@ test "a real open is confirmed" with retest {
 | `measured` | Lists the pairs that were measured, in order. |
 
 ## What's proved
-These hold of what `run` returns, for any nets and any readings. A pair *spans* a failed pair if it has a pad for each end of it: the end itself, or one that the sweep's passes link to it.
+These hold of what `run` returns, for any nets and any readings. A pair *spans* a failed pair if it has a pad for each end of it: the end itself, or one that the sweep's passes link to it. A failure is *disproved* if those passes link its two ends. Spanning a disproved failure counts only on a net whose failures are all disproved.
 
 **Verdicts**
 - A net is confirmed open exactly when two different pairs failed and no retest passed. A pair is the same either way round.
@@ -90,13 +90,16 @@ These hold of what `run` returns, for any nets and any readings. A pair *spans* 
 - `run` returns one finding for each net that was queued, in order.
 
 **The board**
-- A broken net is never reported clean, provided that all of its failures in the sweep were real opens, that no measurement passed across a break, and that the sweep's pairs link all of its pads or some untried pair spans a failure.
+- A net that failed across a real break is never reported clean, provided that:
+  - any false opens on it were disproved,
+  - no measurement passed across a break, and
+  - the sweep's pairs link all of its pads, or two of them failed, or some untried pair spans a failure.
 
 ### Where the proofs stop
 - They take a `Suspect`'s word for what the sweep measured, and an action's word for its reading.
 - They say nothing of a call that panics or never returns, except that no retest runs before the sweep has returned.
 - They assume that a sweep only adds nets to its queue, and that neither it nor an action calls `run`.
-- A net that has both a false and a real open can be reported clean (NOTES.md, question 1).
+- A net that has a real open, and a false one that wasn't disproved, can be reported clean (NOTES.md, question 1).
 
 proved.stet has the claims from an importer's side, and `is_sound` in retesting.stet has the rules for a finding.
 

@@ -21,10 +21,20 @@ pub spec fn spans(pair: Pair, failure: Pair, passed: [Pair]) -> Bool {
     or (are_linked(passed, pair.high, failure.low) and are_linked(passed, pair.low, failure.high))
 }
 
+// The sweep has disproved a failure if its passes link the two ends. A retest of that one would
+// pass whatever else is broken, so it only counts if the net's other failures are disproved too.
+pub spec fn counts(failure: Pair, suspect: Suspect) -> Bool {
+  not are_linked(suspect.passed, failure.low, failure.high)
+    or every other in suspect.failed { are_linked(suspect.passed, other.low, other.high) }
+}
+
+// Whether the pair spans one of the failures that count.
 pub spec fn spans_a_failure(suspect: Suspect, pair: Pair) -> Bool {
   opaque
 
-  any failure in suspect.failed { spans(pair, failure, suspect.passed) }
+  any failure in suspect.failed {
+    counts(failure, suspect) and spans(pair, failure, suspect.passed)
+  }
 }
 
 // Whether any pair that the sweep didn't try spans a failure.
@@ -50,7 +60,7 @@ pub spec fn keeps_order(island: [Pad], pads: [Pad]) -> Bool {
 
 pub data Islands {
   members: Map<Int, List<Pad>>,  // Each island's pads, by its label.
-  gaps: Set<(Int, Int)>,  // The labels at each failure's ends. Many failures may share one gap.
+  gaps: Set<(Int, Int)>,  // The labels at the ends of each failure that counts. Many may share one.
 }
 
 // `pads` has the net's pads, in the order that each island is to list them.
@@ -66,14 +76,16 @@ pub fn Islands.new(suspect: Suspect, pads: [Pad]) -> Islands {
 
   label_of = label_islands(pads, suspect.passed)
   members = group_by_label(pads, label_of)
-  gaps = Set.of(suspect.failed.map(pair => (label_of[pair.low], label_of[pair.high])))
+  gaps = find_gaps(suspect.failed, label_of)
   prove every failure in suspect.failed {
-    gaps.has((label_of[failure.low], label_of[failure.high]))
+    if counts(failure, suspect) { gaps.has((label_of[failure.low], label_of[failure.high])) }
   }
 
   prove every gap in gaps {
     any failure in suspect.failed {
-      gap.0 == label_of[failure.low] and gap.1 == label_of[failure.high]
+      counts(failure, suspect)
+        and gap.0 == label_of[failure.low]
+        and gap.1 == label_of[failure.high]
     }
   }
 
@@ -120,6 +132,22 @@ fn label_islands(pads: [Pad], connected: [Pair]) -> Map<Pad, Int> {
 
   labels = sets.labels(pads.size)
   Map.of(pads, pad => (pad, Int(labels[positions[pad]])))
+}
+
+// Returns the labels at the ends of the failures that lie between two islands, or of them all if
+// none does.
+fn find_gaps(failed: [Pair], label_of: Map<Pad, Int>) -> Set<(Int, Int)> {
+  spec has_between = any pair in failed { label_of[pair.low] != label_of[pair.high] }
+
+  proved require every pair in failed { label_of.has(pair.low) and label_of.has(pair.high) }
+  claim every gap in result {
+    (gap.0 != gap.1 or not has_between)
+      and any pair in failed { gap.0 == label_of[pair.low] and gap.1 == label_of[pair.high] }
+  }
+
+  ends = failed.map(pair => (label_of[pair.low], label_of[pair.high]))
+  between = ends.filter(((from, to)) => from != to)
+  Set.of(if between.is_empty() { ends } else { between })
 }
 
 fn group_by_label(pads: [Pad], label_of: Map<Pad, Int>) -> Map<Int, List<Pad>> {

@@ -36,6 +36,13 @@ test "two failures get a retest only if it spans one of them" {
   expect choose(swept(4, [Pair(1, 2), Pair(1, 3), Pair(1, 4)]), []) is none
 }
 
+test "a failure that the passes disprove is only spanned if they disprove them all" {
+  passed = [Pair(1, 2), Pair(2, 3), Pair(3, 4)].list()
+  expect choose(swept(5, [Pair(1, 3), Pair(4, 5)], passed), []) == Pair(2, 5)
+  expect choose(swept(5, [Pair(1, 3), Pair(4, 5)], passed), [Pair(2, 5)]) == Pair(1, 5)
+  expect choose(swept(5, [Pair(1, 3), Pair(1, 4)], passed), []) == Pair(2, 4)
+}
+
 test "a net whose pairs were all tried has none to choose" {
   expect choose(swept(2, [Pair(2, 1)]), []) is none
   expect choose(swept(3, [Pair(1, 2)], [Pair(3, 1), Pair(3, 2)]), []) is none

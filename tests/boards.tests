@@ -140,10 +140,12 @@ test "each retest takes the least troubled pair that spans a failure" (seed: Int
   passed = List.filled_by(rng.below(9), _ => pairs[rng.below(pairs.size)])
 
   islands = islands_of(pads.size, passed)
+  standing = failed.filter(gap => not islands[gap.low].has(gap.high))
+  gaps = if standing.is_empty() { failed } else { standing }
   spanning = pairs.filter(
     pair => not failed.has(pair)
       and not passed.has(pair)
-      and failed.any(
+      and gaps.any(
         gap => (islands[gap.low].has(pair.low) and islands[gap.high].has(pair.high))
           or (islands[gap.low].has(pair.high) and islands[gap.high].has(pair.low))
       )
