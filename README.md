@@ -80,7 +80,8 @@ These hold of what `run` returns, for any nets and any readings. A pair *spans* 
 
 **Retests**
 - No retest runs until the sweep has returned.
-- No net is retested more than its limit. A finding lists just the retests that ran.
+- No net is retested more than its limit.
+- A finding lists just the retests that ran, each with the pair that the action was given and the reading that it answered.
 - A retest uses two pads of its net, in a pair that the sweep didn't try.
 - If any untried pair spans a failure, every retest does, and no such pair comes before it in NOTES.md's order of preference. If none does, a retest keeps a pad of the failed pair if it can.
 - A net is retested until its first reading or its limit, unless it has no untried pair, or two pairs failed in the sweep and no untried pair spans a failure. Those nets get no retest. So a net is confirmed open without a retest only if nothing spans its failures, or its limit is 0.
@@ -97,6 +98,7 @@ These hold of what `run` returns, for any nets and any readings. A pair *spans* 
 
 ### Where the proofs stop
 - They take a `Suspect`'s word for what the sweep measured, and an action's word for its reading.
+- They can't follow an action through the queue. They show what's done with a net's action once its turn has come, and the step between is only tested (below).
 - They say nothing of a call that panics or never returns, except that no retest runs before the sweep has returned.
 - They assume that a sweep only adds nets to its queue, and that neither it nor an action calls `run`.
 - A net that has a real open, and a false one that wasn't disproved, can be reported clean (NOTES.md, question 1).
@@ -104,7 +106,7 @@ These hold of what `run` returns, for any nets and any readings. A pair *spans* 
 proved.stet has the claims from an importer's side, and `is_sound` in retesting.stet has the rules for a finding.
 
 ## What's only tested
-- That each retest is one call of its own net's action, and that no action is called otherwise.
+- That the queue gives each net its own action, passes pairs and readings on unchanged, and calls no action at any other time.
 - That `run` passes on a sweep's failure.
 - That a single missed probe is cleared, on generated nets of three or more pads whose sweep linked them all.
 - That the compiler refuses an importer who runs, empties or copies the queue (test/misuse.sh).

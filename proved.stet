@@ -33,6 +33,18 @@ fn defer_all(edit queue: Queue, suspects: [Suspect]) {
   }
 }
 
+// A finding lists just what its action was asked to measure, and what the action answered. This is
+// claimed of one net and not of `run`, since a proof can't follow an action through the queue.
+pub fn retest_net(suspect: Suspect) -> Finding {
+  proved require not suspect.failed.is_empty(), suspect.has_no_stray_pad()
+  claim Meter.read.calls.size == result.retests.size
+  claim every at, retest in result.retests {
+    Meter.read.calls[at].args.pair == retest.pair and Meter.read.calls[at].result == retest.reading
+  }
+
+  retesting.settle(suspect, pair => Meter.read(suspect.net, pair))
+}
+
 spec fn are_acceptable(suspects: [Suspect]) -> Bool {
   every at, suspect in suspects {
     not suspect.failed.is_empty()
