@@ -1,8 +1,17 @@
 # Notes
 
 ## Open questions about the spec
-1. **Should a pass on any pair really clear a net?** A break splits a net in two, and a pair on one side of it still passes. So SPEC.md's "a net that passes any retest is reported clean" can ship a real open. The package keeps that rule, and narrows the risk by the pairs that it chooses (below). The risk remains when the sweep's measurements don't link all of a net's pads, and when one net has both a real open and a false one that the sweep didn't disprove. In that case the retest may span either, and the preference for pads with few failures doesn't favor the real one.
-2. **Do two failures in the sweep confirm an open by themselves?** The package counts them, but retests first if some untried pair spans one of the failures, and a pass there clears the net. If no such pair is left, the net is confirmed open without a retest, since a pass elsewhere would say nothing about the failures. That's safer than clean or unresolved, but it condemns a good net whose dirty pad was in all of the sweep's pairs.
+1. **Should a pass on any pair really clear a net?** A break splits a net in two, and a pair on one side of it still passes. So SPEC.md's "a net that passes any retest is reported clean" can ship a real open. The package keeps that rule, and narrows the risk by the pairs that it chooses (below). Two cases remain, in which no one pair can settle the net:
+   - The net has a real open, and a false one that the sweep didn't disprove. The retest may span either, and the preference for pads with few failures often picks the false one. Sweep 1-2, 2-3 and 3-4, miss pad 1 once and cut pad 4 off: 1-3 passes, and the net is clean.
+   - The sweep's pairs don't link all of the net's pads, as when it stops at the first failure. Sweep only 1-2 of three pads, with pad 2 cut off: 1-3 passes, and the net is clean.
+
+   The alternative is to go on retesting after a pass, and call a net clean only when passes link all of its pads. That closes both cases, but takes more retests and changes SPEC.md's rule.
+2. **Do two failures in the sweep confirm an open by themselves?** The package counts them, but retests first if some untried pair spans one of the failures, and a pass there clears the net. If no such pair is left, the net is confirmed open without a retest, since a pass elsewhere would say nothing about the failures. That's safer than clean, but one dirty pad can fail two pairs, so a good net is condemned when:
+   - The pad was in all of the sweep's pairs, as the hub of a star or the middle of three pads is.
+   - The sweep tried every pair that spans a failure, even if its passes disprove them all.
+   - The limit is 0, or no retest gets a reading, because the tester has broken or the program was canceled.
+
+   The alternative is to report these nets as unresolved, along with the broken nets that look the same.
 3. **What is a net that reaches its limit undecided?** SPEC.md calls a net unresolved only for having no untried pair. The package calls this one unresolved too, and gives the reason.
 
 ## Rules that must always hold

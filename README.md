@@ -44,10 +44,14 @@ demo/main.stet is a whole test program, with a sweep and a simulated fixture.
 - `Pair(a, b)` takes two different pad numbers, in either order.
 - `ProbeHead` is the port for your driver. Put its `with` outside the call of `run`. If the driver keeps state, that has to be in a `shared type`.
 
-**List the pairs that passed, too.** A break splits a net in two, and a pair on one side of it still passes. The package uses `passed` to choose a pair that spans the suspected break. If the sweep's pairs don't link all of a net's pads, a retest can miss a real open, and the net is then reported clean. If two pairs failed in the sweep and no untried pair spans either, the net is confirmed open without a retest. NOTES.md has the rules for choosing, and the cases that remain.
+**List the pairs that passed, too.** A break splits a net in two, and a pair on one side of it still passes. The package uses `passed` to choose a pair that spans the suspected break. NOTES.md has the rules for choosing.
+
+**A verdict can still be wrong** (NOTES.md, questions 1 and 2).
+- A broken net can be reported clean if the sweep's pairs don't link all of its pads, so don't stop at its first failure. It can also be if it has a false open as well as the real one.
+- A good net is confirmed open if two pairs failed in the sweep and no retest passed. That includes a net with no untried pair that spans a failure, which gets no retest, and one whose retests got no reading.
 
 ## Testing your program
-A test that says `with retest` gets a fake probe head, on which all pads are connected until you script a fault.
+A test that says `with retest` gets a fake probe head, on which all pads are connected until you script a fault. It's one head on one board, whichever fixture you name.
 
 ```stet
 // board.tests
