@@ -20,11 +20,12 @@ proof fn one_real_failure_can_be_spanned(suspect: Suspect, copper: Copper, untri
       untried.low
     }
 
-    prove third != failure.low and third != failure.high
     a_chain_reaches_a_failure(suspect.passed, suspect.failed, third, failure.low)
     far = if are_linked(suspect.passed, third, failure.low) { failure.high } else { failure.low }
     linked_pads_share_copper(suspect.passed, copper)
     a_pad_is_linked_to_itself(suspect.passed, far)
+
+    // The new pair has a pad for each end of the failure.
     prove spans(Pair(third, far), failure, suspect.passed)
 
     // It lies across a real break, so it didn't pass, and it isn't the one pair that failed.
