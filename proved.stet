@@ -94,6 +94,28 @@ pub proof fn a_broken_net_is_not_cleared(finding: Finding, suspect: Suspect, cop
   }
 }
 
+// A board isn't scrapped on the sweep's word, however wrong that is. If no retest fails between
+// pads that are connected, a net that's confirmed open is really broken.
+pub proof fn a_good_net_is_not_condemned(finding: Finding, suspect: Suspect, copper: Copper) {
+  require is_sound(finding, suspect)
+  require every retest in finding.retests {
+    if retest.reading == :failed { not is_connected(retest.pair, copper) }
+  }
+
+  claim if finding.verdict == :confirmed_open {
+    any a in suspect.pads {
+      any b in suspect.pads { copper.get(a) != copper.get(b) }
+    }
+  }
+}
+
+// A broken tester, a canceled program or a limit of 0 gets a board neither scrapped nor shipped.
+pub proof fn a_net_with_no_reading_is_unresolved(finding: Finding, suspect: Suspect) {
+  require is_sound(finding, suspect)
+  require suspect.limit == 0 or every retest in finding.retests { retest.reading == :no_reading }
+  claim finding.verdict is :unresolved(_)
+}
+
 // A net isn't condemned on the sweep's word while a retest could refute one of its failures.
 pub proof fn a_net_gets_its_retest(finding: Finding, suspect: Suspect) {
   require is_sound(finding, suspect), suspect.limit > 0, can_span(suspect)
