@@ -4,9 +4,12 @@ An open net retest queue for bare-board testers. While it sweeps a board, a test
 | Verdict | When |
 |-|-|
 | `:clean` | A retest passed. |
-| `:confirmed_open` | No retest passed, and two different pad pairs failed, in the sweep or in retests. |
-| `:unresolved(:no_untried_pair)` | Only one pair failed, and the sweep tried all the others. A net of two pads always ends here. |
-| `:unresolved(:limit_reached)` | Only one pair failed, and the net's limit was used up with no reading. |
+| `:confirmed_open` | A retest failed. Failures in the sweep never confirm an open by themselves. |
+| `:unresolved(:no_untried_pair)` | The sweep tried every pair of the net's pads. A net of two pads always ends here. |
+| `:unresolved(:no_spanning_pair)` | Two or more different pairs failed in the sweep, and no untried pair spans a failure. No retest runs, so a higher limit wouldn't help. |
+| `:unresolved(:limit_reached)` | Every retest that the limit allowed gave no reading, or the limit was 0. |
+
+An unresolved net gets the first of those three reasons that holds. It may be good or broken, so someone has to look at the board.
 
 ## Using it
 Add it with `stet add PATH/TO/THIS/FOLDER bench/retest`. It needs no grants.
@@ -46,9 +49,10 @@ demo/main.stet is a whole test program, with a sweep and a simulated fixture.
 
 **List the pairs that passed, too.** A break splits a net in two, and a pair on one side of it still passes. The package uses `passed` to choose a pair that spans the suspected break. NOTES.md has the rules for choosing.
 
-**A verdict can still be wrong** (NOTES.md, questions 1 and 2).
-- A broken net can be reported clean if the sweep's pairs don't link all of its pads, so don't stop at its first failure. It can also be if it has a false open as well as the real one.
-- A good net is confirmed open if two pairs failed in the sweep and no retest passed. That includes a net with no untried pair that spans a failure, which gets no retest, and one whose retests got no reading.
+**A verdict can still be wrong.**
+- A broken net can be reported clean if the sweep's pairs don't link all of its pads, so don't stop at its first failure. Sweep only 1-2 of three pads, with pad 2 cut off: 1-3 passes, and the net is clean.
+- It can also be if it has a false open as well as the real one. Sweep 1-2, 2-3 and 3-4, miss pad 1 once and cut pad 4 off: 1-3 passes, and the net is clean.
+- A good net is confirmed open if its retest fails falsely too, as when a pad stays dirty.
 
 ## Testing your program
 A test that says `with retest` gets a fake probe head, on which all pads are connected until you script a fault. It's one head on one board, whichever fixture you name.
@@ -77,9 +81,9 @@ test "a real open is confirmed" with retest {
 These hold of what `run` returns, for any nets and any readings. A pair *spans* a failed pair if it has a pad for each end of it: the end itself, or one that the sweep's passes link to it. A failure is *disproved* if those passes link its two ends. Spanning a disproved failure counts only on a net whose failures are all disproved.
 
 **Verdicts**
-- A net is confirmed open exactly when two different pairs failed and no retest passed. A pair is the same either way round.
+- A net is confirmed open exactly when one of its retests failed, on a different pair from those that failed in the sweep. A pair is the same either way round.
 - A net is reported clean exactly when one of its retests passed.
-- Any other net is unresolved. Its reason is `:no_untried_pair` exactly when it has none, and otherwise it has used up its limit with no reading.
+- Any other net is unresolved. That includes every net whose limit is 0, or whose retests all gave no reading. Its reason is the first in the table above that's true of it.
 - `reading_of` gives a pass only for `:connected`, and a failure only for `:open`. So a canceled, late or broken measurement is no reading.
 
 **Retests**
@@ -88,13 +92,14 @@ These hold of what `run` returns, for any nets and any readings. A pair *spans* 
 - A finding lists just the retests that ran, each with the pair that the action was given and the reading that it answered.
 - A retest uses two pads of its net, in a pair that the sweep didn't try.
 - If any untried pair spans a failure, every retest does, and no such pair comes before it in NOTES.md's order of preference. If none does, a retest keeps a pad of the failed pair if it can.
-- A net is retested until its first reading or its limit, unless it has no untried pair, or two pairs failed in the sweep and no untried pair spans a failure. Those nets get no retest. So a net is confirmed open without a retest only if nothing spans its failures, or its limit is 0.
+- A net is retested until its first reading or its limit, unless it has no untried pair, or two pairs failed in the sweep and no untried pair spans a failure. Those nets get no retest.
 
 **The queue**
 - A net is refused exactly when one of the three reasons above holds, and the refusal names one that does. So none is queued twice.
 - `run` returns one finding for each net that was queued, in order.
 
 **The board**
+- A good net is never confirmed open, whatever the sweep reported, provided that no retest failed between connected pads.
 - A net that failed across a real break is never reported clean, provided that:
   - any false opens on it were disproved,
   - no measurement passed across a break, and
@@ -105,7 +110,7 @@ These hold of what `run` returns, for any nets and any readings. A pair *spans* 
 - They can't follow an action through the queue. They show what's done with a net's action once its turn has come, and the step between is only tested (below).
 - They say nothing of a call that panics or never returns, except that no retest runs before the sweep has returned.
 - They assume that a sweep only adds nets to its queue, and that neither it nor an action calls `run`.
-- A net that has a real open, and a false one that wasn't disproved, can be reported clean (NOTES.md, question 1).
+- A net that has a real open, and a false one that wasn't disproved, can be reported clean.
 
 proved.stet has the claims from an importer's side, and `is_sound` in retesting.stet has the rules for a finding.
 

@@ -5,32 +5,36 @@
 import ./islands { Islands, can_span, joins, spans_a_failure }
 import ./nets { Pad, Pair, Suspect }
 import ./troubles { Troubles, trouble_of }
-import ./verdicts
+import ./verdicts { Reason }
 
-// Returns a pair that the sweep didn't try, or none if there's none that is worth a retest.
+// Returns a pair that the sweep didn't try, or fails with the reason that none is worth a retest.
 // `unread` has the pairs of the earlier retests, which gave no reading.
-pub fn choose(suspect: Suspect, unread: [Pair]) -> Pair? {
+pub fn choose(suspect: Suspect, unread: [Pair]) -> Pair fails Reason {
   proved require suspect.has_no_stray_pad()  // Each measured pad is looked up among the net's.
-  claim if result is some(pair) { is_well_chosen(pair, suspect, unread) }
-  claim (result is not none) == is_worth_retesting(suspect)
+  claim if succeeds { is_well_chosen(result, suspect, unread) }
+  claim succeeds == is_worth_retesting(suspect)
+  claim if fails reason {
+    reason == if suspect.has_tried_all() { :no_untried_pair } else { :no_spanning_pair }
+  }
 
   tried = Set.of(suspect.failed + suspect.passed)
   troubles = Troubles(suspect, unread)
   pads = troubles.least_first(suspect.pads)
   if spanning_pair(suspect, pads, tried, troubles) is some(pair) { return pair }
 
-  // The sweep has confirmed this open, and a pass that spans none of its failures would clear the
-  // net without refuting any of them.
-  if verdicts.has_different_pairs(suspect.failed) { return none }
+  untried = best_untried(pads, pads, tried, troubles) else fail Reason.no_untried_pair
+
+  // A pass that spans none of the failures would clear the net without refuting any of them.
+  if verdicts.has_different_pairs(suspect.failed) { fail Reason.no_spanning_pair }
 
   ends = pads.filter(pad => suspect.failed.any(pair => pad == pair.low or pad == pair.high))
-  best_untried(ends, pads, tried, troubles) else best_untried(pads, pads, tried, troubles)
+  best_untried(ends, pads, tried, troubles) else untried
 }
 
 // A net that failed on one pair is retested on any pair that's left. One that failed on two is only
 // retested on a pair that spans a failure.
 pub spec fn is_worth_retesting(suspect: Suspect) -> Bool {
-  if verdicts.failed_on_two_pairs(suspect, []) {
+  if verdicts.failed_on_two_pairs(suspect) {
     can_span(suspect)
   } else {
     not suspect.has_tried_all()

@@ -33,7 +33,7 @@ test "as a last resort, any untried pair will do" {
 
 test "two failures get a retest only if it spans one of them" {
   expect choose(swept(4, [Pair(1, 2), Pair(2, 3)], [Pair(3, 4)]), []) == Pair(2, 4)
-  expect choose(swept(4, [Pair(1, 2), Pair(1, 3), Pair(1, 4)]), []) is none
+  expect choose(swept(4, [Pair(1, 2), Pair(1, 3), Pair(1, 4)]), []) fails :no_spanning_pair
 }
 
 test "a failure that the passes disprove is only spanned if they disprove them all" {
@@ -44,12 +44,13 @@ test "a failure that the passes disprove is only spanned if they disprove them a
 }
 
 test "a net whose pairs were all tried has none to choose" {
-  expect choose(swept(2, [Pair(2, 1)]), []) is none
-  expect choose(swept(3, [Pair(1, 2)], [Pair(3, 1), Pair(3, 2)]), []) is none
+  expect choose(swept(2, [Pair(2, 1)]), []) fails :no_untried_pair
+  expect choose(swept(3, [Pair(1, 2)], [Pair(3, 1), Pair(3, 2)]), []) fails :no_untried_pair
+  expect choose(swept(3, [Pair(1, 2), Pair(2, 3)], [Pair(1, 3)]), []) fails :no_untried_pair
 }
 
 test "a pad that's listed twice isn't paired with itself" {
-  expect choose(Suspect { ..swept(2, [Pair(1, 2)]), pads: [1, 2, 2, 1] }, []) is none
+  expect choose(Suspect { ..swept(2, [Pair(1, 2)]), pads: [1, 2, 2, 1] }, []) fails :no_untried_pair
 }
 
 test "an unread pad is avoided even if that means spanning another failure" {

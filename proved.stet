@@ -77,7 +77,7 @@ pub proof fn a_broken_net_is_not_cleared(finding: Finding, suspect: Suspect, cop
     if retest.reading == :passed { is_connected(retest.pair, copper) }
   }
 
-  claim if can_span(suspect) or links_every_pad(suspect) or failed_on_two_pairs(suspect, []) {
+  claim if can_span(suspect) or links_every_pad(suspect) or failed_on_two_pairs(suspect) {
     finding.verdict != :clean
   }
 
@@ -86,7 +86,7 @@ pub proof fn a_broken_net_is_not_cleared(finding: Finding, suspect: Suspect, cop
     if spans_a_failure(suspect, pair) { not is_connected(pair, copper) }
   }
 
-  if links_every_pad(suspect) and not failed_on_two_pairs(suspect, []) {
+  if links_every_pad(suspect) and not failed_on_two_pairs(suspect) {
     prove every pair in suspect.failed { pair == suspect.failed[0] }
     prove every retest in finding.retests { can_span(suspect) } by {
       one_real_failure_can_be_spanned(suspect, copper, retest.pair)
@@ -116,13 +116,14 @@ pub proof fn a_net_with_no_reading_is_unresolved(finding: Finding, suspect: Susp
   claim finding.verdict is :unresolved(_)
 }
 
-// A net isn't condemned on the sweep's word while a retest could refute one of its failures.
-pub proof fn a_net_gets_its_retest(finding: Finding, suspect: Suspect) {
-  require is_sound(finding, suspect), suspect.limit > 0, can_span(suspect)
+// A net is confirmed open exactly when a retest failed, and that's never the sweep's word repeated.
+pub proof fn an_open_is_a_failed_retest(finding: Finding, suspect: Suspect) {
+  require is_sound(finding, suspect)
+  claim (finding.verdict == :confirmed_open)
+    == any retest in finding.retests { retest.reading == :failed }
   claim if finding.verdict == :confirmed_open {
-    (any retest in finding.retests { retest.reading == :failed })
-      or (finding.retests.size == suspect.limit
-        and every retest in finding.retests { retest.reading == :no_reading })
+    not suspect.failed.is_empty()
+      and every retest in finding.retests { not suspect.failed.has(retest.pair) }
   }
 }
 

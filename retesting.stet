@@ -1,7 +1,8 @@
 // Retests one net, until it gets a reading or reaches its limit.
+import ./islands { can_span }
 import ./nets { Pair, Suspect }
 import ./pairing
-import ./verdicts { Reading, Retest, Verdict }
+import ./verdicts { Reading, Reason, Retest, Verdict }
 
 // What became of a net, with its retests in the order that they ran.
 pub data Finding { net: Text, verdict: Verdict, retests: List<Retest> }
@@ -20,14 +21,14 @@ pub fn settle(suspect: Suspect, action: fn(Pair) -> Reading) -> Finding {
   // The finding lists just the retests that ran.
   claim run_action.calls.map(call => call.result) == result.retests.map(retest => some(retest))
 
-  var retests = List<Retest>(), reason = verdicts.Reason.limit_reached
+  var retests = List<Retest>(), reason = Reason.limit_reached
   loop {
     decreases suspect.limit - retests.size
     invariant are_well_chosen(retests, suspect)
     invariant every done in retests { done.reading == :no_reading }
 
-    pair = pairing.choose(suspect, retests.map(retest => retest.pair)) else {
-      reason = :no_untried_pair
+    pair = pairing.choose(suspect, retests.map(retest => retest.pair)) catch no_pair {
+      reason = no_pair
       break
     }
 
@@ -75,12 +76,19 @@ spec fn ran_when_due(retests: [Retest], suspect: Suspect) -> Bool {
 spec fn is_supported(verdict: Verdict, retests: [Retest], suspect: Suspect) -> Bool {
   (verdict == :clean) == verdicts.has_pass(retests) and match verdict {
     :clean => true
-    :confirmed_open => verdicts.failed_on_two_pairs(suspect, retests)
-    :unresolved(reason) => not verdicts.failed_on_two_pairs(suspect, retests) and match reason {
-      :no_untried_pair => suspect.has_tried_all()
-      :limit_reached => not suspect.has_tried_all()
-        and retests.size == suspect.limit
-        and retests.all(retest => retest.reading == :no_reading)
-    }
+    :confirmed_open => verdicts.has_new_failure(suspect, retests)
+    :unresolved(reason) => retests.all(retest => retest.reading == :no_reading)
+      and is_first_reason(reason, retests, suspect)
+  }
+}
+
+// Whether this is the first of the reasons that's true of the net.
+spec fn is_first_reason(reason: Reason, retests: [Retest], suspect: Suspect) -> Bool {
+  if suspect.has_tried_all() {
+    reason == :no_untried_pair
+  } else if verdicts.failed_on_two_pairs(suspect) and not can_span(suspect) {
+    reason == :no_spanning_pair
+  } else {
+    reason == :limit_reached and retests.size == suspect.limit
   }
 }

@@ -46,16 +46,18 @@ test "a net of two pads is unresolved, whatever its limit" {
   expect settle(suspect, must_not_run).verdict == :unresolved(:no_untried_pair)
 }
 
-test "two failures in the sweep stand unless a retest passes" {
+test "two failures in the sweep are settled only by a retest's reading" {
   suspect = Suspect { ..chain(2), failed: [Pair(1, 2), Pair(2, 3)], passed: [Pair(3, 4)] }
   expect settle(suspect, _ => :passed).verdict == :clean
-  expect settle(suspect, _ => :no_reading).verdict == :confirmed_open
-  expect settle(Suspect { ..suspect, limit: 0 }, must_not_run).verdict == :confirmed_open
+  expect settle(suspect, _ => :failed).verdict == :confirmed_open
+  expect settle(suspect, _ => :no_reading).verdict == :unresolved(:limit_reached)
+  expect settle(Suspect { ..suspect, limit: 0 }, must_not_run).verdict
+    == :unresolved(:limit_reached)
 }
 
 test "a pad that failed against every other isn't cleared by a pair that leaves it out" {
   suspect = Suspect { ..chain(3), failed: [Pair(1, 2), Pair(1, 3), Pair(1, 4)], passed: [] }
-  expect settle(suspect, must_not_run).verdict == :confirmed_open
+  expect settle(suspect, must_not_run).verdict == :unresolved(:no_spanning_pair)
 }
 
 test "a net is retested however many of its pairs failed, if a pair spans one" {

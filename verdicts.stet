@@ -7,20 +7,22 @@ pub type Reading = passed | failed | no_reading
 pub data Retest { pair: Pair, reading: Reading }
 
 pub type Verdict = clean | confirmed_open | unresolved(Reason)
-pub type Reason = no_untried_pair | limit_reached
+pub type Reason = no_untried_pair | limit_reached | no_spanning_pair
 
-// Returns the verdict that the measurements support, or none if they don't settle it.
+// Returns the verdict that the retests support, or none if they don't settle it. Failures in the
+// sweep never do, however many there are, since one dirty pad can cause them all.
 pub fn judge(suspect: Suspect, retests: [Retest]) -> Verdict? {
   claim (result == :clean) == has_pass(retests)
-  claim (result == :confirmed_open)
-    == (failed_on_two_pairs(suspect, retests) and not has_pass(retests))
+  claim (result == :confirmed_open) == (has_new_failure(suspect, retests) and not has_pass(retests))
   claim result is not some(:unresolved(_))
 
   if retests.any(retest => retest.reading == :passed) { return :clean }
 
-  failures =
-    suspect.failed + retests.filter(retest => retest.reading == :failed).map(retest => retest.pair)
-  if has_different_pairs(failures) { :confirmed_open } else { none }
+  is_confirmed = retests.any(
+    retest => retest.reading == :failed and suspect.failed.any(pair => pair != retest.pair)
+  )
+
+  if is_confirmed { :confirmed_open } else { none }
 }
 
 pub fn has_different_pairs(pairs: [Pair]) -> Bool {
@@ -35,15 +37,16 @@ pub spec fn has_pass(retests: [Retest]) -> Bool {
   any retest in retests { retest.reading == :passed }
 }
 
-pub spec fn failed_on_two_pairs(suspect: Suspect, retests: [Retest]) -> Bool {
-  any a: Pair {
-    any b: Pair {
-      a != b and has_failed(a, suspect, retests) and has_failed(b, suspect, retests)
-    }
+// Whether a retest failed, on a different pair from one that failed in the sweep.
+pub spec fn has_new_failure(suspect: Suspect, retests: [Retest]) -> Bool {
+  any retest in retests {
+    retest.reading == :failed and any pair in suspect.failed { pair != retest.pair }
   }
 }
 
-spec fn has_failed(pair: Pair, suspect: Suspect, retests: [Retest]) -> Bool {
-  suspect.failed.has(pair)
-    or any retest in retests { retest.pair == pair and retest.reading == :failed }
+// Whether two different pairs failed in the sweep.
+pub spec fn failed_on_two_pairs(suspect: Suspect) -> Bool {
+  any a in suspect.failed {
+    any b in suspect.failed { a != b }
+  }
 }

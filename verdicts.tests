@@ -4,11 +4,14 @@ fn failing(take failed: List<Pair>) -> Suspect {
 
 fn retest(a: Int, b: Int, reading: Reading) -> Retest { Retest { pair: Pair(a, b), reading } }
 
-test "one failure settles nothing" { expect judge(failing([Pair(1, 2)]), []) is none }
+test "failures in the sweep settle nothing" {
+  expect judge(failing([Pair(1, 2)]), []) is none
+  expect judge(failing([Pair(1, 2), Pair(2, 3)]), []) is none
+}
 
-test "a failure on a different pair confirms the open" {
+test "a retest that fails on a different pair confirms the open" {
   expect judge(failing([Pair(1, 2)]), [retest(1, 3, :failed)]) == :confirmed_open
-  expect judge(failing([Pair(1, 2), Pair(2, 3)]), []) == :confirmed_open
+  expect judge(failing([Pair(1, 2), Pair(2, 3)]), [retest(1, 3, :failed)]) == :confirmed_open
 }
 
 test "the same pair doesn't confirm it, whichever way round" {

@@ -47,7 +47,8 @@ fn main() -> u8 {
     and findings[0].verdict == :unresolved(:limit_reached)
     and findings[0].retests.size == 3
     and findings[0].retests.all(retest => retest.pair.low < 500 <= retest.pair.high)
-    and findings[1..5].all(finding => finding.verdict == :confirmed_open)
+    and findings[1..4].all(finding => finding.verdict == :unresolved(:no_spanning_pair))
+    and findings[4].verdict == :confirmed_open
     and findings[4].retests.size == 1
     and findings[5..].all(finding => finding.verdict == :clean)
 

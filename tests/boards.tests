@@ -16,7 +16,7 @@ fn tree(parents: [u8]) -> List<Pair> {
 fn numbered(count: Size) -> List<Pad> { List.filled_by(count, i => i) }
 
 // The harm that matters most is a broken board that's shipped.
-test "a real open is confirmed if the sweep linked every pad" (
+test "a real open is confirmed if the sweep linked every pad, and any pair passed" (
   parents: List<u8>,
   cuts: List<List<u8>>,
 ) {
@@ -24,8 +24,14 @@ test "a real open is confirmed if the sweep linked every pad" (
   for cut in cuts { ProbeHead.cut(cut.map(pad => Int(pad) % pads.size)) }
   suspect = sweep(pads, tree(parents), 1) else return
 
-  expect retest_one(suspect).verdict
-    == if pads.size == 2 { :unresolved(:no_untried_pair) } else { :confirmed_open }
+  verdict = retest_one(suspect).verdict
+  if pads.size == 2 {
+    expect verdict == :unresolved(:no_untried_pair)
+  } else if suspect.passed.is_empty() {
+    expect verdict == :unresolved(:no_spanning_pair)
+  } else {
+    expect verdict == :confirmed_open
+  }
 }
 
 test "pads out of reach never get a real open cleared" (
@@ -63,7 +69,7 @@ test "the spec's rules hold for any sweep and any readings" (
   limit: SmallLimit,
 ) {
   rows = swept.first_items(8).filter(row => row.a != row.b)
-  var failures = Set.of(rows.filter(row => not row.has_passed).map(row => code(row.a, row.b)))
+  failures = Set.of(rows.filter(row => not row.has_passed).map(row => code(row.a, row.b)))
   if failures.is_empty() { return }
 
   for reading in readings {
@@ -75,13 +81,9 @@ test "the spec's rules hold for any sweep and any readings" (
   }
 
   pads = spare_pads.map(pad => Int(pad)) + rows.flat_map(row => [Int(row.a), row.b].list())
-  finding = retest_one(Suspect {
-    net: "CLK",
-    pads,
-    failed: rows.filter(row => not row.has_passed).map(row => Pair(row.a, row.b)),
-    passed: rows.filter(row => row.has_passed).map(row => Pair(row.a, row.b)),
-    limit,
-  })
+  failed = rows.filter(row => not row.has_passed).map(row => Pair(row.a, row.b))
+  passed = rows.filter(row => row.has_passed).map(row => Pair(row.a, row.b))
+  finding = retest_one(Suspect { net: "CLK", pads, failed, passed, limit })
 
   tried = Set.of(rows.map(row => code(row.a, row.b)))
   probed = ProbeHead.move.calls.map(call => call.args.pair)
@@ -89,18 +91,19 @@ test "the spec's rules hold for any sweep and any readings" (
   for at, pair in probed {
     expect pads.has(pair.low) and pads.has(pair.high) and not tried.has(code(pair.low, pair.high))
     expect finding.retests[at].reading == readings[at]
-    if readings[at] == :failed { _ = failures.add(code(pair.low, pair.high)) }
   }
 
   has_untried = pads.any(a => pads.any(b => a != b and not tried.has(code(a, b))))
   if readings[..probed.size].has(:passed) {
     expect finding.verdict == :clean
-  } else if failures.size >= 2 {
+  } else if readings[..probed.size].has(:failed) {
     expect finding.verdict == :confirmed_open
-  } else if has_untried {
-    expect finding.verdict == :unresolved(:limit_reached) and probed.size == limit
-  } else {
+  } else if not has_untried {
     expect finding.verdict == :unresolved(:no_untried_pair)
+  } else if failures.size >= 2 and spanning_pairs(5, failed, passed).is_empty() {
+    expect finding.verdict == :unresolved(:no_spanning_pair) and probed.is_empty()
+  } else {
+    expect finding.verdict == :unresolved(:limit_reached) and probed.size == limit
   }
 }
 
@@ -120,6 +123,25 @@ fn islands_of(pad_count: Size, passed: [Pair]) -> List<Set<Pad>> {
   })
 }
 
+fn all_pairs(pad_count: Size) -> List<Pair> {
+  numbered(pad_count).flat_map(high => List.filled_by(high, low => Pair(low, high)))
+}
+
+// The untried pairs that span a failure. A disproved one doesn't count while another stands.
+fn spanning_pairs(pad_count: Size, failed: [Pair], passed: [Pair]) -> List<Pair> {
+  islands = islands_of(pad_count, passed)
+  standing = failed.filter(gap => not islands[gap.low].has(gap.high))
+  gaps = if standing.is_empty() { failed } else { standing }
+  all_pairs(pad_count).filter(
+    pair => not failed.has(pair)
+      and not passed.has(pair)
+      and gaps.any(
+        gap => (islands[gap.low].has(pair.low) and islands[gap.high].has(pair.high))
+          or (islands[gap.low].has(pair.high) and islands[gap.high].has(pair.low))
+      )
+  )
+}
+
 fn trouble_of(pair: Pair, unread: [Pair], failed: Set<Pair>) -> (Int, Int) {
   (
     unread.sum(other => shared_pads(pair, other)),
@@ -135,21 +157,11 @@ fn shared_pads(a: Pair, b: Pair) -> Int {
 test "each retest takes the least troubled pair that spans a failure" (seed: Int) {
   var rng = random.new(seed)
   pads = numbered(8)
-  pairs = pads.flat_map(high => List.filled_by(high, low => Pair(low, high)))
+  pairs = all_pairs(pads.size)
   failed = List.filled_by(1 + rng.below(5), _ => pairs[rng.below(pairs.size)])
   passed = List.filled_by(rng.below(9), _ => pairs[rng.below(pairs.size)])
 
-  islands = islands_of(pads.size, passed)
-  standing = failed.filter(gap => not islands[gap.low].has(gap.high))
-  gaps = if standing.is_empty() { failed } else { standing }
-  spanning = pairs.filter(
-    pair => not failed.has(pair)
-      and not passed.has(pair)
-      and gaps.any(
-        gap => (islands[gap.low].has(pair.low) and islands[gap.high].has(pair.high))
-          or (islands[gap.low].has(pair.high) and islands[gap.high].has(pair.low))
-      )
-  )
+  spanning = spanning_pairs(pads.size, failed, passed)
   if spanning.is_empty() { return }
 
   for pad in pads { ProbeHead.block(pad) }

@@ -46,7 +46,7 @@ test "a pad that failed against every other isn't cleared by a false open elsewh
   // The sweep measures 1-2 again, and it passes.
   pairs = [Pair(1, 2), Pair(1, 2), Pair(2, 3), Pair(1, 4), Pair(2, 4), Pair(3, 4)]
   suspect = sweep([1, 2, 3, 4], pairs, 3) else panic("the sweep found no open")
-  expect "{retest_one(suspect)}" == "CLK: confirmed_open"
+  expect "{retest_one(suspect)}" == "CLK: unresolved(no_spanning_pair)"
 }
 
 test "the retests go round a pad that the head can't reach" {
