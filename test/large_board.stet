@@ -4,6 +4,7 @@ import retest { Pair, Suspect }
 
 const net_count = 100_000
 const plane_pads = 100_000
+const mesh_pads = 1_000
 
 // A ground plane that was swept as a chain, or as a star from pad 0.
 fn plane(name: Str, is_star: Bool, has_failed: fn(Int) -> Bool) -> Suspect {
@@ -23,6 +24,14 @@ fn with_repeated_pads(suspect: Suspect) -> Suspect {
   Suspect { ..suspect, pads: pairs.flat_map(pair => [pair.low, pair.high].list()) }
 }
 
+// A net that was swept on every pair, and whose pad 0 failed against all the others.
+fn mesh() -> Suspect {
+  pads = List.filled_by(mesh_pads, i => i)
+  pairs = pads.flat_map(high => List.filled_by(high, low => Pair(low, high)))
+  failed = pairs.filter(pair => pair.low == 0)
+  Suspect { net: "mesh", pads, failed, passed: pairs.filter(pair => pair.low != 0), limit: 3 }
+}
+
 fn signal(number: Int) -> Suspect {
   Suspect {
     net: "N{number}",
@@ -40,17 +49,19 @@ fn main() -> u8 {
     queue.defer(plane("hub cut off", true, _ => true), _ => :failed)
     queue.defer(with_repeated_pads(plane("hub repeated", true, _ => true)), _ => :failed)
     queue.defer(plane("many gaps", true, pad => pad % 2 == 0), _ => :failed)
+    queue.defer(mesh(), _ => :failed)
     for number in 0..net_count { queue.defer(signal(number), _ => :passed) }
   })
 
-  is_right = findings.size == net_count + 5
+  is_right = findings.size == net_count + 6
     and findings[0].verdict == :unresolved(:limit_reached)
     and findings[0].retests.size == 3
     and findings[0].retests.all(retest => retest.pair.low < 500 <= retest.pair.high)
     and findings[1..4].all(finding => finding.verdict == :unresolved(:no_spanning_pair))
     and findings[4].verdict == :confirmed_open
     and findings[4].retests.size == 1
-    and findings[5..].all(finding => finding.verdict == :clean)
+    and findings[5].verdict == :unresolved(:no_untried_pair)
+    and findings[6..].all(finding => finding.verdict == :clean)
 
   if is_right { 0 } else { 1 }
 }

@@ -1,5 +1,6 @@
 // A confirmed open scraps the board, so the sweep's word alone mustn't be enough for one.
 import retest { Pair, ProbeHead, Suspect }
+import tasks
 import ./bench { retest_one }
 
 with retest
@@ -23,6 +24,19 @@ test "two misses and a broken tester leave a net unresolved" {
   expect finding.retests.map(retest => retest.reading) == [:no_reading, :no_reading]
 }
 
+test "two misses and a canceled program leave a net unresolved" {
+  suspect = four_pads([Pair(1, 2), Pair(3, 4)], [Pair(2, 3)], 3)
+  finding = tasks.cancel_when(
+    () => {
+      _ = tasks.sleep(1s)
+      retest_one(suspect)
+    },
+    () => {},
+  )
+
+  expect finding.verdict == :unresolved(:limit_reached)
+}
+
 test "two misses and a limit of 0 leave a net unresolved" {
   suspect = four_pads([Pair(1, 2), Pair(3, 4)], [Pair(2, 3)], 0)
   expect "{retest_one(suspect)}" == "CLK: unresolved(limit_reached)"
@@ -38,4 +52,31 @@ test "a sweep from one dirty pad leaves a net unresolved, whatever its limit" {
   suspect = four_pads([Pair(1, 2), Pair(1, 3), Pair(1, 4)], [], each(0, 3))
   expect "{retest_one(suspect)}" == "CLK: unresolved(no_spanning_pair)"
   expect ProbeHead.move never called
+}
+
+test "a dirty pad in the middle of three leaves a net unresolved, though a pair is untried" {
+  failed = [Pair(1, 2), Pair(2, 3)].list()
+  suspect = Suspect { net: "CLK", pads: [1, 2, 3], failed, passed: [], limit: 3 }
+  expect "{retest_one(suspect)}" == "CLK: unresolved(no_spanning_pair)"
+  expect ProbeHead.move never called
+}
+
+test "untried pairs that span only a disproved failure leave a net unresolved" {
+  suspect = Suspect {
+    net: "CLK",
+    pads: [1, 2, 3, 4, 5],
+    failed: [Pair(1, 2), Pair(1, 3), Pair(1, 4), Pair(1, 5), Pair(2, 4)],
+    passed: [Pair(2, 3), Pair(3, 4), Pair(4, 5)],
+    limit: 3,
+  }
+
+  expect "{retest_one(suspect)}" == "CLK: unresolved(no_spanning_pair)"
+  expect ProbeHead.move never called
+}
+
+test "a net's only failure is retested though nothing spans it, if its limit allows" {
+  failed = each([Pair(1, 2)].list(), [Pair(1, 2), Pair(2, 1)].list())
+  suspect = Suspect { net: "CLK", pads: [1, 2, 3], failed, passed: [], limit: 3 }
+  expect "{retest_one(suspect)}" == "CLK: clean (1-3 passed)"
+  expect "{retest_one(Suspect { ..suspect, limit: 0 })}" == "CLK: unresolved(limit_reached)"
 }

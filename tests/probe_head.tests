@@ -30,6 +30,30 @@ test "a real open is confirmed on a different pair" {
   expect ProbeHead.measured == [Pair(1, 2), Pair(2, 3), Pair(3, 4), Pair(1, 4)]
 }
 
+test "a real open that failed twice in the sweep is confirmed by one retest" {
+  ProbeHead.cut([3, 4])
+  pairs = [Pair(1, 2), Pair(1, 3), Pair(1, 4)]
+  suspect = sweep([1, 2, 3, 4], pairs, 3) else panic("the sweep found no open")
+  expect suspect.failed == [Pair(1, 3), Pair(1, 4)]
+  expect "{retest_one(suspect)}" == "CLK: confirmed_open (2-3 failed)"
+}
+
+test "a real open that failed three times in the sweep still waits for a retest's reading" {
+  ProbeHead.cut([3, 4, 5])
+  ProbeHead.block(5)
+  suspect = Suspect {
+    net: "CLK",
+    pads: [1, 2, 3, 4, 5],
+    failed: [Pair(1, 2), Pair(2, 3), Pair(4, 5)],
+    passed: [Pair(3, 4)],
+    limit: 3,
+  }
+
+  expect "{retest_one(suspect)}" == "CLK: confirmed_open (3-5 no_reading) (2-4 failed)"
+  expect "{retest_one(Suspect { ..suspect, limit: 1 })}"
+    == "CLK: unresolved(limit_reached) (3-5 no_reading)"
+}
+
 test "a false open that the sweep has disproved doesn't get a real one cleared" {
   ProbeHead.cut([5])
   ProbeHead.spoil(1)
