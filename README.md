@@ -84,6 +84,7 @@ These hold of what `run` returns, for any nets and any readings. A pair *spans* 
 - A net is confirmed open exactly when one of its retests failed, on a different pair from those that failed in the sweep. A pair is the same either way round.
 - A net is reported clean exactly when one of its retests passed.
 - Any other net is unresolved. That includes every net whose limit is 0, or whose retests all gave no reading. Its reason is the first in the table above that's true of it.
+- A net with no untried pair, or no spanning pair, gets that verdict and no retest whatever its limit.
 - `reading_of` gives a pass only for `:connected`, and a failure only for `:open`. So a canceled, late or broken measurement is no reading.
 
 **Retests**

@@ -127,6 +127,19 @@ pub proof fn an_open_is_a_failed_retest(finding: Finding, suspect: Suspect) {
   }
 }
 
+// An operator who's told that there's no pair to try would gain nothing from another limit.
+pub proof fn no_limit_makes_up_for_a_pair(
+  first: Finding,
+  second: Finding,
+  suspect: Suspect,
+  limit: Size,
+) {
+  require is_sound(first, suspect), is_sound(second, Suspect { ..suspect, limit })
+  claim if first.verdict is :unresolved(:no_untried_pair) | :unresolved(:no_spanning_pair) {
+    second.verdict == first.verdict and second.retests.is_empty()
+  }
+}
+
 // Whether the sweep's measurements, passed or failed, join all of the net's pads.
 pub spec fn links_every_pad(suspect: Suspect) -> Bool {
   every a in suspect.pads {
