@@ -87,7 +87,6 @@ pub proof fn a_broken_net_is_not_cleared(finding: Finding, suspect: Suspect, cop
   }
 
   if links_every_pad(suspect) and not failed_on_two_pairs(suspect) {
-    prove every pair in suspect.failed { pair == suspect.failed[0] }
     prove every retest in finding.retests { can_span(suspect) } by {
       one_real_failure_can_be_spanned(suspect, copper, retest.pair)
     }
