@@ -9,7 +9,7 @@ An open net retest queue for bare-board testers. While it sweeps a board, a test
 | `:unresolved(:no_spanning_pair)` | Two or more different pairs failed in the sweep, and no untried pair spans a failure. No retest runs, so a higher limit wouldn't help. |
 | `:unresolved(:limit_reached)` | Every retest that the limit allowed gave no reading, or the limit was 0. |
 
-An unresolved net gets the first of those three reasons that holds. It may be good or broken, so someone has to look at the board.
+An unresolved net gets the first of those three reasons that holds. It may be good or broken, so someone has to look at the board. [What's proved](#whats-proved) says when a pair spans a failure.
 
 ## Using it
 Add it with `stet add PATH/TO/THIS/FOLDER bench/retest`. It needs no grants.
@@ -96,7 +96,7 @@ These hold of what `run` returns, for any nets and any readings. A pair *spans* 
 - A net is retested until its first reading or its limit, unless it has no untried pair, or two pairs failed in the sweep and no untried pair spans a failure. Those nets get no retest.
 
 **The queue**
-- A net is refused exactly when one of the three reasons above holds, and the refusal names one that does. So none is queued twice.
+- A net is refused exactly when one of the three problems listed for `queue.defer` holds, and the refusal names one that does. So none is queued twice.
 - `run` returns one finding for each net that was queued, in order.
 
 **The board**
