@@ -4,23 +4,48 @@
 None.
 
 ## Rules that must always hold
-1. A net is confirmed open exactly when one of its retests failed, on a different pair from one that failed in the sweep. Failures in the sweep never confirm an open by themselves, however many there are. Pads 1 and 2 are the same pair as pads 2 and 1.
-2. A net that passes a retest is reported clean, and its retests end there. No other net is clean. This holds even though it can clear a broken net, which README.md warns of.
-3. No retest runs before the sweep has ended.
-4. No net is retested more often than its limit.
-5. A retest uses two pads of its own net, in a pair that the sweep didn't try.
-6. Every queued net is reported, once.
-7. A net with no retest that passed or failed is unresolved, for the first of these reasons that's true of it:
+A net is queued as *ordinary* or as *traced*. SPEC.md describes only ordinary nets.
+
+### Every net
+1. No retest runs before the sweep has ended.
+2. No net is retested more often than its limit. Every retest counts, whatever its reading.
+3. A retest uses two pads of its own net, in a pair that the sweep didn't try. Pads 1 and 2 are the same pair as pads 2 and 1.
+4. Every queued net is reported, once. Both kinds share one queue, its order and its refusals.
+5. A fault in the tester, or a canceled measurement, is neither a pass nor a failure. So a broken tester, a canceled program or a limit of 0 never gets a net confirmed open without a reading from a retest. Nor does it get one cleared, unless the net is traced and the sweep's own passes link all of its pads.
+
+### An ordinary net
+6. It's confirmed open exactly when one of its retests failed, on a different pair from one that failed in the sweep. Failures in the sweep never confirm an open by themselves, however many there are.
+7. If it passes a retest it's reported clean, and its retests end there. No other ordinary net is clean. This holds even though it can clear a broken net, which README.md warns of.
+8. If no retest passed or failed, it's unresolved, for the first of these reasons that's true of it:
    1. No untried pair: the sweep tried every pair of its pads.
    2. No spanning pair: two or more different pairs failed in the sweep, and no untried pair spans a failure.
    3. Limit reached: every retest that the limit allowed gave no reading, or the limit was 0.
-8. A fault in the tester, or a canceled measurement, is neither a pass nor a failure. So a broken tester, a canceled program or a limit of 0 never gets a net confirmed open or cleared without a reading from a retest.
+
+### A traced net
+A *group* is a set of pads that passes link, directly or through other pads, in the sweep or in retests. A pad with no pass is a group by itself. Two groups are *shown apart* when two different pairs between them have failed, at least one in a retest. Failures still count after their groups grow.
+
+9. It's clean exactly when passes link all of its pads. So if nothing passes across a break, a broken net is never clean, whatever false opens it had and whichever pairs were swept.
+10. It's confirmed open exactly when two of its reported groups are shown apart, even if the trace isn't finished.
+11. Each of its pads is in exactly one reported group, and two pads share a group exactly when passes link them.
+12. A pair is *worth measuring* if it joins two groups that aren't shown apart, and hasn't failed, in the sweep or in a retest. Retests go on, through passes and failures, until the limit, or until no such pair is left and the trace is *finished*.
+13. If it's neither clean nor confirmed open, it's unresolved, for the first of these reasons that's true of it:
+    1. No untried pair: the sweep tried every pair of its pads.
+    2. No spanning pair: the trace is finished.
+    3. Limit reached.
 
 ## Other rules
+### Every net
+- A pad that stays dirty through its retests can't be told from one that's cut off, so its net can be confirmed open.
+- A pair that gave no reading still counts as untried, and may be chosen again.
+- A pad that's listed twice is one pad, and a pair that's listed twice is one measurement. A pair that both passed and failed in the sweep counts as failed, and also as connecting its pads.
+
+### An ordinary net
 - A retest spans a failed pair if it can: one of its pads is, or passed the sweep as connected to, each end of that pair.
 - A failure is disproved if the sweep's passes link its two ends. While a net has a failure that isn't, the disproved ones aren't spanned. They still count as failed pairs.
 - Among such pads, it prefers those that were in the fewest retests with no reading, and then in the fewest failed pairs. The counts of a pair's two pads are added, and all the spanning pairs compete.
-- A pad that stays dirty through its retest can't be told from one that's cut off, so its net is confirmed open.
 - If a net has one failed pair and nothing spans it, the retest keeps one pad of that pair if it can, and otherwise takes any untried pair.
-- A pair that gave no reading still counts as untried, and may be chosen again.
-- A pad that's listed twice is one pad, and a pair that's listed twice is one measurement. A pair that both passed and failed in the sweep counts as failed, and also as connecting its pads.
+
+### A traced net
+- Of the pairs worth measuring, a retest takes one whose pads were in the fewest retests with no reading. Among equals, it prefers one between two groups that already have a failed pair between them, and then one whose pads were in the fewest failed pairs, retests included. The counts of a pair's two pads are added. Other ties go the same way on every run.
+- A failed pair inside a group still counts against its two pads.
+- A trace whose last allowed retest leaves no pair worth measuring is finished.
