@@ -18,7 +18,7 @@ pub fn choose(suspect: Suspect, unread: [Pair]) -> Pair fails Reason {
   }
 
   tried = Set.of(suspect.failed + suspect.passed)
-  troubles = Troubles(suspect, unread)
+  troubles = Troubles(suspect.failed, unread)
   pads = troubles.least_first(suspect.pads)
   if spanning_pair(suspect, pads, tried, troubles) is some(pair) { return pair }
 
@@ -48,7 +48,7 @@ pub spec fn is_well_chosen(pair: Pair, suspect: Suspect, unread: [Pair]) -> Bool
   if can_span(suspect) {
     spans_a_failure(suspect, pair) and every other: Pair {
       if suspect.is_untried(other) and spans_a_failure(suspect, other) {
-        trouble_of(pair, suspect, unread) <= trouble_of(other, suspect, unread)
+        trouble_of(pair, suspect.failed, unread) <= trouble_of(other, suspect.failed, unread)
       }
     }
   } else {

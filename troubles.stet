@@ -1,5 +1,5 @@
 // Ranks a net's pads, and its pairs, by the trouble that they've given.
-import ./nets { Pad, Pair, Suspect }
+import ./nets { Pad, Pair }
 
 // A number of retests with no reading, and then of failed pairs. Less is better. A pad that has
 // gone unread may be out of reach. One that has failed may be dirty, but is likelier to give a
@@ -7,10 +7,10 @@ import ./nets { Pad, Pair, Suspect }
 pub type Trouble = (Int, Int)
 
 // The trouble of a pair's two pads, added. A failed pair counts once, however often it's listed.
-pub spec fn trouble_of(pair: Pair, suspect: Suspect, unread: [Pair]) -> (Int, Int) {
+pub spec fn trouble_of(pair: Pair, failures: [Pair], unread: [Pair]) -> (Int, Int) {
   opaque
 
-  failed = SpecSet.of(suspect.failed).keys()
+  failed = SpecSet.of(failures).keys()
   (
     times_in(unread, pair.low) + times_in(unread, pair.high),
     times_in(failed, pair.low) + times_in(failed, pair.high),
@@ -23,11 +23,11 @@ spec fn times_in(pairs: [Pair], pad: Pad) -> Int {
 
 pub type Troubles { unread: Map<Pad, Int>, failed: Map<Pad, Int> }
 
-pub fn Troubles.new(suspect: Suspect, unread: [Pair]) -> Troubles {
-  claim every pair: Pair { result.sum_for(pair) == trouble_of(pair, suspect, unread) }
+pub fn Troubles.new(failures: [Pair], unread: [Pair]) -> Troubles {
+  claim every pair: Pair { result.sum_for(pair) == trouble_of(pair, failures, unread) }
 
-  failed = Set.of(suspect.failed).keys()
-  proof same_members_same_times(failed, SpecSet.of(suspect.failed).keys())
+  failed = Set.of(failures).keys()
+  proof same_members_same_times(failed, SpecSet.of(failures).keys())
   Troubles { unread: count_by_pad(unread), failed: count_by_pad(failed) }
 }
 
