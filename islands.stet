@@ -103,8 +103,8 @@ pub fn Islands.new(suspect: Suspect, pads: [Pad]) -> Islands {
   Islands { members, gaps }
 }
 
-// Gives two pads the same label exactly when they're linked.
-fn label_islands(pads: [Pad], connected: [Pair]) -> Map<Pad, Int> {
+// Gives two pads the same label exactly when they're linked. The label is their island's first pad.
+pub fn label_islands(pads: [Pad], connected: [Pair]) -> Map<Pad, Pad> {
   proved require every pair in connected { pads.has(pair.low) and pads.has(pair.high) }
   claim every pad in pads { result.has(pad) }
   claim every a in pads {
@@ -131,7 +131,7 @@ fn label_islands(pads: [Pad], connected: [Pair]) -> Map<Pad, Int> {
   }
 
   labels = sets.labels(pads.size)
-  Map.of(pads, pad => (pad, Int(labels[positions[pad]])))
+  Map.of(pads, pad => (pad, pads[labels[positions[pad]]]))
 }
 
 // Returns the labels at the ends of the failures that lie between two islands, or of them all if
@@ -150,7 +150,7 @@ fn find_gaps(failed: [Pair], label_of: Map<Pad, Int>) -> Set<(Int, Int)> {
   Set.of(if between.is_empty() { ends } else { between })
 }
 
-fn group_by_label(pads: [Pad], label_of: Map<Pad, Int>) -> Map<Int, List<Pad>> {
+pub fn group_by_label(pads: [Pad], label_of: Map<Pad, Int>) -> Map<Int, List<Pad>> {
   proved require every pad in pads { label_of.has(pad) }
   claim every pad in pads { result.has(label_of[pad]) }
   claim every label, island in result {

@@ -25,6 +25,11 @@ pub fn judge(suspect: Suspect, retests: [Retest]) -> Verdict? {
   if is_confirmed { :confirmed_open } else { none }
 }
 
+// The pairs of the retests that gave this reading, in order.
+pub fn pairs_with(retests: [Retest], reading: Reading) -> List<Pair> {
+  retests.filter(retest => retest.reading == reading).map(retest => retest.pair)
+}
+
 pub fn has_different_pairs(pairs: [Pair]) -> Bool {
   claim result == any a in pairs {
     any b in pairs { a != b }
