@@ -102,7 +102,7 @@ fn spanning_pair(suspect: Suspect, pads: [Pad], tried: Set<Pair>, troubles: Trou
 
 // Returns the least troubled untried pair that has a pad from each list. Both lists have their
 // least troubled pads first.
-fn best_untried(left: [Pad], right: [Pad], tried: Set<Pair>, troubles: Troubles) -> Pair? {
+pub fn best_untried(left: [Pad], right: [Pad], tried: Set<Pair>, troubles: Troubles) -> Pair? {
   proved require troubles.are_in_order(left), troubles.are_in_order(right)
   claim if result is some(pair) { not tried.has(pair) and joins(pair, left, right) }
   claim beats_all(result, left, right, tried, troubles)

@@ -49,7 +49,7 @@ pub spec fn Troubles.are_in_order(self, pads: [Pad]) -> Bool {
   }
 }
 
-fn Troubles.of_pair(self, pair: Pair) -> Trouble {
+pub fn Troubles.of_pair(self, pair: Pair) -> Trouble {
   low = @of_pad(pair.low)
   high = @of_pad(pair.high)
   (low.0 + high.0, low.1 + high.1)
