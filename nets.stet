@@ -45,6 +45,13 @@ pub fn Suspect.stray_pad(self) -> Pad? {
   none
 }
 
+// Returns whether the sweep left any pair of the net's pads untried.
+pub fn Suspect.has_untried_pair(self) -> Bool {
+  pads = Set.of(@pads)
+  tried = Set.of(@failed + @passed)
+  pads.any(a => pads.any(b => a != b and not tried.has(Pair(a, b))))
+}
+
 pub spec fn Suspect.is_stray(self, pad: Pad) -> Bool {
   not @pads.has(pad) and any pair in @failed + @passed { pad == pair.low or pad == pair.high }
 }

@@ -12,6 +12,8 @@ import ./nets
 import ./retesting
 import ./verdicts
 
+pub type Trace = retesting.Trace
+
 pub type Pad = nets.Pad
 pub type Pair = nets.Pair
 pub type Suspect = nets.Suspect

@@ -1,16 +1,35 @@
-// Retests one net, until it gets a reading or reaches its limit.
+// Retests an ordinary net, until it gets a reading or reaches its limit.
 import ./islands { can_span }
-import ./nets { Pair, Suspect }
+import ./nets { Pad, Pair, Suspect }
 import ./pairing
 import ./verdicts { Reading, Reason, Retest, Verdict }
 
 // What became of a net, with its retests in the order that they ran.
-pub data Finding { net: Text, verdict: Verdict, retests: List<Retest> }
+pub data Finding {
+  net: Text,
+  verdict: Verdict,
+  retests: List<Retest>,
+  trace: Trace? = none,  // Only a traced net has one.
+}
+
+// How far a net was traced.
+pub data Trace {
+  groups: List<List<Pad>>,  // The pads that passes link, rising, in order of their lowest pads.
+  is_finished: Bool,        // Whether no pair is left that's worth measuring.
+}
+
+Trace is Shown {
+  fn text(self) -> Text {
+    groups = @groups.map(group => group.map(pad => "{pad}").join(" "))
+    "{if @is_finished { "groups" } else { "groups so far" }}: {groups.join(" | ")}"
+  }
+}
 
 Finding is Shown {
   fn text(self) -> Text {
     retests = @retests.map(retest => " ({retest.pair} {retest.reading})")
-    "{@net}: {@verdict}{retests.join("")}"
+    groups = if @trace is some(traced) and @verdict != :clean { " {traced}" } else { "" }
+    "{@net}: {@verdict}{retests.join("")}{groups}"
   }
 }
 
@@ -46,7 +65,7 @@ pub fn settle(suspect: Suspect, action: fn(Pair) -> Reading) -> Finding {
 }
 
 // This is a function of its own so that claims can count its calls.
-fn run_action(pair: Pair, action: fn(Pair) -> Reading) -> Retest {
+pub fn run_action(pair: Pair, action: fn(Pair) -> Reading) -> Retest {
   Retest { pair, reading: action(pair) }
 }
 
