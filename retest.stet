@@ -10,6 +10,7 @@ pub module
 import runs
 import ./nets
 import ./retesting
+import ./tracing
 import ./verdicts
 
 pub type Trace = retesting.Trace
@@ -62,7 +63,11 @@ pub unique type Queue { entries: List<Entry> = [], names: Set<Text> = Set() }
     every j in 0..i { @entries[i].suspect.net != @entries[j].suspect.net }
   }
 
-type Entry { suspect: Suspect, action: later fn(Pair) -> Reading }
+// An ordinary net is settled by its first reading. A traced one is retested until every pad is
+// accounted for.
+pub type Mode = ordinary | traced
+
+type Entry { suspect: Suspect, mode: Mode, action: later fn(Pair) -> Reading }
 
 // Why a net wasn't queued.
 pub data Refused { net: Text, problem: Problem }
@@ -93,8 +98,12 @@ pub fn run<E>(sweep: scope fn(edit Queue) fails E) -> List<Finding> fails E {
 
 // Queues a net. After the sweep, `action` is called with each pair that's chosen for a retest, and
 // has to measure that pair.
-pub fn Queue.defer(edit self, take suspect: Suspect, take action: later fn(Pair) -> Reading)
-    fails Refused {
+pub fn Queue.defer(
+  edit self,
+  take suspect: Suspect,
+  take action: later fn(Pair) -> Reading,
+  mode: Mode = :ordinary,
+) fails Refused {
   claim fails
     == ((old @names).has(old suspect.net)
       or (old suspect).failed.is_empty()
@@ -117,7 +126,7 @@ pub fn Queue.defer(edit self, take suspect: Suspect, take action: later fn(Pair)
   if suspect.stray_pad() is some(pad) { fail Refused { net, problem: :pad_not_on_net(pad) } }
 
   @names.add(net)
-  @entries.push(Entry { suspect, action })
+  @entries.push(Entry { suspect, mode, action })
 }
 
 fn collect<E>(sweep: fn(edit Queue) fails E) -> Queue fails E {
@@ -133,10 +142,17 @@ fn Queue.retest_all(self) -> List<Finding> {
 
   var findings = List<Finding>()
   for entry in @entries {
-    findings.push(retesting.settle(entry.suspect, pair => entry.action(pair)))
+    findings.push(settle(entry.suspect, entry.mode, pair => entry.action(pair)))
   }
 
   findings
+}
+
+fn settle(suspect: Suspect, mode: Mode, action: fn(Pair) -> Reading) -> Finding {
+  match mode {
+    :ordinary => retesting.settle(suspect, action)
+    :traced => tracing.settle(suspect, action)
+  }
 }
 
 // The nets that are queued, in order.

@@ -34,6 +34,24 @@ test "each net's own action runs after the sweep, in the order that they were qu
     == ["RST confirmed_open", "CLK clean", "SDA unresolved(limit_reached)"]
 }
 
+test "traced and ordinary nets share the queue's order, and each keeps its own rules" {
+  findings = run((edit queue) => {
+    queue.defer(chain("RST", 10), pair => noting("RST", pair, :failed), :traced)
+    queue.defer(chain("CLK", 20), pair => noting("CLK", pair, :failed))
+    queue.defer(chain("SDA", 30), pair => noting("SDA", pair, :passed), :traced)
+    Diary.note("swept")
+  })
+
+  expect events() == ["swept", "RST 10-12", "CLK 20-22", "SDA 30-32"]
+  expect findings.map(finding => "{finding}") == [
+    "RST: confirmed_open (10-12 failed) groups: 10 11 | 12",
+    "CLK: confirmed_open (20-22 failed)",
+    "SDA: clean (30-32 passed)",
+  ]
+
+  expect findings.map(finding => finding.trace is none) == [false, true, false]
+}
+
 test "a board with no suspect net has no findings" {
   expect run((edit _) => {}).is_empty()
 }
@@ -43,6 +61,7 @@ data Jammed {}
 test "a sweep that fails runs no retest" {
   expect run((edit queue) => {
     queue.defer(chain("CLK", 1), pair => noting("CLK", pair, :passed))
+    queue.defer(chain("RST", 10), pair => noting("RST", pair, :passed), :traced)
     fail Jammed {}
   }) fails Jammed {}
 
@@ -50,11 +69,13 @@ test "a sweep that fails runs no retest" {
 }
 
 test "queuing a net again doesn't raise its limit or change its action" {
+  (first, second) = (each(Mode.all), each(Mode.all))
   findings = run((edit queue) => {
-    queue.defer(chain("CLK", 1, limit: 1), pair => noting("first", pair, :no_reading))
+    queue.defer(chain("CLK", 1, limit: 1), pair => noting("first", pair, :no_reading), first)
     expect queue.defer(
       chain("CLK", 1, limit: 9),
       pair => noting("second", pair, :passed),
+      second,
     ) fails Refused { net: "CLK", problem: :already_queued }
   })
 
@@ -70,9 +91,10 @@ test "a net that's described wrongly is refused, and can be queued once it's men
     (Suspect { ..good, pads: [] }, Problem.pad_not_on_net(2)),
   )
 
+  mode = each(Mode.all)
   findings = run((edit queue) => {
-    expect queue.defer(bad, _ => :failed) fails Refused { net: "CLK", problem }
-    queue.defer(good, _ => :passed)
+    expect queue.defer(bad, _ => :failed, mode) fails Refused { net: "CLK", problem }
+    queue.defer(good, _ => :passed, mode)
   })
 
   expect findings.map(finding => finding.verdict) == [:clean]

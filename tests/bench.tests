@@ -24,3 +24,7 @@ pub fn sweep(pads: [Pad], pairs: [Pair], limit: Size) -> Suspect? {
 pub fn retest_one(suspect: Suspect) -> Finding {
   retest.run((edit queue) => queue.defer(suspect, probe))[0]
 }
+
+pub fn trace_one(suspect: Suspect) -> Finding {
+  retest.run((edit queue) => queue.defer(suspect, probe, :traced))[0]
+}
