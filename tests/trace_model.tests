@@ -1,0 +1,159 @@
+// Checks traces of generated nets against a slow model of NOTES.md's rules, and against the board.
+import random
+import retest { Finding, Pad, Pair, ProbeHead, Reading, Retest, Suspect, Trace, Verdict }
+import ./bench { sweep, trace_one }
+
+with retest
+
+// What's known of a net after some retests. It looks at every pair, each time that it's asked.
+data Model { suspect: Suspect, retests: List<Retest> }
+
+fn Model.retested(self, reading: Reading) -> List<Pair> {
+  @retests.filter(done => done.reading == reading).map(done => done.pair)
+}
+
+fn Model.failed(self) -> List<Pair> { Set.of(@suspect.failed + @retested(:failed)).keys() }
+
+fn Model.group_of(self, pad: Pad) -> List<Pad> {
+  var group = Set.of([pad])
+  for _ in @suspect.pads {
+    for pair in @suspect.passed + @retested(:passed) {
+      if group.has(pair.low) or group.has(pair.high) { group.extend([pair.low, pair.high]) }
+    }
+  }
+
+  group.keys().sorted()
+}
+
+// The failed pairs between the groups of this pair's pads.
+fn Model.failed_between(self, pair: Pair) -> List<Pair> {
+  (left, right) = (@group_of(pair.low), @group_of(pair.high))
+  @failed().filter(
+    other => (left.has(other.low) and right.has(other.high))
+      or (left.has(other.high) and right.has(other.low))
+  )
+}
+
+fn Model.is_shown_apart(self, pair: Pair) -> Bool {
+  between = @failed_between(pair)
+  between.size >= 2 and between.any(other => @retested(:failed).has(other))
+}
+
+fn Model.joining_pairs(self) -> List<Pair> {
+  all_pairs(@suspect.pads).filter(pair => not @group_of(pair.low).has(pair.high))
+}
+
+fn Model.worth_measuring(self) -> List<Pair> {
+  @joining_pairs().filter(pair => not @is_shown_apart(pair) and not @failed().has(pair))
+}
+
+fn Model.rank(self, pair: Pair) -> (Int, Bool, Int) {
+  (
+    times_in(@retested(:no_reading), pair),
+    @failed_between(pair).is_empty(),
+    times_in(@failed(), pair),
+  )
+}
+
+fn Model.trace(self) -> Trace {
+  groups = Set.of(@suspect.pads.sorted().map(pad => @group_of(pad))).keys()
+  Trace { groups, is_finished: @worth_measuring().is_empty() }
+}
+
+fn Model.verdict(self) -> Verdict {
+  swept = @suspect.failed + @suspect.passed
+  if @joining_pairs().is_empty() { return :clean }
+  if @joining_pairs().any(pair => @is_shown_apart(pair)) { return :confirmed_open }
+  if all_pairs(@suspect.pads).all(pair => swept.has(pair)) { return :unresolved(:no_untried_pair) }
+  if @worth_measuring().is_empty() { return :unresolved(:no_spanning_pair) }
+
+  :unresolved(:limit_reached)
+}
+
+fn all_pairs(pads: [Pad]) -> List<Pair> {
+  Set.of(pads.flat_map(a => pads.filter(b => a < b).map(b => Pair(a, b)))).keys()
+}
+
+fn times_in(pairs: [Pair], pair: Pair) -> Int {
+  pairs.sum(other => [other.low, other.high].count(pad => pad == pair.low or pad == pair.high))
+}
+
+fn some_of(pairs: [Pair], count: Size, edit rng: random.Rng) -> List<Pair> {
+  List.filled_by(count, _ => pairs[rng.below(pairs.size)])
+}
+
+// The pads come in any order and may repeat. The sweep may repeat a pair, contradict itself or
+// leave pads out, and the meter may answer anything.
+test "a trace follows the model, for any sweep and any readings" (seed: Int) {
+  var rng = random.new(seed)
+  for _ in 0..5 {
+    var pads = List.filled_by(rng.below(7), _ => rng.below(12) - 3) + [2, 5]
+    rng.shuffle(edit pads)
+    failed = some_of(all_pairs(pads), 1 + rng.below(7), edit rng)
+    passed = some_of(all_pairs(pads), rng.below(6), edit rng)
+    suspect = Suspect { net: "CLK", pads, failed, passed, limit: rng.below(16) }
+
+    answers = List.filled_by(suspect.limit, _ => Reading.all[rng.below(3)])
+    finding = trace_with(suspect, answers)
+    expect finding.retests.size <= suspect.limit
+
+    var model = Model { suspect, retests: [] }
+    for at, done in finding.retests {
+      worth = model.worth_measuring()
+      expect worth.has(done.pair) and done.reading == answers[at]
+      expect model.rank(done.pair) == worth.map(pair => model.rank(pair)).min()
+      model.retests.push(done)
+    }
+
+    expect finding.verdict == model.verdict() and finding.trace == model.trace()
+    expect model.trace().is_finished or finding.retests.size == suspect.limit
+    expect trace_with(suspect, answers) == finding
+  }
+}
+
+// Traces the net with a meter that gives these answers in turn.
+fn trace_with(suspect: Suspect, answers: [Reading]) -> Finding {
+  with Meter = (Script { answers }) {
+    retest.run((edit queue) => queue.defer(suspect, _ => Meter.read(), :traced))[0]
+  }
+}
+
+port Meter {
+  read() -> Reading
+}
+
+shared type Script { answers: List<Reading>, used: Size = 0 }
+
+Script is Meter {
+  fn read(edit self) -> Reading {
+    @used += 1
+    @answers[@used - 1]
+  }
+}
+
+const eight_pads: List<Pad> = [0, 1, 2, 3, 4, 5, 6, 7]
+
+// The harm that matters most is a broken board that's shipped.
+test "a broken net is never clean, whatever was swept, missed or out of reach" (seed: Int) {
+  var rng = random.new(seed)
+  last_before_break = rng.below(7)
+  ProbeHead.cut(eight_pads[..=last_before_break])
+  for pad in eight_pads { ProbeHead.spoil(pad, times: rng.below(6) / 4) }
+  pairs = some_of(all_pairs(eight_pads), 1 + rng.below(12), edit rng)
+  suspect = sweep(eight_pads, pairs, rng.below(30)) else return
+  for _ in 0..rng.below(3) { ProbeHead.block(rng.below(8)) }
+
+  expect trace_one(suspect).verdict != :clean
+}
+
+// The next is a repair that's sent to the wrong pads.
+test "with true readings and a retest for every pair, the groups are the copper" (seed: Int) {
+  var rng = random.new(seed)
+  piece_of = eight_pads.map(_ => rng.below(4))
+  pieces = eight_pads.group_by(pad => piece_of[pad]).values()
+  for piece in pieces { ProbeHead.cut(piece) }
+  pairs = some_of(all_pairs(eight_pads), 1 + rng.below(12), edit rng)
+  suspect = sweep(eight_pads, pairs, all_pairs(eight_pads).size) else return
+
+  expect trace_one(suspect).trace == Trace { groups: pieces, is_finished: true }
+}
