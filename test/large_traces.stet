@@ -1,0 +1,53 @@
+// Traces very large nets. Looking at every pair of pads, or of groups, would take hours here.
+import retest { Finding, Pair, Reading, Suspect }
+
+// A net of pads 1 to `pad_count` that was swept as a chain, or as a star from pad 1.
+fn plane(pad_count: Size, is_star: Bool, limit: Size, has_failed: fn(Pair) -> Bool) -> Suspect {
+  pads = List.filled_by(pad_count, i => i + 1)
+  var suspect = Suspect { net: "GND", pads, failed: [], passed: [], limit }
+  for pad in 2..=pad_count {
+    pair = Pair(if is_star { 1 } else { pad - 1 }, pad)
+    if has_failed(pair) { suspect.failed.push(pair) } else { suspect.passed.push(pair) }
+  }
+
+  suspect
+}
+
+fn traced(suspect: Suspect, reading: Reading) -> Finding {
+  retest.run((edit queue) => queue.defer(suspect, _ => reading, :traced))[0]
+}
+
+fn group_count(finding: Finding) -> Int? { finding.trace.map(found => found.groups.size) }
+
+// A good ground net, whose every hundredth link was missed. It takes about a second in a test
+// build, and the rest of the time is for a slow or busy machine.
+fn ground_is_cleared() -> Bool {
+  start = Clock.monotonic()
+  finding = traced(plane(20_000, false, 1_000, pair => pair.low % 100 == 0), :passed)
+  finding.verdict == :clean and finding.retests.size == 199 and Clock.monotonic() - start < 10s
+}
+
+// Every pair of the sweep failed, so each pad starts in a group of its own.
+fn scattered_pads_are_traced(is_star: Bool) -> Bool {
+  suspect = plane(100_000, is_star, 10, _ => true)
+  findings = Reading.all.map(reading => traced(suspect, reading))
+  findings.all(finding => finding.verdict == :unresolved(:limit_reached))
+    and findings.all(finding => finding.retests.size == 10)
+    and findings.map(group_count) == [99_990, 100_000, 100_000]
+}
+
+// Pad 1 failed against every other, so finding that nothing is left has to rule out each of them.
+fn a_hub_is_left_apart() -> Bool {
+  rim = List.filled_by(99_998, i => Pair(i + 2, i + 3))
+  finding = traced(Suspect { ..plane(100_000, true, 10, _ => true), passed: rim }, :failed)
+  finding.verdict == :unresolved(:no_spanning_pair) and group_count(finding) == 2
+}
+
+fn main() -> u8 {
+  is_right = ground_is_cleared()
+    and scattered_pads_are_traced(is_star: false)
+    and scattered_pads_are_traced(is_star: true)
+    and a_hub_is_left_apart()
+
+  if is_right { 0 } else { 1 }
+}
