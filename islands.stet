@@ -111,6 +111,13 @@ pub fn label_islands(pads: [Pad], connected: [Pair]) -> Map<Pad, Pad> {
     every b in pads { (result[a] == result[b]) == are_linked(connected, a, b) }
   }
 
+  claim every pad in pads { pads.has(result[pad]) and result[result[pad]] == result[pad] }
+  claim if pads.all_distinct(pad => pad) {
+    every late, pad in pads {
+      any early in 0..=late { pads[early] == result[pad] }
+    }
+  }
+
   var positions = Map<Pad, Size>(), sets = graph.UnionFind.new()
   for position, pad in pads {
     invariant every done in pads[..position] { positions.has(done) }
@@ -125,6 +132,13 @@ pub fn label_islands(pads: [Pad], connected: [Pair]) -> Map<Pad, Pad> {
         (sets.smallest_in_set(positions[a]) == sets.smallest_in_set(positions[b]))
           == are_linked(connected[..at], a, b)
       }
+    }
+
+    invariant every a in pads {
+      root = sets.smallest_in_set(positions[a])
+      0 <= root <= positions[a]
+        and positions[pads[root]] == root
+        and sets.smallest_in_set(root) == root
     }
 
     _ = sets.union(positions[pair.low], positions[pair.high])
@@ -159,7 +173,7 @@ pub fn group_by_label(pads: [Pad], label_of: Map<Pad, Int>) -> Map<Int, List<Pad
     }
   }
 
-  claim every _, island in result { keeps_order(island, pads) }
+  claim every _, island in result { not island.is_empty() and keeps_order(island, pads) }
 
   pads.group_by(pad => label_of[pad])
 }

@@ -1,5 +1,5 @@
 // Works out where a trace stands, and which pair it should measure next.
-import ./groups { Groups }
+import ./groups { Groups, are_on_net }
 import ./nets { Pad, Pair, Suspect }
 import ./pairing { best_untried }
 import ./troubles { Troubles }
@@ -7,6 +7,8 @@ import ./verdicts { Retest, pairs_with }
 
 // Returns the net's groups after these retests, and the best pair that's still worth measuring.
 pub fn survey(suspect: Suspect, retests: [Retest]) -> (Groups, Pair?) {
+  proved require suspect.has_no_stray_pad(), are_on_net(retests, suspect)
+
   failed = suspect.failed + pairs_with(retests, :failed)
   troubles = Troubles(failed, pairs_with(retests, :no_reading))
   pads = troubles.least_first(suspect.pads)
@@ -35,7 +37,7 @@ fn best_across_a_gap(groups: Groups, failed: Set<Pair>, troubles: Troubles) -> P
 // Returns the least troubled pair between groups that have no failed pair between them. Any of
 // their pads would do, and a group's leader is its least troubled, so only leaders compete.
 fn best_elsewhere(groups: Groups, pads: [Pad], troubles: Troubles) -> Pair? {
-  leaders = pads.filter(pad => groups.members.has(pad))
+  leaders = pads.filter(pad => groups.leader_of[pad] == pad)
   best_untried(leaders, leaders, groups.gaps, troubles)
 }
 

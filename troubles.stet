@@ -58,7 +58,7 @@ pub fn Troubles.of_pair(self, pair: Pair) -> Trouble {
 // Returns each of these pads once, with the least troubled first.
 pub fn Troubles.least_first(self, pads: [Pad]) -> List<Pad> {
   claim every pad: Pad { result.has(pad) == pads.has(pad) }
-  claim @are_in_order(result)
+  claim @are_in_order(result) and result.all_distinct(pad => pad)
 
   Set.of(pads).keys().sorted_by(pad => @of_pad(pad))
 }

@@ -27,6 +27,8 @@ pub fn judge(suspect: Suspect, retests: [Retest]) -> Verdict? {
 
 // The pairs of the retests that gave this reading, in order.
 pub fn pairs_with(retests: [Retest], reading: Reading) -> List<Pair> {
+  claim result == read_as(retests, reading)
+
   retests.filter(retest => retest.reading == reading).map(retest => retest.pair)
 }
 
@@ -54,4 +56,12 @@ pub spec fn failed_on_two_pairs(suspect: Suspect) -> Bool {
   any a in suspect.failed {
     any b in suspect.failed { a != b }
   }
+}
+
+pub spec fn read_as(retests: [Retest], reading: Reading) -> [Pair] {
+  claim every pair: Pair {
+    result.has(pair) == any retest in retests { retest.pair == pair and retest.reading == reading }
+  }
+
+  retests.filter(retest => retest.reading == reading).map(retest => retest.pair)
 }
