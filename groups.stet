@@ -63,6 +63,7 @@ pub fn Groups.new(suspect: Suspect, retests: [Retest], pads: [Pad]) -> Groups {
   proved require pads.all_distinct(pad => pad),
     every pad: Pad { pads.has(pad) == suspect.pads.has(pad) }
   claim result.are_linked_by(passes(suspect, retests), suspect.pads)
+  claim result.are_separate()
   claim result.have_failures_of(suspect, retests)
   claim every _, group in result.members { keeps_order(group, pads) }
   claim every late, pad in pads {
@@ -114,7 +115,83 @@ pub spec fn lies_across(pair: Pair, gap: Pair, leader_of: Map<Pad, Pad>) -> Bool
 
 // Returns each group's pads in rising order, with the groups in order of their lowest pads.
 pub fn Groups.in_order(self) -> List<List<Pad>> {
-  @members.values().map(group => group.sorted()).sorted_by(group => group[0])
+  proved require @are_separate()
+  claim are_in_rising_order(result)
+  claim every group in result {
+    any members in @members.values() { has_same_pads(group, members) }
+  }
+
+  claim every members in @members.values() {
+    any group in result { has_same_pads(group, members) }
+  }
+
+  lists = @members.values()
+  prove every j in 0..lists.size {
+    every i in 0..j {
+      every pad in lists[i] { not lists[j].has(pad) }
+    }
+  }
+
+  sort_lists(lists)
+}
+
+fn sort_lists(lists: [List<Pad>]) -> List<List<Pad>> {
+  proved require every list in lists { not list.is_empty() and list.all_distinct(pad => pad) }
+  proved require every j in 0..lists.size {
+    every i in 0..j {
+      every pad in lists[i] { not lists[j].has(pad) }
+    }
+  }
+
+  claim are_in_rising_order(result)
+  claim every group in result {
+    any list in lists { has_same_pads(group, list) }
+  }
+
+  claim every list in lists {
+    any group in result { has_same_pads(group, list) }
+  }
+
+  rising = lists.map(list => sort_pads(list))
+  prove every at, list in lists {
+    has_same_pads(rising[at], list) and is_rising(rising[at]) and list.has(rising[at][0])
+  }
+
+  prove rising.all_distinct(group => group[0])
+  rising.sorted_by(group => group[0])
+}
+
+fn sort_pads(pads: [Pad]) -> List<Pad> {
+  claim has_same_pads(result, pads) and result.size == pads.size
+  claim if pads.all_distinct(pad => pad) and not pads.is_empty() { is_rising(result) }
+
+  pads.sorted()
+}
+
+pub spec fn is_rising(group: [Pad]) -> Bool {
+  not group.is_empty() and every j in 0..group.size {
+    every i in 0..j { group[i] < group[j] }
+  }
+}
+
+// Whether no group is empty, and no pad is listed twice.
+pub spec fn Groups.are_separate(self) -> Bool {
+  every leader, group in @members {
+    not group.is_empty()
+      and group.all_distinct(pad => pad)
+      and every pad in group { @leader_of.get(pad) == leader }
+  }
+}
+
+pub spec fn has_same_pads(a: [Pad], b: [Pad]) -> Bool {
+  every pad: Pad { a.has(pad) == b.has(pad) }
+}
+
+// Whether each group's pads rise, and so do the groups' lowest pads.
+pub spec fn are_in_rising_order(groups: [List<Pad>]) -> Bool {
+  (every group in groups { is_rising(group) }) and every j in 0..groups.size {
+    every i in 0..j { groups[i][0] < groups[j][0] }
+  }
 }
 
 // Returns the gaps that the failed pairs lie across, and those of them that are shown apart.
