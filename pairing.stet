@@ -123,7 +123,7 @@ pub fn best_untried(left: [Pad], right: [Pad], tried: Set<Pair>, troubles: Troub
 }
 
 // Whether `best` is no worse than any untried pair that has a pad from each list.
-spec fn beats_all(
+pub spec fn beats_all(
   best: Pair?,
   left: [Pad],
   right: [Pad],

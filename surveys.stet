@@ -1,29 +1,98 @@
 // Works out where a trace stands, and which pair it should measure next.
-import ./groups { Groups, are_on_net }
+
+part proofs/candidates
+
+import ./groups {
+  Groups, are_on_net, failures, has_failure_between, is_shown_apart, joins_two_groups, lies_across,
+  passes,
+}
+import ./islands { joins, spans }
 import ./nets { Pad, Pair, Suspect }
-import ./pairing { best_untried }
-import ./troubles { Troubles }
-import ./verdicts { Retest, pairs_with }
+import ./pairing { beats_all, best_untried }
+import ./troubles { Troubles, trouble_of }
+import ./verdicts { Retest, pairs_with, read_as }
+
+pub spec fn is_worth_measuring(pair: Pair, suspect: Suspect, retests: [Retest]) -> Bool {
+  joins_two_groups(pair, suspect, retests)
+    and not is_shown_apart(pair, suspect, retests)
+    and not failures(suspect, retests).has(pair)
+}
+
+pub spec fn is_finished(suspect: Suspect, retests: [Retest]) -> Bool {
+  opaque
+
+  every pair: Pair { not is_worth_measuring(pair, suspect, retests) }
+}
+
+// The rules for the pair that's measured after these retests.
+pub spec fn is_well_chosen(pair: Pair, suspect: Suspect, retests: [Retest]) -> Bool {
+  opaque
+
+  is_worth_measuring(pair, suspect, retests) and every other: Pair {
+    if is_worth_measuring(other, suspect, retests) {
+      rank(pair, suspect, retests) <= rank(other, suspect, retests)
+    }
+  }
+}
+
+// A lower rank is preferred.
+spec fn rank(pair: Pair, suspect: Suspect, retests: [Retest]) -> (Int, Int, Int) {
+  (unread, failed) = trouble_of(pair, failures(suspect, retests), read_as(retests, :no_reading))
+  (unread, if has_failure_between(pair, suspect, retests) { 0 } else { 1 }, failed)
+}
 
 // Returns the net's groups after these retests, and the best pair that's still worth measuring.
 pub fn survey(suspect: Suspect, retests: [Retest]) -> (Groups, Pair?) {
   proved require suspect.has_no_stray_pad(), are_on_net(retests, suspect)
+  claim result.0.are_linked_by(passes(suspect, retests), suspect.pads)
+  claim result.0.have_failures_of(suspect, retests) and result.0.are_separate()
+  claim (result.1 is none) == is_finished(suspect, retests)
+  claim if result.1 is some(pair) { is_well_chosen(pair, suspect, retests) }
 
   failed = suspect.failed + pairs_with(retests, :failed)
   troubles = Troubles(failed, pairs_with(retests, :no_reading))
   pads = troubles.least_first(suspect.pads)
   groups = Groups(suspect, retests, pads)
 
+  prove every _, group in groups.members { troubles.are_in_order(group) }
+  prove every pad in pads {
+    troubles.of_pad(groups.leader_of[pad]) <= troubles.of_pad(pad)
+  }
+
   across = best_across_a_gap(groups, Set.of(failed), troubles)
   elsewhere = best_elsewhere(groups, pads, troubles)
+  proof open_gaps_hold_the_pairs_with_a_failure(groups, suspect, retests)
+  proof leaders_stand_for_the_other_pairs(groups, suspect, retests, pads, troubles, elsewhere)
   (groups, prefer(across, elsewhere, troubles))
 }
 
 // Returns the least troubled pair that hasn't failed, between groups that have a failed pair
 // between them and aren't shown apart.
 fn best_across_a_gap(groups: Groups, failed: Set<Pair>, troubles: Troubles) -> Pair? {
+  proved require every gap in groups.gaps {
+    groups.members.has(gap.low) and groups.members.has(gap.high)
+  }
+
+  proved require every _, group in groups.members { troubles.are_in_order(group) }
+  claim if result is some(pair) { not failed.has(pair) and crosses_an_open_gap(pair, groups) }
+  claim every other: Pair {
+    if not failed.has(other) and crosses_an_open_gap(other, groups) {
+      troubles.is_no_worse(result, other)
+    }
+  }
+
   var best: Pair? = none
   for gap in groups.gaps {
+    invariant if best is some(found) {
+      not failed.has(found) and crosses_an_open_gap(found, groups)
+    }
+
+    invariant every done in groups.gaps {
+      _rest.has(done)
+        or groups.apart.has(done)
+        or beats_all(best, groups.members[done.low], groups.members[done.high], failed, troubles)
+    }
+
     if groups.apart.has(gap) { continue }
 
     (left, right) = (groups.members[gap.low], groups.members[gap.high])
@@ -37,6 +106,13 @@ fn best_across_a_gap(groups: Groups, failed: Set<Pair>, troubles: Troubles) -> P
 // Returns the least troubled pair between groups that have no failed pair between them. Any of
 // their pads would do, and a group's leader is its least troubled, so only leaders compete.
 fn best_elsewhere(groups: Groups, pads: [Pad], troubles: Troubles) -> Pair? {
+  proved require troubles.are_in_order(pads)
+  proved require every pad in pads { groups.leader_of.has(pad) }
+  claim if result is some(pair) { joins_leaders_with_no_gap(pair, groups, pads) }
+  claim every other: Pair {
+    if joins_leaders_with_no_gap(other, groups, pads) { troubles.is_no_worse(result, other) }
+  }
+
   leaders = pads.filter(pad => groups.leader_of[pad] == pad)
   best_untried(leaders, leaders, groups.gaps, troubles)
 }

@@ -1,0 +1,94 @@
+// Lemmas for `survey`, which show that its two searches cover just the pairs worth measuring.
+
+part of surveys
+
+// Whether the pair has a pad on each side of a gap whose groups aren't shown apart.
+spec fn crosses_an_open_gap(pair: Pair, groups: Groups) -> Bool {
+  opaque
+
+  any gap in groups.gaps {
+    not groups.apart.has(gap)
+      and groups.members.get(gap.low) is some(left)
+      and groups.members.get(gap.high) is some(right)
+      and joins(pair, left, right)
+  }
+}
+
+spec fn joins_leaders_with_no_gap(pair: Pair, groups: Groups, pads: [Pad]) -> Bool {
+  pads.has(pair.low)
+    and groups.leader_of.get(pair.low) == pair.low
+    and pads.has(pair.high)
+    and groups.leader_of.get(pair.high) == pair.high
+    and not groups.gaps.has(pair)
+}
+
+proof fn open_gaps_hold_the_pairs_with_a_failure(
+  groups: Groups,
+  suspect: Suspect,
+  retests: [Retest],
+) {
+  require groups.are_linked_by(passes(suspect, retests), suspect.pads)
+  require groups.have_failures_of(suspect, retests)
+  claim every pair: Pair {
+    crosses_an_open_gap(pair, groups)
+      == (joins_two_groups(pair, suspect, retests)
+        and has_failure_between(pair, suspect, retests)
+        and not is_shown_apart(pair, suspect, retests))
+  } by {
+    if joins_two_groups(pair, suspect, retests) {
+      gap = Pair(groups.leader_of[pair.low], groups.leader_of[pair.high])
+      prove lies_across(pair, gap, groups.leader_of)
+      prove joins(pair, groups.members[gap.low], groups.members[gap.high])
+    }
+
+    prove every gap in groups.gaps {
+      if joins(pair, groups.members[gap.low], groups.members[gap.high]) {
+        lies_across(pair, gap, groups.leader_of) and joins_two_groups(pair, suspect, retests)
+      }
+    }
+  }
+}
+
+// The best pair of leaders with no gap is worth measuring, and is as good as any other pair between
+// groups that have no failure between them.
+proof fn leaders_stand_for_the_other_pairs(
+  groups: Groups,
+  suspect: Suspect,
+  retests: [Retest],
+  pads: [Pad],
+  troubles: Troubles,
+  best: Pair?,
+) {
+  require groups.are_linked_by(passes(suspect, retests), suspect.pads)
+  require groups.have_failures_of(suspect, retests)
+  require every pad: Pad { pads.has(pad) == suspect.pads.has(pad) }
+  require every pad in pads {
+    troubles.of_pad(groups.leader_of[pad]) <= troubles.of_pad(pad)
+  }
+
+  require if best is some(pair) { joins_leaders_with_no_gap(pair, groups, pads) }
+  require every other: Pair {
+    if joins_leaders_with_no_gap(other, groups, pads) { troubles.is_no_worse(best, other) }
+  }
+
+  claim if best is some(pair) {
+    is_worth_measuring(pair, suspect, retests) and not has_failure_between(pair, suspect, retests)
+  }
+
+  claim every pair: Pair {
+    if joins_two_groups(pair, suspect, retests)
+        and not has_failure_between(pair, suspect, retests) {
+      troubles.is_no_worse(best, pair)
+    }
+  } by {
+    gap = Pair(groups.leader_of[pair.low], groups.leader_of[pair.high])
+    prove lies_across(pair, gap, groups.leader_of)
+    prove joins_leaders_with_no_gap(gap, groups, pads)
+    prove troubles.sum_for(gap) <= troubles.sum_for(pair)
+  }
+
+  if best is some(pair) {
+    prove lies_across(pair, pair, groups.leader_of)
+    prove spans(pair, pair, passes(suspect, retests))
+  }
+}
