@@ -47,6 +47,8 @@ pub fn Suspect.stray_pad(self) -> Pad? {
 
 // Returns whether the sweep left any pair of the net's pads untried.
 pub fn Suspect.has_untried_pair(self) -> Bool {
+  claim result == not @has_tried_all()
+
   pads = Set.of(@pads)
   tried = Set.of(@failed + @passed)
   pads.any(a => pads.any(b => a != b and not tried.has(Pair(a, b))))

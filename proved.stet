@@ -3,8 +3,9 @@
 part proofs/chains
 
 import ./islands { are_linked, can_span, spans, spans_a_failure }
-import ./retest { Finding, Pad, Pair, Queue, Reading, Suspect }
+import ./retest { Finding, Mode, Pad, Pair, Queue, Reading, Suspect }
 import ./retesting { is_sound }
+import ./tracing
 import ./verdicts { failed_on_two_pairs }
 
 // Nothing provides this, so the proofs cover any readings, and not just those of the demo.
@@ -13,23 +14,28 @@ pub port Meter {
 }
 
 // Stands for any test program, since all that a sweep can do with the queue is to add nets to it.
-pub fn test_board(suspects: [Suspect]) -> List<Finding> {
+pub fn test_board(suspects: [Suspect], modes: [Mode]) -> List<Finding> {
+  require modes.size == suspects.size
   claim succeeds == are_acceptable(suspects)
   claim if succeeds {
-    result.size == suspects.size and every at, suspect in suspects { is_sound(result[at], suspect) }
+    result.size == suspects.size
+      and every at, suspect in suspects { retest.is_sound(result[at], suspect, modes[at]) }
   }
 
-  retest.run((edit queue) => defer_all(edit queue, suspects))
+  retest.run((edit queue) => defer_all(edit queue, suspects, modes))
 }
 
-fn defer_all(edit queue: Queue, suspects: [Suspect]) {
+fn defer_all(edit queue: Queue, suspects: [Suspect], modes: [Mode]) {
+  require modes.size == suspects.size
+  claim if succeeds { queue.modes() == (old queue).modes() + modes }
   claim if succeeds { queue.suspects() == (old queue).suspects() + suspects }
   claim if (old queue).suspects().is_empty() { succeeds == are_acceptable(suspects) }
 
   for at, suspect in suspects {
     invariant queue.suspects() == (old queue).suspects() + suspects[..at]
+    invariant queue.modes() == (old queue).modes() + modes[..at]
 
-    queue.defer(suspect, pair => Meter.read(suspect.net, pair))
+    queue.defer(suspect, pair => Meter.read(suspect.net, pair), modes[at])
   }
 }
 
@@ -43,6 +49,17 @@ pub fn retest_net(suspect: Suspect) -> Finding {
   }
 
   retesting.settle(suspect, pair => Meter.read(suspect.net, pair))
+}
+
+// The same holds of a traced net.
+pub fn trace_net(suspect: Suspect) -> Finding {
+  proved require not suspect.failed.is_empty(), suspect.has_no_stray_pad()
+  claim Meter.read.calls.size == result.retests.size
+  claim every at, retest in result.retests {
+    Meter.read.calls[at].args.pair == retest.pair and Meter.read.calls[at].result == retest.reading
+  }
+
+  tracing.settle(suspect, pair => Meter.read(suspect.net, pair))
 }
 
 spec fn are_acceptable(suspects: [Suspect]) -> Bool {

@@ -88,10 +88,10 @@ Refused is Shown {
 pub fn run<E>(sweep: scope fn(edit Queue) fails E) -> List<Finding> fails E {
   claim before retesting.run_action(_) { collect returned _ }
   claim if succeeds {
-    result.map(finding => some(finding)) == retesting.settle.calls.map(call => call.result)
+    result.map(finding => some(finding)) == settle.calls.map(call => call.result)
   }
 
-  claim every retesting.settle(suspect, _) returned finding { retesting.is_sound(finding, suspect) }
+  claim every settle(suspect, mode, _) returned finding { is_sound(finding, suspect, mode) }
 
   runs.keeping(() => collect(sweep).retest_all())
 }
@@ -118,6 +118,7 @@ pub fn Queue.defer(
 
   claim @suspects()
     == if succeeds { (old self).suspects() + [old suspect] } else { (old self).suspects() }
+  claim @modes() == if succeeds { (old self).modes() + [mode] } else { (old self).modes() }
   claim never uses retesting.run_action
 
   net = suspect.net
@@ -137,8 +138,8 @@ fn collect<E>(sweep: fn(edit Queue) fails E) -> Queue fails E {
 
 fn Queue.retest_all(self) -> List<Finding> {
   claim result.size == @entries.size
-  claim every i, entry in @entries { retesting.is_sound(result[i], entry.suspect) }
-  claim retesting.settle.calls.size == @entries.size
+  claim every i, entry in @entries { is_sound(result[i], entry.suspect, entry.mode) }
+  claim settle.calls.size == @entries.size
 
   var findings = List<Finding>()
   for entry in @entries {
@@ -149,6 +150,9 @@ fn Queue.retest_all(self) -> List<Finding> {
 }
 
 fn settle(suspect: Suspect, mode: Mode, action: fn(Pair) -> Reading) -> Finding {
+  proved require not suspect.failed.is_empty(), suspect.has_no_stray_pad()
+  claim is_sound(result, suspect, mode)
+
   match mode {
     :ordinary => retesting.settle(suspect, action)
     :traced => tracing.settle(suspect, action)
@@ -157,3 +161,14 @@ fn settle(suspect: Suspect, mode: Mode, action: fn(Pair) -> Reading) -> Finding 
 
 // The nets that are queued, in order.
 pub spec fn Queue.suspects(self) -> [Suspect] { @entries.map(entry => entry.suspect) }
+
+// How each of them is to be retested.
+pub spec fn Queue.modes(self) -> [Mode] { @entries.map(entry => entry.mode) }
+
+// Whether the finding keeps the rules for its kind of net.
+pub spec fn is_sound(finding: Finding, suspect: Suspect, mode: Mode) -> Bool {
+  match mode {
+    :ordinary => retesting.is_sound(finding, suspect)
+    :traced => tracing.is_sound(finding, suspect)
+  }
+}

@@ -69,9 +69,10 @@ pub fn run_action(pair: Pair, action: fn(Pair) -> Reading) -> Retest {
   Retest { pair, reading: action(pair) }
 }
 
-// The rules that every finding keeps.
+// The rules that the finding of an ordinary net keeps.
 pub spec fn is_sound(finding: Finding, suspect: Suspect) -> Bool {
   finding.net == suspect.net
+    and finding.trace is none
     and are_well_chosen(finding.retests, suspect)
     and ran_when_due(finding.retests, suspect)
     and is_supported(finding.verdict, finding.retests, suspect)

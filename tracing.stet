@@ -1,14 +1,29 @@
 // Traces a net, until every pad is accounted for or it reaches its limit.
-import ./groups { Groups }
-import ./nets { Pair, Suspect }
+
+part proofs/reports
+
+import ./groups {
+  Groups, are_in_rising_order, are_on_net, has_same_pads, is_shown_apart, joins_two_groups,
+  lies_across, passes,
+}
+import ./islands { are_linked }
+import ./nets { Pad, Pair, Suspect }
 import ./retesting { Finding, Trace, run_action }
 import ./surveys { survey }
 import ./verdicts { Reading, Retest, Verdict }
 
 pub fn settle(suspect: Suspect, action: fn(Pair) -> Reading) -> Finding {
+  proved require not suspect.failed.is_empty(), suspect.has_no_stray_pad()
+  claim is_sound(result, suspect)
+
+  // The finding lists just the retests that ran.
+  claim run_action.calls.map(call => call.result) == result.retests.map(retest => some(retest))
+
   var retests = List<Retest>()
   loop {
     decreases suspect.limit - retests.size
+    invariant retests.size <= suspect.limit
+    invariant are_well_chosen(retests, suspect) and are_on_net(retests, suspect)
 
     (groups, next) = survey(suspect, retests)
     if next is some(pair) and retests.size < suspect.limit {
@@ -17,11 +32,14 @@ pub fn settle(suspect: Suspect, action: fn(Pair) -> Reading) -> Finding {
     }
 
     is_finished = next is none
+    listed = groups.in_order()
+    proof the_listed_groups_are_linked(listed, groups, passes(suspect, retests), suspect.pads)
+    proof groups_settle_the_verdict(groups, suspect, retests)
     return Finding {
       net: suspect.net,
       verdict: judge(suspect, groups, is_finished),
       retests,
-      trace: Trace { groups: groups.in_order(), is_finished },
+      trace: Trace { groups: listed, is_finished },
     }
   }
 }
@@ -32,4 +50,68 @@ fn judge(suspect: Suspect, groups: Groups, is_finished: Bool) -> Verdict {
   if not suspect.has_untried_pair() { return :unresolved(:no_untried_pair) }
 
   :unresolved(if is_finished { :no_spanning_pair } else { :limit_reached })
+}
+
+// The rules that the finding of a traced net keeps.
+pub spec fn is_sound(finding: Finding, suspect: Suspect) -> Bool {
+  retests = finding.retests
+  is_finished = surveys.is_finished(suspect, retests)
+
+  finding.net == suspect.net
+    and are_well_chosen(retests, suspect)
+    and retests.size <= suspect.limit
+    and (is_finished or retests.size == suspect.limit)
+    and finding.verdict == verdict_for(suspect, retests)
+    and finding.trace is some(found)
+    and found.is_finished == is_finished
+    and are_in_rising_order(found.groups)
+    and are_the_groups(found.groups, passes(suspect, retests), suspect.pads)
+}
+
+spec fn are_well_chosen(retests: [Retest], suspect: Suspect) -> Bool {
+  every at, retest in retests { surveys.is_well_chosen(retest.pair, suspect, retests[..at]) }
+}
+
+spec fn verdict_for(suspect: Suspect, retests: [Retest]) -> Verdict {
+  if is_one_group(suspect, retests) {
+    :clean
+  } else if has_groups_apart(suspect, retests) {
+    :confirmed_open
+  } else if suspect.has_tried_all() {
+    :unresolved(:no_untried_pair)
+  } else if surveys.is_finished(suspect, retests) {
+    :unresolved(:no_spanning_pair)
+  } else {
+    :unresolved(:limit_reached)
+  }
+}
+
+spec fn is_one_group(suspect: Suspect, retests: [Retest]) -> Bool {
+  opaque
+
+  every a in suspect.pads {
+    every b in suspect.pads { are_linked(passes(suspect, retests), a, b) }
+  }
+}
+
+spec fn has_groups_apart(suspect: Suspect, retests: [Retest]) -> Bool {
+  opaque
+
+  any pair: Pair {
+    joins_two_groups(pair, suspect, retests) and is_shown_apart(pair, suspect, retests)
+  }
+}
+
+// Whether each pad is in a group, and each group has just the pads that are linked to its own.
+spec fn are_the_groups(listed: [List<Pad>], passed: [Pair], pads: [Pad]) -> Bool {
+  opaque
+
+  (every pad in pads {
+    any group in listed { group.has(pad) }
+  })
+    and every group in listed {
+      every a in group {
+        every b: Pad { group.has(b) == (pads.has(b) and are_linked(passed, a, b)) }
+      }
+    }
 }

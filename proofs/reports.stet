@@ -1,0 +1,72 @@
+// Lemmas for `settle`, which tie what a traced net's finding says to its measurements.
+
+part of tracing
+
+proof fn the_listed_groups_are_linked(
+  listed: [List<Pad>],
+  groups: Groups,
+  passed: [Pair],
+  pads: [Pad],
+) {
+  require groups.are_linked_by(passed, pads)
+  require every group in listed {
+    any members in groups.members.values() { has_same_pads(group, members) }
+  }
+
+  require every members in groups.members.values() {
+    any group in listed { has_same_pads(group, members) }
+  }
+
+  claim are_the_groups(listed, passed, pads)
+
+  prove every pad in pads {
+    any group in listed { group.has(pad) }
+  } by {
+    members = groups.members[groups.leader_of[pad]]
+    prove members.has(pad) and groups.members.values().has(members)
+  }
+
+  prove every members in groups.members.values() {
+    every a in members {
+      every b: Pad { members.has(b) == (pads.has(b) and are_linked(passed, a, b)) }
+    }
+  }
+}
+
+proof fn groups_settle_the_verdict(groups: Groups, suspect: Suspect, retests: [Retest]) {
+  require not suspect.pads.is_empty()
+  require groups.are_linked_by(passes(suspect, retests), suspect.pads)
+  require groups.have_failures_of(suspect, retests)
+  claim (groups.members.size == 1) == is_one_group(suspect, retests)
+  claim groups.apart.is_empty() != has_groups_apart(suspect, retests)
+
+  prove groups.members.has(groups.leader_of[suspect.pads[0]])
+  prove every leader, _ in groups.members {
+    suspect.pads.has(leader) and groups.leader_of[leader] == leader
+  }
+
+  if groups.members.size > 1 {
+    (a, b) = (groups.members.key_at(0), groups.members.key_at(1))
+    prove not are_linked(passes(suspect, retests), a, b)
+  } else {
+    prove every pad in suspect.pads { groups.leader_of[pad] == groups.members.key_at(0) }
+  }
+
+  prove every gap in groups.apart {
+    joins_two_groups(gap, suspect, retests) and is_shown_apart(gap, suspect, retests)
+  } by {
+    prove lies_across(gap, gap, groups.leader_of)
+  }
+
+  if not groups.apart.is_empty() { prove groups.apart.has(groups.apart.key_at(0)) }
+
+  prove every pair: Pair {
+    if joins_two_groups(pair, suspect, retests) and is_shown_apart(pair, suspect, retests) {
+      not groups.apart.is_empty()
+    }
+  } by {
+    gap = Pair(groups.leader_of[pair.low], groups.leader_of[pair.high])
+    prove lies_across(pair, gap, groups.leader_of)
+    prove groups.apart.has(gap)
+  }
+}
