@@ -1,12 +1,14 @@
 // Claims about the package as an importer calls it. Nothing imports this file.
 
-part proofs/chains
+part proofs/chains, proved_traces
 
-import ./islands { are_linked, can_span, spans, spans_a_failure }
+import ./groups { failures, has_failure_between, is_shown_apart, passes }
+import ./islands { are_linked, can_span, joins, spans, spans_a_failure }
 import ./retest { Finding, Mode, Pad, Pair, Queue, Reading, Suspect }
 import ./retesting { is_sound }
+import ./surveys
 import ./tracing
-import ./verdicts { failed_on_two_pairs }
+import ./verdicts { failed_on_two_pairs, read_as }
 
 // Nothing provides this, so the proofs cover any readings, and not just those of the demo.
 pub port Meter {
@@ -70,8 +72,8 @@ spec fn are_acceptable(suspects: [Suspect]) -> Bool {
   }
 }
 
-// The rest says what a sound finding means for the board. It's worded from the side of whoever
-// ships or scraps it, in case a rule in `is_sound` is wrong, or is loosened later.
+// The rest says what an ordinary net's sound finding means for the board. It's worded from the side
+// of whoever ships or scraps it, in case a rule in `is_sound` is wrong, or is loosened later.
 
 // A net as it really is: the piece of copper that each pad is on.
 pub type Copper = Map<Pad, Int>

@@ -1,4 +1,4 @@
-// Lemmas about chains of passes, for `a_broken_net_is_not_cleared`.
+// Lemmas about chains of passes, for the claims about the board.
 
 part of proved
 
@@ -45,6 +45,17 @@ proof fn linked_pads_share_copper(passed: [Pair], copper: Copper) {
 }
 
 proof fn a_pad_is_linked_to_itself(pairs: [Pair], pad: Pad) { claim are_linked(pairs, pad, pad) }
+
+proof fn a_pass_links_its_pads(passed: [Pair], pair: Pair) {
+  claim if passed.has(pair) { are_linked(passed, pair.low, pair.high) }
+
+  if not passed.is_empty() {
+    rest = passed[..passed.size - 1]
+    a_pass_links_its_pads(rest, pair)
+    a_pad_is_linked_to_itself(rest, pair.low)
+    a_pad_is_linked_to_itself(rest, pair.high)
+  }
+}
 
 proof fn a_chain_reaches_a_failure(passed: [Pair], failed: [Pair], from: Pad, to: Pad) {
   claim if are_linked(passed + failed, from, to) {

@@ -1,0 +1,157 @@
+// What a traced net's sound finding means for whoever ships, scraps or repairs the board. It's here
+// in case a rule in `tracing.is_sound` is wrong, or is loosened later.
+
+part of proved
+
+spec fn groups_of(finding: Finding) -> [List<Pad>] {
+  if finding.trace is some(found) { found.groups } else { [] }
+}
+
+spec fn share_a_group(finding: Finding, a: Pad, b: Pad) -> Bool {
+  any group in groups_of(finding) { group.has(a) and group.has(b) }
+}
+
+// Every pad is in exactly one group, and two share a group exactly when passes link them.
+pub proof fn every_pad_is_accounted_for(finding: Finding, suspect: Suspect) {
+  spec listed = groups_of(finding)
+
+  require tracing.is_sound(finding, suspect)
+
+  claim every pad: Pad {
+    suspect.pads.has(pad) == any group in listed { group.has(pad) }
+  }
+
+  claim every j in 0..listed.size {
+    every i in 0..j {
+      every pad in listed[i] { not listed[j].has(pad) }
+    }
+  }
+
+  claim every a in suspect.pads {
+    every b in suspect.pads {
+      share_a_group(finding, a, b) == are_linked(passes(suspect, finding.retests), a, b)
+    }
+  }
+
+  prove every j in 0..listed.size {
+    every i in 0..j { not listed[j].has(listed[i][0]) }
+  }
+}
+
+// If nothing passes across a break, a broken net is never clean, whatever false opens it had and
+// whichever pairs were swept. Nor does a group hide a break.
+pub proof fn a_traced_break_is_never_missed(finding: Finding, suspect: Suspect, copper: Copper) {
+  require tracing.is_sound(finding, suspect)
+  require every pair in suspect.passed { is_connected(pair, copper) }
+  require every retest in finding.retests {
+    if retest.reading == :passed { is_connected(retest.pair, copper) }
+  }
+
+  claim every a in suspect.pads {
+    every b in suspect.pads {
+      if copper.get(a) != copper.get(b) {
+        finding.verdict != :clean and not share_a_group(finding, a, b)
+      }
+    }
+  }
+
+  linked_pads_share_copper(passes(suspect, finding.retests), copper)
+}
+
+// A confirmed open has two different failed pairs between the same two reported groups, and one of
+// them was a retest.
+pub proof fn a_traced_open_failed_twice(finding: Finding, suspect: Suspect) {
+  require tracing.is_sound(finding, suspect), suspect.has_no_stray_pad()
+  claim if finding.verdict == :confirmed_open {
+    any left in groups_of(finding) {
+      any right in groups_of(finding) {
+        left != right and failed_twice_between(left, right, finding, suspect)
+      }
+    }
+  }
+
+  traced_retests_are_untried(finding, suspect)
+  passed = passes(suspect, finding.retests)
+  prove every pair: Pair {
+    if groups.joins_two_groups(pair, suspect, finding.retests)
+        and is_shown_apart(pair, suspect, finding.retests) {
+      every left in groups_of(finding) {
+        every right in groups_of(finding) {
+          if left.has(pair.low) and right.has(pair.high) {
+            left != right and failed_twice_between(left, right, finding, suspect)
+          }
+        }
+      }
+    }
+  } by {
+    prove every failure in failures(suspect, finding.retests) {
+      suspect.pads.has(failure.low) and suspect.pads.has(failure.high)
+    }
+  }
+}
+
+spec fn failed_twice_between(
+  left: [Pad],
+  right: [Pad],
+  finding: Finding,
+  suspect: Suspect,
+) -> Bool {
+  any retested in read_as(finding.retests, :failed) {
+    joins(retested, left, right) and any other in failures(suspect, finding.retests) {
+      other != retested and joins(other, left, right)
+    }
+  }
+}
+
+// A board isn't scrapped on the sweep's word, or for a broken tester. If no retest fails between
+// pads that are connected, a net that's confirmed open is really broken.
+pub proof fn a_good_traced_net_is_not_condemned(
+  finding: Finding,
+  suspect: Suspect,
+  copper: Copper,
+) {
+  require tracing.is_sound(finding, suspect)
+  require every retest in finding.retests {
+    if retest.reading == :failed { not is_connected(retest.pair, copper) }
+  }
+
+  claim if finding.verdict == :confirmed_open {
+    any a in suspect.pads {
+      any b in suspect.pads { copper.get(a) != copper.get(b) }
+    }
+  }
+
+  traced_retests_are_untried(finding, suspect)
+  prove if finding.verdict == :confirmed_open {
+    any retest in finding.retests { retest.reading == :failed }
+  }
+}
+
+// Repair isn't sent after a break that's not there. If every reading is true, the groups of a
+// finished trace are on different pieces of copper.
+pub proof fn a_finished_trace_finds_the_copper(finding: Finding, suspect: Suspect, copper: Copper) {
+  require tracing.is_sound(finding, suspect), finding.trace is some(found) and found.is_finished
+  require every pair in passes(suspect, finding.retests) { is_connected(pair, copper) }
+  require every pair in failures(suspect, finding.retests) { not is_connected(pair, copper) }
+  claim every pair: Pair {
+    if suspect.pads.has(pair.low) and suspect.pads.has(pair.high) {
+      share_a_group(finding, pair.low, pair.high) == is_connected(pair, copper)
+    }
+  } by {
+    prove not surveys.is_worth_measuring(pair, suspect, finding.retests)
+  }
+
+  every_pad_is_accounted_for(finding, suspect)
+  linked_pads_share_copper(passes(suspect, finding.retests), copper)
+}
+
+// A retest uses two pads of its own net, in a pair that the sweep didn't try.
+pub proof fn traced_retests_are_untried(finding: Finding, suspect: Suspect) {
+  require tracing.is_sound(finding, suspect)
+  claim every retest in finding.retests { suspect.is_untried(retest.pair) }
+
+  prove every at, retest in finding.retests { suspect.is_untried(retest.pair) } by {
+    prove surveys.is_worth_measuring(retest.pair, suspect, finding.retests[..at])
+    a_pass_links_its_pads(passes(suspect, finding.retests[..at]), retest.pair)
+  }
+}
