@@ -111,6 +111,22 @@ test "a trace follows the model, for any sweep and any readings" (seed: Int) {
   }
 }
 
+// README.md's advice on the limit rests on this.
+test "the sweep's groups bound the retests that a trace needs" (seed: Int) {
+  var rng = random.new(seed)
+  failed = some_of(all_pairs(eight_pads), 1 + rng.below(7), edit rng)
+  passed = some_of(all_pairs(eight_pads), rng.below(12), edit rng)
+  swept = Suspect { net: "CLK", pads: eight_pads, failed, passed, limit: 0 }
+  count = Model { suspect: swept, retests: [] }.trace().groups.size
+
+  good = trace_with(Suspect { ..swept, limit: count - 1 }, List.filled(count - 1, Reading.passed))
+  expect good.verdict == :clean and good.retests.size == count - 1
+
+  limit = count * (count - 1)
+  answers = List.filled_by(limit, _ => if rng.below(5) == 0 { Reading.passed } else { :failed })
+  expect trace_with(Suspect { ..swept, limit }, answers).trace?.is_finished == true
+}
+
 // Traces the net with a meter that gives these answers in turn.
 fn trace_with(suspect: Suspect, answers: [Reading]) -> Finding {
   with Meter = (Script { answers }) {
