@@ -1,6 +1,8 @@
 # retest
 An open net retest queue for bare-board testers. While it sweeps a board, a test program queues a retest action for each net that fails continuity. When the sweep has ended, the package runs those actions on pad pairs that the sweep didn't try, and reports each net.
 
+An *ordinary* net is settled by its first retest that gives a reading, as this table shows. A *traced* net is retested until every pad is accounted for, and has [its own verdicts](#tracing-a-net).
+
 | Verdict | When |
 |-|-|
 | `:clean` | A retest passed. |
@@ -43,16 +45,53 @@ demo/main.stet is a whole test program, with a sweep and a simulated fixture.
 
 - `run(sweep)` calls your sweep, and then retests the nets in the order that they were queued. Each `Finding` has the `net`, its `verdict` and its `retests`, and prints as `CLK: clean (4-6 passed)`. If the sweep fails, so does `run`, and no retest runs.
 - `queue.defer(suspect, action)` queues a net, once the sweep has made all of its measurements on it. It fails with `Refused` if the net is already queued, has no failed pair, or was measured at a pad that isn't in `pads`.
-- An action measures the pair that it's given, and answers `:passed`, `:failed` or `:no_reading`. It may do more, such as scrub the pads first. A net's first pass or failure ends its retests. One with no reading counts toward `limit`, and is followed by another.
+- An action measures the pair that it's given, and answers `:passed`, `:failed` or `:no_reading`. It may do more, such as scrub the pads first. An ordinary net's first pass or failure ends its retests. One with no reading counts toward `limit`, and is followed by another.
 - `Pair(a, b)` takes two different pad numbers, in either order.
 - `ProbeHead` is the port for your driver. Put its `with` outside the call of `run`. If the driver keeps state, that has to be in a `shared type`.
 
 **List the pairs that passed, too.** A break splits a net in two, and a pair on one side of it still passes. The package uses `passed` to choose a pair that spans the suspected break. NOTES.md has the rules for choosing.
 
-**A verdict can still be wrong.**
+**An ordinary net's verdict can still be wrong.** Tracing rules out the first two of these.
 - A broken net can be reported clean if the sweep's pairs don't link all of its pads, so don't stop at its first failure. Sweep only 1-2 of three pads, with pad 2 cut off: 1-3 passes, and the net is clean.
 - It can also be if it has a false open as well as the real one. Sweep 1-2, 2-3 and 3-4, miss pad 1 once and cut pad 4 off: 1-3 passes, and the net is clean.
 - A good net is confirmed open if its retest fails falsely too, as when a pad stays dirty.
+
+## Tracing a net
+To trace a net, queue it with `:traced`. Its details and its action are the same, and it shares the queue, its order and its refusals with ordinary nets.
+
+```stet
+queue.defer(suspect, pair => probe(fixture, pair), :traced)
+```
+
+A *group* is a set of pads that passes link, in the sweep or in retests. Two groups are *shown apart* when two different pairs between them have failed, at least one in a retest. A pair is *worth measuring* if it joins two groups that aren't shown apart, and hasn't failed. Retests go on until the limit, or until no such pair is left and the trace is *finished*. The verdict is the first of these that holds:
+
+| Verdict | When |
+|-|-|
+| `:clean` | All pads are in one group. The sweep's passes may show that with no retest. |
+| `:confirmed_open` | Two groups are shown apart, even if the trace isn't finished. |
+| `:unresolved(:no_untried_pair)` | The sweep tried every pair. |
+| `:unresolved(:no_spanning_pair)` | The trace is finished. |
+| `:unresolved(:limit_reached)` | None of those holds. |
+
+The finding's `trace` has the `groups`, and whether it `is_finished`. It's none for an ordinary net. Each group lists its pads in rising order, and groups are in order of their lowest pads. They print unless the net is clean:
+
+```
+CLK: confirmed_open (1-3 passed) (1-4 failed) groups: 1 2 3 | 4
+RST: unresolved(limit_reached) groups so far: 5 6 | 7 | 8
+```
+
+The groups of an unfinished trace may yet be connected to each other.
+
+**When to prefer it.** Trace a net whenever shipping a break would cost more than a few retests, or repair needs to know which pads are cut off. It matters most when several of a net's pairs failed, or the sweep's pairs didn't link all of its pads, since one passed retest can then clear a broken ordinary net. An ordinary net is quicker, as it takes one reading at most.
+
+**Sizing the limit.** Every retest counts, even one that passes. Start from the number of groups that the sweep left, `g`. If it swept the net as a chain or a star, that's one more than the number of failed pairs.
+- A good net needs `g - 1` passes, so a lower limit can never clear it. With 199 missed links, it takes 199 retests.
+- A broken net also needs up to two failures between each two of its pieces, and each false failure costs a retest too. No trace takes more than `g * (g - 1)` readings.
+- Add some for retests that give no reading. A pad that's out of reach can use up all that's left.
+
+A finished trace stops, so a generous limit usually costs nothing. Choosing each pair takes time in proportion to the net's size: about 2 ms for the 20,000 pads of a ground net, and up to 50 ms for 100,000.
+
+**A pad that stays dirty still looks cut off.** It ends in a group of its own, and a good net can be confirmed open.
 
 ## Testing your program
 A test that says `with retest` gets a fake probe head, on which all pads are connected until you script a fault. It's one head on one board, whichever fixture you name.
@@ -78,49 +117,67 @@ test "a real open is confirmed" with retest {
 | `measured` | Lists the pairs that were measured, in order. |
 
 ## What's proved
-These hold of what `run` returns, for any nets and any readings. A pair *spans* a failed pair if it has a pad for each end of it: the end itself, or one that the sweep's passes link to it. A failure is *disproved* if those passes link its two ends. Spanning a disproved failure counts only on a net whose failures are all disproved.
+These hold of what `run` returns, for any nets and any readings.
 
-**Verdicts**
-- A net is confirmed open exactly when one of its retests failed, on a different pair from those that failed in the sweep. A pair is the same either way round.
-- A net is reported clean exactly when one of its retests passed.
-- Any other net is unresolved. That includes every net whose limit is 0, or whose retests all gave no reading. Its reason is the first in the table above that's true of it.
-- A net with no untried pair, or no spanning pair, gets that verdict and no retest whatever its limit.
-- `reading_of` gives a pass only for `:connected`, and a failure only for `:open`. So a canceled, late or broken measurement is no reading.
-
-**Retests**
+### Every net
 - No retest runs until the sweep has returned.
 - No net is retested more than its limit.
 - A finding lists just the retests that ran, each with the pair that the action was given and the reading that it answered.
 - A retest uses two pads of its net, in a pair that the sweep didn't try.
+- `reading_of` gives a pass only for `:connected`, and a failure only for `:open`. So a canceled, late or broken measurement is no reading.
+- A net is refused exactly when one of the three problems listed for `queue.defer` holds, and the refusal names one that does. So none is queued twice.
+- `run` returns one finding for each net that was queued, in order, by the rules for its kind.
+- A good net is never confirmed open, whatever the sweep reported, provided that no retest failed between connected pads.
+
+### An ordinary net
+A pair *spans* a failed pair if it has a pad for each end of it: the end itself, or one that the sweep's passes link to it. A failure is *disproved* if those passes link its two ends. Spanning a disproved failure counts only on a net whose failures are all disproved.
+
+**Verdicts**
+- A net is confirmed open exactly when one of its retests failed, on a different pair from those that failed in the sweep. A pair is the same either way round.
+- A net is reported clean exactly when one of its retests passed.
+- Any other net is unresolved. That includes every net whose limit is 0, or whose retests all gave no reading. Its reason is the first in the table at the top that's true of it.
+- A net with no untried pair, or no spanning pair, gets that verdict and no retest whatever its limit.
+
+**Retests**
 - If any untried pair spans a failure, every retest does, and no such pair comes before it in NOTES.md's order of preference. If none does, a retest keeps a pad of the failed pair if it can.
 - A net is retested until its first reading or its limit, unless it has no untried pair, or two pairs failed in the sweep and no untried pair spans a failure. Those nets get no retest.
 
-**The queue**
-- A net is refused exactly when one of the three problems listed for `queue.defer` holds, and the refusal names one that does. So none is queued twice.
-- `run` returns one finding for each net that was queued, in order.
-
 **The board**
-- A good net is never confirmed open, whatever the sweep reported, provided that no retest failed between connected pads.
 - A net that failed across a real break is never reported clean, provided that:
   - any false opens on it were disproved,
   - no measurement passed across a break, and
   - the sweep's pairs link all of its pads, or two of them failed, or some untried pair spans a failure.
+
+### A traced net
+**Verdicts and groups**
+- Its verdict is the first in the table for traced nets that holds. So it's clean exactly when passes link all of its pads.
+- It's confirmed open only when two different pairs, one of them a retest, failed between the same two reported groups.
+- Each of its pads is listed once, in one group, and no other pad is. Two pads share a group exactly when passes link them. Pads and groups are in rising order.
+
+**Retests**
+- Each retest takes a pair that's worth measuring, and no such pair comes before it in NOTES.md's order of preference.
+- Retests go on until none is left or the limit is reached, and `is_finished` is true exactly when none is left.
+
+**The board**
+- A broken net is never reported clean, and no group has pads from both sides of a break, provided only that no measurement passed across one.
+- If the trace finished, and every pass and failure was true, two pads share a group exactly when they're really connected.
 
 ### Where the proofs stop
 - They take a `Suspect`'s word for what the sweep measured, and an action's word for its reading.
 - They can't follow an action through the queue. They show what's done with a net's action once its turn has come, and the step between is only tested (below).
 - They say nothing of a call that panics or never returns, except that no retest runs before the sweep has returned.
 - They assume that a sweep only adds nets to its queue, and that neither it nor an action calls `run`.
-- A net that has a real open, and a false one that wasn't disproved, can be reported clean.
+- An ordinary net that has a real open, and a false one that wasn't disproved, can be reported clean.
 
-proved.stet has the claims from an importer's side, and `is_sound` in retesting.stet has the rules for a finding.
+proved.stet and proved_traces.stet have the claims from an importer's side, and `is_sound` in retesting.stet and in tracing.stet has the rules for a finding.
 
 ## What's only tested
 - That the queue gives each net its own action, passes pairs and readings on unchanged, and calls no action at any other time.
 - That `run` passes on a sweep's failure.
-- That a single missed probe is cleared, on generated nets of three or more pads whose sweep linked them all.
+- That a single missed probe is cleared, on generated ordinary nets of three or more pads whose sweep linked them all.
+- The counts under Sizing the limit, and that a trace breaks ties the same way each time.
 - That the compiler refuses an importer who runs, empties or copies the queue (test/misuse.sh).
 - How findings and refusals print, the fake and the demo.
-- Size: test/large_board.stet runs 100,000 nets, and nets of 100,000 pads.
+- Size: test/large_board.stet runs 100,000 nets, and nets of 100,000 pads. test/large_traces.stet traces nets of 20,000 and 100,000 pads.
 
 That a pair's pads differ is checked at run time, and `Pair(4, 4)` panics. So are the lookups that group a net's pads, which only a bug in the package could break.
