@@ -125,14 +125,7 @@ pub fn Groups.in_order(self) -> List<List<Pad>> {
     any group in result { has_same_pads(group, members) }
   }
 
-  lists = @members.values()
-  prove every j in 0..lists.size {
-    every i in 0..j {
-      every pad in lists[i] { not lists[j].has(pad) }
-    }
-  }
-
-  sort_lists(lists)
+  sort_lists(@members.values())
 }
 
 fn sort_lists(lists: [List<Pad>]) -> List<List<Pad>> {

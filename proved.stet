@@ -2,7 +2,7 @@
 
 part proofs/chains, proved_traces
 
-import ./groups { failures, has_failure_between, is_shown_apart, passes }
+import ./groups { failures, is_shown_apart, passes }
 import ./islands { are_linked, can_span, joins, spans, spans_a_failure }
 import ./retest { Finding, Mode, Pad, Pair, Queue, Reading, Suspect }
 import ./retesting { is_sound }
@@ -35,7 +35,6 @@ fn defer_all(edit queue: Queue, suspects: [Suspect], modes: [Mode]) {
 
   for at, suspect in suspects {
     invariant queue.suspects() == (old queue).suspects() + suspects[..at]
-    invariant queue.modes() == (old queue).modes() + modes[..at]
 
     queue.defer(suspect, pair => Meter.read(suspect.net, pair), modes[at])
   }

@@ -141,7 +141,6 @@ pub proof fn a_finished_trace_finds_the_copper(finding: Finding, suspect: Suspec
     prove not surveys.is_worth_measuring(pair, suspect, finding.retests)
   }
 
-  every_pad_is_accounted_for(finding, suspect)
   linked_pads_share_copper(passes(suspect, finding.retests), copper)
 }
 
@@ -151,7 +150,6 @@ pub proof fn traced_retests_are_untried(finding: Finding, suspect: Suspect) {
   claim every retest in finding.retests { suspect.is_untried(retest.pair) }
 
   prove every at, retest in finding.retests { suspect.is_untried(retest.pair) } by {
-    prove surveys.is_worth_measuring(retest.pair, suspect, finding.retests[..at])
     a_pass_links_its_pads(passes(suspect, finding.retests[..at]), retest.pair)
   }
 }

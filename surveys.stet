@@ -6,7 +6,7 @@ import ./groups {
   Groups, are_on_net, failures, has_failure_between, is_shown_apart, joins_two_groups, lies_across,
   passes,
 }
-import ./islands { joins, spans }
+import ./islands { joins }
 import ./nets { Pad, Pair, Suspect }
 import ./pairing { beats_all, best_untried }
 import ./troubles { Troubles, trouble_of }
@@ -54,11 +54,6 @@ pub fn survey(suspect: Suspect, retests: [Retest]) -> (Groups, Pair?) {
   pads = troubles.least_first(suspect.pads)
   groups = Groups(suspect, retests, pads)
 
-  prove every _, group in groups.members { troubles.are_in_order(group) }
-  prove every pad in pads {
-    troubles.of_pad(groups.leader_of[pad]) <= troubles.of_pad(pad)
-  }
-
   across = best_across_a_gap(groups, Set.of(failed), troubles)
   elsewhere = best_elsewhere(groups, pads, troubles)
   proof open_gaps_hold_the_pairs_with_a_failure(groups, suspect, retests)
@@ -83,10 +78,6 @@ fn best_across_a_gap(groups: Groups, failed: Set<Pair>, troubles: Troubles) -> P
 
   var best: Pair? = none
   for gap in groups.gaps {
-    invariant if best is some(found) {
-      not failed.has(found) and crosses_an_open_gap(found, groups)
-    }
-
     invariant every done in groups.gaps {
       _rest.has(done)
         or groups.apart.has(done)

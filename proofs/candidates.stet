@@ -38,13 +38,6 @@ proof fn open_gaps_hold_the_pairs_with_a_failure(
     if joins_two_groups(pair, suspect, retests) {
       gap = Pair(groups.leader_of[pair.low], groups.leader_of[pair.high])
       prove lies_across(pair, gap, groups.leader_of)
-      prove joins(pair, groups.members[gap.low], groups.members[gap.high])
-    }
-
-    prove every gap in groups.gaps {
-      if joins(pair, groups.members[gap.low], groups.members[gap.high]) {
-        lies_across(pair, gap, groups.leader_of) and joins_two_groups(pair, suspect, retests)
-      }
     }
   }
 }
@@ -85,10 +78,5 @@ proof fn leaders_stand_for_the_other_pairs(
     prove lies_across(pair, gap, groups.leader_of)
     prove joins_leaders_with_no_gap(gap, groups, pads)
     prove troubles.sum_for(gap) <= troubles.sum_for(pair)
-  }
-
-  if best is some(pair) {
-    prove lies_across(pair, pair, groups.leader_of)
-    prove spans(pair, pair, passes(suspect, retests))
   }
 }

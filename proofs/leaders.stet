@@ -47,9 +47,5 @@ proof fn leaders_stand_for_groups(leader_of: Map<Pad, Pad>, suspect: Suspect, re
     prove every failure in failed {
       spans(pair, failure, passed) == lies_across(failure, gap, leader_of)
     }
-
-    prove every failure in read_as(retests, :failed) {
-      spans(pair, failure, passed) == lies_across(failure, gap, leader_of)
-    }
   }
 }

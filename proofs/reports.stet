@@ -48,14 +48,10 @@ proof fn groups_settle_the_verdict(groups: Groups, suspect: Suspect, retests: [R
   if groups.members.size > 1 {
     (a, b) = (groups.members.key_at(0), groups.members.key_at(1))
     prove not are_linked(passes(suspect, retests), a, b)
-  } else {
-    prove every pad in suspect.pads { groups.leader_of[pad] == groups.members.key_at(0) }
   }
 
   prove every gap in groups.apart {
     joins_two_groups(gap, suspect, retests) and is_shown_apart(gap, suspect, retests)
-  } by {
-    prove lies_across(gap, gap, groups.leader_of)
   }
 
   if not groups.apart.is_empty() { prove groups.apart.has(groups.apart.key_at(0)) }
