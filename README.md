@@ -86,7 +86,7 @@ The groups of an unfinished trace may yet be connected to each other.
 
 **Sizing the limit.** Every retest counts, even one that passes. Start from the number of groups that the sweep left, `g`. If it swept the net as a chain or a star, that's one more than the number of failed pairs.
 - A good net needs `g - 1` passes, so a lower limit can never clear it. With 199 missed links, it takes 199 retests.
-- A broken net also needs up to two failures between each two of its pieces, and each false failure costs a retest too. No trace takes more than `g * (g - 1)` readings.
+- Breaks and false failures take more, since showing two groups apart takes up to two failed retests. `g * (g - 1)` readings are enough to finish any trace.
 - Add some for retests that give no reading. A pad that's out of reach can use up all that's left.
 
 A finished trace stops, so a generous limit usually costs nothing. Choosing each pair takes time in proportion to the net's size: about 2 ms for the 20,000 pads of a ground net, and up to 50 ms for 100,000.
