@@ -1,7 +1,7 @@
 # Notes
 
 ## Open questions about the spec
-None.
+- Does any test program take a `Finding` apart with a pattern that names all three of its old fields, as in `Finding { net, verdict, retests } = finding`? Existing programs are meant to work unchanged, and a finding is meant to give the groups. That took a fourth field, `trace`, so the compiler asks for `..` in such a pattern. Programs that read a finding's fields, print it, compare it or build one need no change.
 
 ## Rules that must always hold
 A net is queued as *ordinary* or as *traced*. SPEC.md describes only ordinary nets.

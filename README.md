@@ -89,7 +89,7 @@ The groups of an unfinished trace may yet be connected to each other.
 - Breaks and false failures take more, since showing two groups apart takes up to two failed retests. `g * (g - 1)` readings are enough to finish any trace.
 - Add some for retests that give no reading. A pad that's out of reach can use up all that's left.
 
-A finished trace stops, so a generous limit usually costs nothing. Choosing each pair takes time in proportion to the net's size: about 2 ms for the 20,000 pads of a ground net, and up to 50 ms for 100,000.
+A finished trace stops, so a generous limit usually costs nothing. Choosing each pair takes time in proportion to the net's size: about 2 ms for the 20,000 pads of a ground net, and about 50 ms for 100,000 pads that are all in different groups.
 
 **A pad that stays dirty still looks cut off.** It ends in a group of its own, and a good net can be confirmed open.
 

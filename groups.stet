@@ -128,6 +128,7 @@ pub fn Groups.in_order(self) -> List<List<Pad>> {
   sort_lists(@members.values())
 }
 
+// Sorts each list, and then the lists by their lowest pads.
 fn sort_lists(lists: [List<Pad>]) -> List<List<Pad>> {
   proved require every list in lists { not list.is_empty() and list.all_distinct(pad => pad) }
   proved require every j in 0..lists.size {

@@ -13,8 +13,6 @@ import ./retesting
 import ./tracing
 import ./verdicts
 
-pub type Trace = retesting.Trace
-
 pub type Pad = nets.Pad
 pub type Pair = nets.Pair
 pub type Suspect = nets.Suspect
@@ -23,6 +21,7 @@ pub type Retest = verdicts.Retest
 pub type Verdict = verdicts.Verdict
 pub type Reason = verdicts.Reason
 pub type Finding = retesting.Finding
+pub type Trace = retesting.Trace
 
 // The tester's probe head, on the fixture device at this path. A program provides it, and calls it
 // from its sweep and its actions. The package never does, so it needs no access to the device.
@@ -97,7 +96,7 @@ pub fn run<E>(sweep: scope fn(edit Queue) fails E) -> List<Finding> fails E {
 }
 
 // Queues a net. After the sweep, `action` is called with each pair that's chosen for a retest, and
-// has to measure that pair.
+// has to measure that pair. To trace the net, pass `:traced`.
 pub fn Queue.defer(
   edit self,
   take suspect: Suspect,
