@@ -1,22 +1,23 @@
 # Notes
 
 ## Open questions about the spec
-- Does any test program take a `Finding` apart with a pattern that names all three of its old fields, as in `Finding { net, verdict, retests } = finding`? Existing programs are meant to work unchanged, and a finding is meant to give the groups. That took a fourth field, `trace`, so the compiler asks for `..` in such a pattern. Programs that read a finding's fields, print it, compare it or build one need no change.
+None.
 
 ## Rules that must always hold
-A net is queued as *ordinary* or as *traced*. SPEC.md describes only ordinary nets.
+A net is queued as *ordinary* or as *traced*, and either kind may ask for a *second look*: a retest of a pair that failed in the sweep. SPEC.md describes only ordinary nets that don't ask.
 
 ### Every net
 1. No retest runs before the sweep has ended.
 2. No net is retested more often than its limit. Every retest counts, whatever its reading.
-3. A retest uses two pads of its own net, in a pair that the sweep didn't try. Pads 1 and 2 are the same pair as pads 2 and 1.
+3. A retest uses two pads of its own net, in a pair that the sweep didn't try. The one exception is a second look, on a net that asked for it. So a swept pair is retested only if it failed there, and never again once a retest of it has given a reading. Pads 1 and 2 are the same pair as pads 2 and 1.
 4. Every queued net is reported, once. Both kinds share one queue, its order and its refusals.
 5. A fault in the tester, or a canceled measurement, is neither a pass nor a failure. So a broken tester, a canceled program or a limit of 0 never gets a net confirmed open without a reading from a retest. Nor does it get one cleared, unless the net is traced and the sweep's own passes link all of its pads.
 
 ### An ordinary net
 6. It's confirmed open exactly when one of its retests failed, on a different pair from one that failed in the sweep. Failures in the sweep never confirm an open by themselves, however many there are.
 7. If it passes a retest it's reported clean, and its retests end there. No other ordinary net is clean. This holds even though it can clear a broken net, which README.md warns of.
-8. If no retest passed or failed, it's unresolved, for the first of these reasons that's true of it:
+8. If it asks for a second look, the sweep tried every pair and just one pair failed, its retests take that pair. No other ordinary net gets a second look, since one pass mustn't excuse several failures.
+9. If it's neither clean nor confirmed open, as when a second look fails, it's unresolved, for the first of these reasons that's true of it:
    1. No untried pair: the sweep tried every pair of its pads.
    2. No spanning pair: two or more different pairs failed in the sweep, and no untried pair spans a failure.
    3. Limit reached: every retest that the limit allowed gave no reading, or the limit was 0.
@@ -24,11 +25,12 @@ A net is queued as *ordinary* or as *traced*. SPEC.md describes only ordinary ne
 ### A traced net
 A *group* is a set of pads that passes link, directly or through other pads, in the sweep or in retests. A pad with no pass is a group by itself. Two groups are *shown apart* when two different pairs between them have failed, at least one in a retest. Failures still count after their groups grow.
 
-9. It's clean exactly when passes link all of its pads. So if nothing passes across a break, a broken net is never clean, whatever false opens it had and whichever pairs were swept.
-10. It's confirmed open exactly when two of its reported groups are shown apart, even if the trace isn't finished.
-11. Each of its pads is in exactly one reported group, and two pads share a group exactly when passes link them.
-12. A pair is *worth measuring* if it joins two groups that aren't shown apart, and hasn't failed, in the sweep or in a retest. Retests go on, through passes and failures, until the limit, or until no such pair is left and the trace is *finished*.
-13. If it's neither clean nor confirmed open, it's unresolved, for the first of these reasons that's true of it:
+10. It's clean exactly when passes link all of its pads. So if nothing passes across a break, a broken net is never clean, whatever false opens it had and whichever pairs were swept.
+11. It's confirmed open exactly when two of its reported groups are shown apart, even if the trace isn't finished.
+12. Each of its pads is in exactly one reported group, and two pads share a group exactly when passes link them.
+13. A pair is *worth measuring* if it joins two groups that aren't shown apart, and hasn't failed, in the sweep or in a retest. When no such pair is left on a net that asks for a second look, a pair that failed in the sweep is worth measuring, if it joins two groups that aren't shown apart and no retest of it has given a reading. Retests go on, through passes and failures, until the limit, or until no pair is worth measuring and the trace is *finished*.
+14. If it asks for a second look, it's clean if all of its retests pass and its limit is at least one less than its number of pads.
+15. If it's neither clean nor confirmed open, it's unresolved, for the first of these reasons that's true of it:
     1. No untried pair: the sweep tried every pair of its pads.
     2. No spanning pair: the trace is finished.
     3. Limit reached.
@@ -36,7 +38,9 @@ A *group* is a set of pads that passes link, directly or through other pads, in 
 ## Other rules
 ### Every net
 - A pad that stays dirty through its retests can't be told from one that's cut off, so its net can be confirmed open.
-- A pair that gave no reading still counts as untried, and may be chosen again.
+- A pair that gave no reading may be chosen again, in a second look too.
+- A second look is a retest like any other. A pair that fails in the sweep and again in a second look is still one failed pair.
+- A net whose sweep tried every pair is unresolved for having no untried pair, even if its limit is what cut its second looks short.
 - A pad that's listed twice is one pad, and a pair that's listed twice is one measurement. A pair that both passed and failed in the sweep counts as failed, and also as connecting its pads.
 
 ### An ordinary net
@@ -47,5 +51,5 @@ A *group* is a set of pads that passes link, directly or through other pads, in 
 
 ### A traced net
 - Of the pairs worth measuring, a retest takes one whose pads were in the fewest retests with no reading. Among equals, it prefers one between two groups that already have a failed pair between them, and then one whose pads were in the fewest failed pairs, retests included. The counts of a pair's two pads are added. Other ties go the same way on every run.
-- A failed pair inside a group still counts against its two pads.
+- A failed pair inside a group still counts against its two pads, even if a second look passed it.
 - A trace whose last allowed retest leaves no pair worth measuring is finished.
