@@ -31,6 +31,14 @@ pub fn choose(suspect: Suspect, unread: [Pair]) -> Pair fails Reason {
   best_untried(ends, pads, tried, troubles) else untried
 }
 
+// Returns the pair that failed, if the sweep tried every pair and no other did. One pass mustn't
+// excuse several failures.
+pub fn choose_second_look(suspect: Suspect) -> Pair? {
+  if verdicts.has_different_pairs(suspect.failed) or suspect.has_untried_pair() { return none }
+
+  suspect.failed.first()
+}
+
 // A net that failed on one pair is retested on any pair that's left. One that failed on two is only
 // retested on a pair that spans a failure.
 pub spec fn is_worth_retesting(suspect: Suspect) -> Bool {

@@ -76,3 +76,18 @@ test "a failed pair that's listed twice counts once against its pads" {
   twice = Suspect { ..once, failed: once.failed + [Pair(5, 1)] }
   expect choose(once, []) == Pair(1, 3) and choose(twice, []) == Pair(1, 3)
 }
+
+test "a second look takes the only failed pair of a net whose pairs were all tried" {
+  expect choose_second_look(swept(2, [Pair(2, 1)])) == Pair(1, 2)
+  expect choose_second_look(swept(3, [Pair(2, 3)], [Pair(1, 2), Pair(1, 3)])) == Pair(2, 3)
+}
+
+test "a pair gets a second look though it's listed twice, or also passed" {
+  expect choose_second_look(swept(2, [Pair(1, 2), Pair(2, 1)])) == Pair(1, 2)
+  expect choose_second_look(swept(2, [Pair(1, 2)], [Pair(1, 2)])) == Pair(1, 2)
+}
+
+test "there's no second look if a pair is untried, or two have failed" {
+  expect choose_second_look(swept(3, [Pair(2, 3)], [Pair(1, 2)])) is none
+  expect choose_second_look(swept(3, [Pair(1, 2), Pair(2, 3)], [Pair(1, 3)])) is none
+}

@@ -33,20 +33,25 @@ Finding is Shown {
   }
 }
 
-pub fn settle(suspect: Suspect, action: fn(Pair) -> Reading) -> Finding {
+pub fn settle(suspect: Suspect, action: fn(Pair) -> Reading, second_look: Bool = false) -> Finding {
   proved require not suspect.failed.is_empty(), suspect.has_no_stray_pad()
   claim is_sound(result, suspect)
 
   // The finding lists just the retests that ran.
   claim run_action.calls.map(call => call.result) == result.retests.map(retest => some(retest))
 
-  var retests = List<Retest>(), reason = Reason.limit_reached
+  second_look_pair = if second_look { pairing.choose_second_look(suspect) } else { none }
+
+  // A second look means that the sweep tried every pair, which comes first among the reasons.
+  var reason: Reason = if second_look_pair is none { :limit_reached } else { :no_untried_pair }
+  var retests = List<Retest>()
   loop {
     decreases suspect.limit - retests.size
     invariant are_well_chosen(retests, suspect)
     invariant every done in retests { done.reading == :no_reading }
 
-    pair = pairing.choose(suspect, retests.map(retest => retest.pair)) catch no_pair {
+    unread = retests.map(retest => retest.pair)
+    pair = (second_look_pair else pairing.choose(suspect, unread)) catch no_pair {
       reason = no_pair
       break
     }
@@ -56,7 +61,7 @@ pub fn settle(suspect: Suspect, action: fn(Pair) -> Reading) -> Finding {
     retest = run_action(pair, action)
     retests.push(retest)
 
-    // The pair is new, so a failure settles the net just as a pass does.
+    // A failure on a new pair settles the net, and one in a second look leaves no pair to try.
     if retest.reading != :no_reading { break }
   }
 

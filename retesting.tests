@@ -72,3 +72,23 @@ test "a net is retested however many of its pairs failed, if a pair spans one" {
 
   expect "{settle(suspect, _ => :passed)}" == "GND: clean ({count - 1}-{count + 1} passed)"
 }
+
+fn two_pads(limit: Size) -> Suspect {
+  Suspect { net: "TX", pads: [1, 2], failed: [Pair(1, 2)], passed: [], limit }
+}
+
+test "a second look that passes clears the net, even as its last allowed retest" {
+  finding = settle(two_pads(each(1, 3)), _ => :passed, second_look: true)
+  expect "{finding}" == "TX: clean (1-2 passed)"
+}
+
+test "a second look that fails doesn't confirm the open, and isn't repeated" {
+  finding = settle(two_pads(3), _ => :failed, second_look: true)
+  expect "{finding}" == "TX: unresolved(no_untried_pair) (1-2 failed)"
+}
+
+test "second looks with no reading stop at the limit, and the net still has no untried pair" {
+  limit = each(0, 1, 3)
+  finding = settle(two_pads(limit), _ => :no_reading, second_look: true)
+  expect finding.retests.size == limit and finding.verdict == :unresolved(:no_untried_pair)
+}
