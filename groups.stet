@@ -214,7 +214,7 @@ fn find_gaps(failed: [Pair], retested: [Pair], leader_of: Map<Pad, Pad>) -> (Set
 }
 
 // Returns the leaders of the two groups that the pair joins, or none if it's inside one group.
-fn gap_of(pair: Pair, leader_of: Map<Pad, Pad>) -> Pair? {
+pub fn gap_of(pair: Pair, leader_of: Map<Pad, Pad>) -> Pair? {
   (a, b) = (leader_of[pair.low], leader_of[pair.high])
   if a == b { none } else { Pair(a, b) }
 }

@@ -3,8 +3,8 @@
 part proofs/candidates
 
 import ./groups {
-  Groups, are_on_net, failures, has_failure_between, is_shown_apart, joins_two_groups, lies_across,
-  passes,
+  Groups, are_on_net, failures, gap_of, has_failure_between, is_shown_apart, joins_two_groups,
+  lies_across, passes,
 }
 import ./islands { joins }
 import ./nets { Pad, Pair, Suspect }
@@ -42,7 +42,7 @@ spec fn rank(pair: Pair, suspect: Suspect, retests: [Retest]) -> (Int, Int, Int)
 }
 
 // Returns the net's groups after these retests, and the best pair that's still worth measuring.
-pub fn survey(suspect: Suspect, retests: [Retest]) -> (Groups, Pair?) {
+pub fn survey(suspect: Suspect, retests: [Retest], second_look: Bool = false) -> (Groups, Pair?) {
   proved require suspect.has_no_stray_pad(), are_on_net(retests, suspect)
   claim result.0.are_linked_by(passes(suspect, retests), suspect.pads)
   claim result.0.have_failures_of(suspect, retests) and result.0.are_separate()
@@ -58,7 +58,11 @@ pub fn survey(suspect: Suspect, retests: [Retest]) -> (Groups, Pair?) {
   elsewhere = best_elsewhere(groups, pads, troubles)
   proof open_gaps_hold_the_pairs_with_a_failure(groups, suspect, retests)
   proof leaders_stand_for_the_other_pairs(groups, suspect, retests, pads, troubles, elsewhere)
-  (groups, prefer(across, elsewhere, troubles))
+  first_look = prefer(across, elsewhere, troubles)
+  if first_look is not none or not second_look { return (groups, first_look) }
+
+  next = best_second_look(suspect.failed, retests, groups, troubles)
+  (groups, next)
 }
 
 // Returns the least troubled pair that hasn't failed, between groups that have a failed pair
@@ -106,6 +110,24 @@ fn best_elsewhere(groups: Groups, pads: [Pad], troubles: Troubles) -> Pair? {
 
   leaders = pads.filter(pad => groups.leader_of[pad] == pad)
   best_untried(leaders, leaders, groups.gaps, troubles)
+}
+
+// Returns the least troubled of the sweep's failed pairs that no retest has read, between groups
+// that aren't shown apart. Each is itself a failure between its groups, so only trouble ranks them.
+fn best_second_look(
+  failed: [Pair],
+  retests: [Retest],
+  groups: Groups,
+  troubles: Troubles,
+) -> Pair? {
+  settled = Set.of(pairs_with(retests, :passed) + pairs_with(retests, :failed))
+  var best: Pair? = none
+  for pair in failed {
+    gap = gap_of(pair, groups.leader_of) else continue
+    if not groups.apart.has(gap) and not settled.has(pair) { best = troubles.better(best, pair) }
+  }
+
+  best
 }
 
 // The pair across a gap wins, unless its pads were in more retests with no reading.

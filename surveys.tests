@@ -42,3 +42,38 @@ test "a pair that has failed isn't measured again" {
 test "a pair inside a group isn't measured, even to span a failure" {
   expect next_pair(swept(4, [Pair(1, 3)], [Pair(1, 2), Pair(2, 3), Pair(3, 4)]), []) is none
 }
+
+fn next_look(suspect: Suspect, retests: [Retest]) -> Pair? {
+  survey(suspect, retests, second_look: true).1
+}
+
+test "a second look waits until no other pair is worth measuring, even one that goes unread" {
+  suspect = swept(3, [Pair(1, 2), Pair(2, 3)])
+  expect next_look(suspect, []) == Pair(1, 3)
+  expect next_look(suspect, [retest(1, 3, :no_reading)]) == Pair(1, 3)
+  expect next_look(suspect, [retest(1, 3, :failed)]) == Pair(1, 2)
+}
+
+test "a second look is repeated only if it gave no reading" {
+  suspect = swept(2, [Pair(1, 2)])
+  expect next_look(suspect, [retest(1, 2, :no_reading)]) == Pair(1, 2)
+  expect next_look(suspect, [retest(1, 2, each(:passed, :failed))]) is none
+}
+
+test "a pair that failed only in a retest gets no second look" {
+  retests = [retest(1, 3, :failed), retest(2, 3, :failed), retest(1, 2, :failed)]
+  expect next_look(swept(3, [Pair(1, 2)]), retests) is none
+}
+
+test "there's no second look inside a group, or between groups that are shown apart" {
+  expect next_look(swept(3, [Pair(1, 3)], [Pair(1, 2), Pair(2, 3)]), []) is none
+  expect next_look(swept(3, [Pair(1, 3), Pair(2, 3)], [Pair(1, 2)]), [retest(1, 3, :failed)])
+    is none
+}
+
+test "a second look avoids pads that have gone unread, and then those that have failed most" {
+  failed = [Pair(1, 2), Pair(1, 3), Pair(1, 4), Pair(2, 3)].list()
+  suspect = swept(4, failed, [Pair(2, 4), Pair(3, 4)])
+  expect next_look(suspect, []) == Pair(1, 4)
+  expect next_look(suspect, [retest(1, 4, :no_reading)]) == Pair(1, 2)
+}

@@ -12,7 +12,7 @@ import ./retesting { Finding, Trace, run_action }
 import ./surveys { survey }
 import ./verdicts { Reading, Retest, Verdict }
 
-pub fn settle(suspect: Suspect, action: fn(Pair) -> Reading) -> Finding {
+pub fn settle(suspect: Suspect, action: fn(Pair) -> Reading, second_look: Bool = false) -> Finding {
   proved require not suspect.failed.is_empty(), suspect.has_no_stray_pad()
   claim is_sound(result, suspect)
 
@@ -25,7 +25,7 @@ pub fn settle(suspect: Suspect, action: fn(Pair) -> Reading) -> Finding {
     invariant retests.size <= suspect.limit
     invariant are_well_chosen(retests, suspect) and are_on_net(retests, suspect)
 
-    (groups, next) = survey(suspect, retests)
+    (groups, next) = survey(suspect, retests, second_look)
     if next is some(pair) and retests.size < suspect.limit {
       retests.push(run_action(pair, action))
       continue

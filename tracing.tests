@@ -62,3 +62,19 @@ test "a sweep of every pair doesn't confirm an open, however many failed" {
   suspect = Suspect { net: "CLK", pads: [1, 2, 3], failed, passed: [Pair(1, 2)], limit: each(0, 9) }
   expect "{settle(suspect, _ => :failed)}" == "CLK: unresolved(no_untried_pair) groups: 1 2 | 3"
 }
+
+test "a failed second look confirms an open only if another pair has failed between its groups" {
+  two = Suspect { net: "TX", pads: [1, 2], failed: [Pair(1, 2)], passed: [], limit: 9 }
+  expect "{settle(two, _ => :failed, second_look: true)}"
+    == "TX: unresolved(no_untried_pair) (1-2 failed) groups: 1 | 2"
+
+  three = Suspect { ..two, pads: [1, 2, 3], failed: [Pair(1, 3), Pair(2, 3)], passed: [Pair(1, 2)] }
+  expect "{settle(three, _ => :failed, second_look: true)}"
+    == "TX: confirmed_open (1-3 failed) groups: 1 2 | 3"
+}
+
+test "a trace isn't finished while a second look is left" {
+  suspect = Suspect { net: "TX", pads: [1, 2], failed: [Pair(1, 2)], passed: [], limit: 0 }
+  expect "{settle(suspect, _ => :passed, second_look: true)}"
+    == "TX: unresolved(no_untried_pair) groups so far: 1 | 2"
+}
