@@ -66,7 +66,7 @@ pub unique type Queue { entries: List<Entry> = [], names: Set<Text> = Set() }
 // accounted for.
 pub type Mode = ordinary | traced
 
-type Entry { suspect: Suspect, mode: Mode, action: later fn(Pair) -> Reading }
+type Entry { suspect: Suspect, mode: Mode, second_look: Bool, action: later fn(Pair) -> Reading }
 
 // Why a net wasn't queued.
 pub data Refused { net: Text, problem: Problem }
@@ -90,18 +90,20 @@ pub fn run<E>(sweep: scope fn(edit Queue) fails E) -> List<Finding> fails E {
     result.map(finding => some(finding)) == settle.calls.map(call => call.result)
   }
 
-  claim every settle(suspect, mode, _) returned finding { is_sound(finding, suspect, mode) }
+  claim every settle(suspect, mode, _, _) returned finding { is_sound(finding, suspect, mode) }
 
   runs.keeping(() => collect(sweep).retest_all())
 }
 
 // Queues a net. After the sweep, `action` is called with each pair that's chosen for a retest, and
-// has to measure that pair. To trace the net, pass `:traced`.
+// has to measure that pair. To trace the net, pass `:traced`. With `second_look: true`, a pair that
+// failed in the sweep may be retested when there's no other to try.
 pub fn Queue.defer(
   edit self,
   take suspect: Suspect,
   take action: later fn(Pair) -> Reading,
   mode: Mode = :ordinary,
+  second_look: Bool = false,
 ) fails Refused {
   claim fails
     == ((old @names).has(old suspect.net)
@@ -126,7 +128,7 @@ pub fn Queue.defer(
   if suspect.stray_pad() is some(pad) { fail Refused { net, problem: :pad_not_on_net(pad) } }
 
   @names.add(net)
-  @entries.push(Entry { suspect, mode, action })
+  @entries.push(Entry { suspect, mode, second_look, action })
 }
 
 fn collect<E>(sweep: fn(edit Queue) fails E) -> Queue fails E {
@@ -142,19 +144,19 @@ fn Queue.retest_all(self) -> List<Finding> {
 
   var findings = List<Finding>()
   for entry in @entries {
-    findings.push(settle(entry.suspect, entry.mode, pair => entry.action(pair)))
+    findings.push(settle(entry.suspect, entry.mode, entry.second_look, pair => entry.action(pair)))
   }
 
   findings
 }
 
-fn settle(suspect: Suspect, mode: Mode, action: fn(Pair) -> Reading) -> Finding {
+fn settle(suspect: Suspect, mode: Mode, second_look: Bool, action: fn(Pair) -> Reading) -> Finding {
   proved require not suspect.failed.is_empty(), suspect.has_no_stray_pad()
   claim is_sound(result, suspect, mode)
 
   match mode {
-    :ordinary => retesting.settle(suspect, action)
-    :traced => tracing.settle(suspect, action)
+    :ordinary => retesting.settle(suspect, action, second_look)
+    :traced => tracing.settle(suspect, action, second_look)
   }
 }
 

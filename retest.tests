@@ -52,6 +52,27 @@ test "traced and ordinary nets share the queue's order, and each keeps its own r
   expect findings.map(finding => finding.trace is none) == [false, true, false]
 }
 
+test "only the nets that ask get a second look, through their own actions and after the sweep" {
+  mode = each(Mode.all)
+  tx = Suspect { net: "TX", pads: [1, 2], failed: [Pair(1, 2)], passed: [], limit: 2 }
+  (rx, cts) = (Suspect { ..tx, net: "RX" }, Suspect { ..tx, net: "CTS" })
+  findings = run((edit queue) => {
+    queue.defer(tx, pair => noting("TX", pair, :passed), mode, second_look: true)
+    queue.defer(rx, pair => noting("RX", pair, :passed), mode)
+    queue.defer(cts, pair => noting("CTS", pair, :failed), mode, second_look: true)
+    expect queue.defer(rx, _ => :passed, mode, second_look: true) fails Refused {
+      net: "RX",
+      problem: :already_queued,
+    }
+
+    Diary.note("swept")
+  })
+
+  expect events() == ["swept", "TX 1-2", "CTS 1-2"]
+  expect findings.map(finding => finding.verdict)
+    == [:clean, :unresolved(:no_untried_pair), :unresolved(:no_untried_pair)]
+}
+
 test "a board with no suspect net has no findings" {
   expect run((edit _) => {}).is_empty()
 }

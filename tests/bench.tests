@@ -21,10 +21,10 @@ pub fn sweep(pads: [Pad], pairs: [Pair], limit: Size) -> Suspect? {
   if suspect.failed.is_empty() { none } else { suspect }
 }
 
-pub fn retest_one(suspect: Suspect) -> Finding {
-  retest.run((edit queue) => queue.defer(suspect, probe))[0]
+pub fn retest_one(suspect: Suspect, second_look: Bool = false) -> Finding {
+  retest.run((edit queue) => queue.defer(suspect, probe, :ordinary, second_look))[0]
 }
 
-pub fn trace_one(suspect: Suspect) -> Finding {
-  retest.run((edit queue) => queue.defer(suspect, probe, :traced))[0]
+pub fn trace_one(suspect: Suspect, second_look: Bool = false) -> Finding {
+  retest.run((edit queue) => queue.defer(suspect, probe, :traced, second_look))[0]
 }
