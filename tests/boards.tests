@@ -1,6 +1,6 @@
 // Tries the package on generated nets, and judges it by what the head really measured.
 import random
-import retest { Pad, Pair, ProbeHead, Reading, Suspect }
+import retest { Pad, Pair, ProbeHead, Reading, Retest, Suspect }
 import ./bench { probe, retest_one, sweep }
 
 with retest
@@ -45,7 +45,7 @@ test "pads out of reach never get a real open cleared" (
   suspect = sweep(pads, tree(parents), limit) else return
   for pad in blocked { ProbeHead.block(Int(pad) % pads.size) }
 
-  expect retest_one(suspect).verdict != :clean
+  expect retest_one(suspect, second_look: each(false, true)).verdict != :clean
 }
 
 // The next is a good board that's scrapped.
@@ -56,6 +56,18 @@ test "one missed probe is cleared if the sweep linked every pad" (parents: List<
 
   expect retest_one(suspect).verdict
     == if pads.size == 2 { :unresolved(:no_untried_pair) } else { :clean }
+}
+
+test "with a second look, one missed probe is cleared on a net of any size" (
+  parents: List<u8>,
+  missed: u8,
+) {
+  pads = numbered(parents.size + 1)
+  ProbeHead.spoil(Int(missed) % pads.size)
+  pairs = each(tree(parents), all_pairs(min(pads.size, 5)) + tree(parents))
+  suspect = sweep(pads, pairs, 1) else return
+
+  expect retest_one(suspect, second_look: true).verdict == :clean
 }
 
 data Swept { a: SmallPad, b: SmallPad, has_passed: Bool }
@@ -104,6 +116,37 @@ test "the spec's rules hold for any sweep and any readings" (
     expect finding.verdict == :unresolved(:no_spanning_pair) and probed.is_empty()
   } else {
     expect finding.verdict == :unresolved(:limit_reached) and probed.size == limit
+  }
+}
+
+// This tries every sweep of up to four pads, in which each pair is left out, passes or fails.
+test "a second look changes only a net that was swept on every pair and failed on one" {
+  pads = numbered(each(2..=4))
+  var failed = List<Pair>(), passed = List<Pair>()
+  for pair in all_pairs(pads.size) {
+    match each(Reading.all) {
+      :passed => passed.push(pair)
+      :failed => failed.push(pair)
+      :no_reading => {}
+    }
+  }
+
+  if failed.is_empty() { return }
+
+  suspect = Suspect { net: "CLK", pads, failed, passed, limit: 3 }
+  for reading in Reading.all {
+    plain = retest.run((edit queue) => queue.defer(suspect, _ => reading))[0]
+    asked = retest.run((edit queue) => queue.defer(suspect, _ => reading, second_look: true))[0]
+
+    if failed.size == 1 and passed.size == all_pairs(pads.size).size - 1 {
+      count = if reading == :no_reading { 3 } else { 1 }
+      expect plain.retests.is_empty()
+      expect asked.retests == List.filled(count, Retest { pair: failed[0], reading })
+      expect asked.verdict
+        == if reading == :passed { :clean } else { :unresolved(:no_untried_pair) }
+    } else {
+      expect asked == plain
+    }
   }
 }
 

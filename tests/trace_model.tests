@@ -6,7 +6,7 @@ import ./bench { sweep, trace_one }
 with retest
 
 // What's known of a net after some retests. It looks at every pair, each time that it's asked.
-data Model { suspect: Suspect, retests: List<Retest> }
+data Model { suspect: Suspect, second_look: Bool, retests: List<Retest> }
 
 fn Model.retested(self, reading: Reading) -> List<Pair> {
   @retests.filter(done => done.reading == reading).map(done => done.pair)
@@ -44,7 +44,14 @@ fn Model.joining_pairs(self) -> List<Pair> {
 }
 
 fn Model.worth_measuring(self) -> List<Pair> {
-  @joining_pairs().filter(pair => not @is_shown_apart(pair) and not @failed().has(pair))
+  undecided = @joining_pairs().filter(pair => not @is_shown_apart(pair))
+  fresh = undecided.filter(pair => not @failed().has(pair))
+  if not fresh.is_empty() or not @second_look { return fresh }
+
+  undecided.filter(
+    pair => @suspect.failed.has(pair)
+      and @retests.all(done => done.pair != pair or done.reading == :no_reading)
+  )
 }
 
 fn Model.rank(self, pair: Pair) -> (Int, Bool, Int) {
@@ -85,6 +92,7 @@ fn some_of(pairs: [Pair], count: Size, edit rng: random.Rng) -> List<Pair> {
 // The pads come in any order and may repeat. The sweep may repeat a pair, contradict itself or
 // leave pads out, and the meter may answer anything.
 test "a trace follows the model, for any sweep and any readings" (seed: Int) {
+  second_look = each(false, true)
   var rng = random.new(seed)
   for _ in 0..5 {
     var pads = List.filled_by(rng.below(7), _ => rng.below(12) - 3) + [2, 5]
@@ -94,10 +102,10 @@ test "a trace follows the model, for any sweep and any readings" (seed: Int) {
     suspect = Suspect { net: "CLK", pads, failed, passed, limit: rng.below(16) }
 
     answers = List.filled_by(suspect.limit, _ => Reading.all[rng.below(3)])
-    finding = trace_with(suspect, answers)
+    finding = trace_with(suspect, second_look, answers)
     expect finding.retests.size <= suspect.limit
 
-    var model = Model { suspect, retests: [] }
+    var model = Model { suspect, second_look, retests: [] }
     for at, done in finding.retests {
       worth = model.worth_measuring()
       expect worth.has(done.pair) and done.reading == answers[at]
@@ -107,30 +115,50 @@ test "a trace follows the model, for any sweep and any readings" (seed: Int) {
 
     expect finding.verdict == model.verdict() and finding.trace == model.trace()
     expect model.trace().is_finished or finding.retests.size == suspect.limit
-    expect trace_with(suspect, answers) == finding
+    expect trace_with(suspect, second_look, answers) == finding
   }
 }
 
 // README.md's advice on the limit rests on this.
 test "the sweep's groups bound the retests that a trace needs" (seed: Int) {
+  second_look = each(false, true)
   var rng = random.new(seed)
   failed = some_of(all_pairs(eight_pads), 1 + rng.below(7), edit rng)
   passed = some_of(all_pairs(eight_pads), rng.below(12), edit rng)
   swept = Suspect { net: "CLK", pads: eight_pads, failed, passed, limit: 0 }
-  count = Model { suspect: swept, retests: [] }.trace().groups.size
+  count = Model { suspect: swept, second_look, retests: [] }.trace().groups.size
 
-  good = trace_with(Suspect { ..swept, limit: count - 1 }, List.filled(count - 1, Reading.passed))
+  passes = List.filled(count - 1, Reading.passed)
+  good = trace_with(Suspect { ..swept, limit: count - 1 }, second_look, passes)
   expect good.verdict == :clean and good.retests.size == count - 1
 
   limit = count * (count - 1)
   answers = List.filled_by(limit, _ => if rng.below(5) == 0 { Reading.passed } else { :failed })
-  expect trace_with(Suspect { ..swept, limit }, answers).trace?.is_finished == true
+  expect trace_with(Suspect { ..swept, limit }, second_look, answers).trace?.is_finished == true
+}
+
+// Most of the pairs fail here, so that second looks do most of the work.
+test "with a second look, the same bounds hold however many pairs failed" (seed: Int) {
+  second_look = true
+  var rng = random.new(seed)
+  pads = copy eight_pads[..2 + rng.below(7)]
+  failed = some_of(all_pairs(pads), 1 + rng.below(60), edit rng)
+  passed = some_of(all_pairs(pads), rng.below(3), edit rng)
+  swept = Suspect { net: "CLK", pads, failed, passed, limit: pads.size - 1 }
+  count = Model { suspect: swept, second_look, retests: [] }.trace().groups.size
+
+  good = trace_with(swept, second_look, List.filled(swept.limit, Reading.passed))
+  expect good.verdict == :clean and good.retests.size == count - 1
+
+  limit = count * (count - 1)
+  answers = List.filled_by(limit, _ => if rng.below(5) == 0 { Reading.passed } else { :failed })
+  expect trace_with(Suspect { ..swept, limit }, second_look, answers).trace?.is_finished == true
 }
 
 // Traces the net with a meter that gives these answers in turn.
-fn trace_with(suspect: Suspect, answers: [Reading]) -> Finding {
+fn trace_with(suspect: Suspect, second_look: Bool, answers: [Reading]) -> Finding {
   with Meter = (Script { answers }) {
-    retest.run((edit queue) => queue.defer(suspect, _ => Meter.read(), :traced))[0]
+    retest.run((edit queue) => queue.defer(suspect, _ => Meter.read(), :traced, second_look))[0]
   }
 }
 
@@ -159,7 +187,7 @@ test "a broken net is never clean, whatever was swept, missed or out of reach" (
   suspect = sweep(eight_pads, pairs, rng.below(30)) else return
   for _ in 0..rng.below(3) { ProbeHead.block(rng.below(8)) }
 
-  expect trace_one(suspect).verdict != :clean
+  expect trace_one(suspect, second_look: each(false, true)).verdict != :clean
 }
 
 // The next is a repair that's sent to the wrong pads.
@@ -171,5 +199,6 @@ test "with true readings and a retest for every pair, the groups are the copper"
   pairs = some_of(all_pairs(eight_pads), 1 + rng.below(12), edit rng)
   suspect = sweep(eight_pads, pairs, all_pairs(eight_pads).size) else return
 
-  expect trace_one(suspect).trace == Trace { groups: pieces, is_finished: true }
+  finding = trace_one(suspect, second_look: each(false, true))
+  expect finding.trace == Trace { groups: pieces, is_finished: true }
 }
