@@ -32,6 +32,13 @@ fn mesh() -> Suspect {
   Suspect { net: "mesh", pads, failed, passed: pairs.filter(pair => pair.low != 0), limit: 3 }
 }
 
+// The same net, if just one of its pairs had failed.
+fn mesh_with_one_miss() -> Suspect {
+  swept = mesh()
+  passed = swept.failed[1..] + swept.passed
+  Suspect { ..swept, net: "one miss", failed: swept.failed[..1], passed }
+}
+
 fn signal(number: Int) -> Suspect {
   Suspect {
     net: "N{number}",
@@ -50,10 +57,11 @@ fn main() -> u8 {
     queue.defer(with_repeated_pads(plane("hub repeated", true, _ => true)), _ => :failed)
     queue.defer(plane("many gaps", true, pad => pad % 2 == 0), _ => :failed)
     queue.defer(mesh(), _ => :failed)
+    queue.defer(mesh_with_one_miss(), _ => :passed, second_look: true)
     for number in 0..net_count { queue.defer(signal(number), _ => :passed) }
   })
 
-  is_right = findings.size == net_count + 6
+  is_right = findings.size == net_count + 7
     and findings[0].verdict == :unresolved(:limit_reached)
     and findings[0].retests.size == 3
     and findings[0].retests.all(retest => retest.pair.low < 500 <= retest.pair.high)

@@ -13,8 +13,8 @@ fn plane(pad_count: Size, is_star: Bool, limit: Size, has_failed: fn(Pair) -> Bo
   suspect
 }
 
-fn traced(suspect: Suspect, reading: Reading) -> Finding {
-  retest.run((edit queue) => queue.defer(suspect, _ => reading, :traced))[0]
+fn traced(suspect: Suspect, reading: Reading, second_look: Bool = false) -> Finding {
+  retest.run((edit queue) => queue.defer(suspect, _ => reading, :traced, second_look))[0]
 }
 
 fn group_count(finding: Finding) -> Int? { finding.trace.map(found => found.groups.size) }
@@ -36,11 +36,31 @@ fn scattered_pads_are_traced(is_star: Bool) -> Bool {
     and findings.map(group_count) == [99_990, 100_000, 100_000]
 }
 
-// Pad 1 failed against every other, so finding that nothing is left has to rule out each of them.
-fn a_hub_is_left_apart() -> Bool {
+// Pad 1 failed against every other, and those are all linked.
+fn hub() -> Suspect {
   rim = List.filled_by(99_998, i => Pair(i + 2, i + 3))
-  finding = traced(Suspect { ..plane(100_000, true, 10, _ => true), passed: rim }, :failed)
+  Suspect { ..plane(100_000, true, 10, _ => true), passed: rim }
+}
+
+// Finding that nothing is left has to rule out each of the hub's pairs.
+fn a_hub_is_left_apart() -> Bool {
+  finding = traced(hub(), :failed)
   finding.verdict == :unresolved(:no_spanning_pair) and group_count(finding) == 2
+}
+
+// All of them compete for a second look, and one reading settles the net.
+fn a_hub_gets_a_second_look() -> Bool {
+  findings = Reading.all.map(reading => traced(hub(), reading, second_look: true))
+  findings.map(finding => (finding.verdict, finding.retests.size))
+    == [(:clean, 1), (:confirmed_open, 1), (:unresolved(:limit_reached), 10)]
+}
+
+// A good net failed on every pair, so each of its retests is a second look.
+fn a_mesh_is_cleared() -> Bool {
+  pads = List.filled_by(200, i => i)
+  failed = pads.flat_map(high => List.filled_by(high, low => Pair(low, high)))
+  suspect = Suspect { net: "GND", pads, failed, passed: [], limit: 199 }
+  traced(suspect, :passed, second_look: true).verdict == :clean
 }
 
 fn main() -> u8 {
@@ -48,6 +68,8 @@ fn main() -> u8 {
     and scattered_pads_are_traced(is_star: false)
     and scattered_pads_are_traced(is_star: true)
     and a_hub_is_left_apart()
+    and a_hub_gets_a_second_look()
+    and a_mesh_is_cleared()
 
   if is_right { 0 } else { 1 }
 }
