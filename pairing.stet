@@ -34,9 +34,17 @@ pub fn choose(suspect: Suspect, unread: [Pair]) -> Pair fails Reason {
 // Returns the pair that failed, if the sweep tried every pair and no other did. One pass mustn't
 // excuse several failures.
 pub fn choose_second_look(suspect: Suspect) -> Pair? {
+  proved require not suspect.failed.is_empty()
+  claim (result is not none) == allows_a_second_look(suspect)
+  claim if result is some(pair) { suspect.failed.has(pair) }
+
   if verdicts.has_different_pairs(suspect.failed) or suspect.has_untried_pair() { return none }
 
   suspect.failed.first()
+}
+
+pub spec fn allows_a_second_look(suspect: Suspect) -> Bool {
+  suspect.has_tried_all() and not verdicts.failed_on_two_pairs(suspect)
 }
 
 // A net that failed on one pair is retested on any pair that's left. One that failed on two is only

@@ -90,7 +90,9 @@ pub fn run<E>(sweep: scope fn(edit Queue) fails E) -> List<Finding> fails E {
     result.map(finding => some(finding)) == settle.calls.map(call => call.result)
   }
 
-  claim every settle(suspect, mode, _, _) returned finding { is_sound(finding, suspect, mode) }
+  claim every settle(suspect, mode, second_look, _) returned finding {
+    keeps_the_rules(finding, suspect, mode, second_look)
+  }
 
   runs.keeping(() => collect(sweep).retest_all())
 }
@@ -120,6 +122,8 @@ pub fn Queue.defer(
   claim @suspects()
     == if succeeds { (old self).suspects() + [old suspect] } else { (old self).suspects() }
   claim @modes() == if succeeds { (old self).modes() + [mode] } else { (old self).modes() }
+  claim @second_looks()
+    == if succeeds { (old self).second_looks() + [second_look] } else { (old self).second_looks() }
   claim never uses retesting.run_action
 
   net = suspect.net
@@ -139,7 +143,10 @@ fn collect<E>(sweep: fn(edit Queue) fails E) -> Queue fails E {
 
 fn Queue.retest_all(self) -> List<Finding> {
   claim result.size == @entries.size
-  claim every i, entry in @entries { is_sound(result[i], entry.suspect, entry.mode) }
+  claim every i, entry in @entries {
+    keeps_the_rules(result[i], entry.suspect, entry.mode, entry.second_look)
+  }
+
   claim settle.calls.size == @entries.size
 
   var findings = List<Finding>()
@@ -152,7 +159,7 @@ fn Queue.retest_all(self) -> List<Finding> {
 
 fn settle(suspect: Suspect, mode: Mode, second_look: Bool, action: fn(Pair) -> Reading) -> Finding {
   proved require not suspect.failed.is_empty(), suspect.has_no_stray_pad()
-  claim is_sound(result, suspect, mode)
+  claim keeps_the_rules(result, suspect, mode, second_look)
 
   match mode {
     :ordinary => retesting.settle(suspect, action, second_look)
@@ -166,10 +173,23 @@ pub spec fn Queue.suspects(self) -> [Suspect] { @entries.map(entry => entry.susp
 // How each of them is to be retested.
 pub spec fn Queue.modes(self) -> [Mode] { @entries.map(entry => entry.mode) }
 
+// Whether each of them asked for a second look.
+pub spec fn Queue.second_looks(self) -> [Bool] { @entries.map(entry => entry.second_look) }
+
 // Whether the finding keeps the rules for its kind of net.
-pub spec fn is_sound(finding: Finding, suspect: Suspect, mode: Mode) -> Bool {
+pub spec fn keeps_the_rules(
+  finding: Finding,
+  suspect: Suspect,
+  mode: Mode,
+  second_look: Bool,
+) -> Bool {
   match mode {
-    :ordinary => retesting.is_sound(finding, suspect)
+    :ordinary => retesting.is_sound(finding, suspect, second_look)
     :traced => tracing.is_sound(finding, suspect)
   }
+}
+
+// The same, for a net that didn't ask for a second look.
+pub spec fn is_sound(finding: Finding, suspect: Suspect, mode: Mode) -> Bool {
+  keeps_the_rules(finding, suspect, mode, second_look: false)
 }

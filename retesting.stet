@@ -35,7 +35,7 @@ Finding is Shown {
 
 pub fn settle(suspect: Suspect, action: fn(Pair) -> Reading, second_look: Bool = false) -> Finding {
   proved require not suspect.failed.is_empty(), suspect.has_no_stray_pad()
-  claim is_sound(result, suspect)
+  claim is_sound(result, suspect, second_look)
 
   // The finding lists just the retests that ran.
   claim run_action.calls.map(call => call.result) == result.retests.map(retest => some(retest))
@@ -45,10 +45,12 @@ pub fn settle(suspect: Suspect, action: fn(Pair) -> Reading, second_look: Bool =
   // A second look means that the sweep tried every pair, which comes first among the reasons.
   var reason: Reason = if second_look_pair is none { :limit_reached } else { :no_untried_pair }
   var retests = List<Retest>()
+  prove (second_look_pair is not none) == gets_a_second_look(suspect, second_look)
   loop {
     decreases suspect.limit - retests.size
-    invariant are_well_chosen(retests, suspect)
+    invariant are_well_chosen(retests, suspect, second_look)
     invariant every done in retests { done.reading == :no_reading }
+    invariant retests.size <= suspect.limit
 
     unread = retests.map(retest => retest.pair)
     pair = (second_look_pair else pairing.choose(suspect, unread)) catch no_pair {
@@ -75,23 +77,33 @@ pub fn run_action(pair: Pair, action: fn(Pair) -> Reading) -> Retest {
 }
 
 // The rules that the finding of an ordinary net keeps.
-pub spec fn is_sound(finding: Finding, suspect: Suspect) -> Bool {
+pub spec fn is_sound(finding: Finding, suspect: Suspect, second_look: Bool) -> Bool {
   finding.net == suspect.net
     and finding.trace is none
-    and are_well_chosen(finding.retests, suspect)
-    and ran_when_due(finding.retests, suspect)
+    and are_well_chosen(finding.retests, suspect, second_look)
+    and ran_when_due(finding.retests, suspect, second_look)
     and is_supported(finding.verdict, finding.retests, suspect)
 }
 
-spec fn are_well_chosen(retests: [Retest], suspect: Suspect) -> Bool {
+// Whether the net asked for a second look, and its sweep allows one.
+pub spec fn gets_a_second_look(suspect: Suspect, second_look: Bool) -> Bool {
+  second_look and pairing.allows_a_second_look(suspect)
+}
+
+spec fn are_well_chosen(retests: [Retest], suspect: Suspect, second_look: Bool) -> Bool {
   every at, retest in retests {
-    pairing.is_well_chosen(retest.pair, suspect, retests[..at].map(earlier => earlier.pair))
+    if gets_a_second_look(suspect, second_look) {
+      suspect.failed.has(retest.pair)
+    } else {
+      pairing.is_well_chosen(retest.pair, suspect, retests[..at].map(earlier => earlier.pair))
+    }
   }
 }
 
 // A net that's worth retesting is retested until its first reading or its limit, and no other is.
-spec fn ran_when_due(retests: [Retest], suspect: Suspect) -> Bool {
-  if not pairing.is_worth_retesting(suspect) { return retests.is_empty() }
+spec fn ran_when_due(retests: [Retest], suspect: Suspect, second_look: Bool) -> Bool {
+  is_due = pairing.is_worth_retesting(suspect) or gets_a_second_look(suspect, second_look)
+  if not is_due { return retests.is_empty() }
 
   retests.size <= suspect.limit
     and (every at in 0..retests.size - 1 { retests[at].reading == :no_reading })
@@ -102,8 +114,9 @@ spec fn is_supported(verdict: Verdict, retests: [Retest], suspect: Suspect) -> B
   (verdict == :clean) == verdicts.has_pass(retests) and match verdict {
     :clean => true
     :confirmed_open => verdicts.has_new_failure(suspect, retests)
-    :unresolved(reason) => retests.all(retest => retest.reading == :no_reading)
-      and is_first_reason(reason, retests, suspect)
+    :unresolved(reason) => retests.all(
+      retest => retest.reading == :no_reading or suspect.failed.has(retest.pair)
+    ) and is_first_reason(reason, retests, suspect)
   }
 }
 
