@@ -2,7 +2,7 @@
 
 part proofs/chains, proved_traces
 
-import ./groups { failures, is_shown_apart, passes }
+import ./groups { are_on_net, failures, is_shown_apart, passes }
 import ./islands { are_linked, can_span, joins, spans, spans_a_failure }
 import ./retest { Finding, Mode, Pad, Pair, Queue, Reading, Suspect }
 import ./retesting { gets_a_second_look, is_sound }
@@ -58,14 +58,14 @@ pub fn retest_net(suspect: Suspect, second_look: Bool) -> Finding {
 }
 
 // The same holds of a traced net.
-pub fn trace_net(suspect: Suspect) -> Finding {
+pub fn trace_net(suspect: Suspect, second_look: Bool) -> Finding {
   proved require not suspect.failed.is_empty(), suspect.has_no_stray_pad()
   claim Meter.read.calls.size == result.retests.size
   claim every at, retest in result.retests {
     Meter.read.calls[at].args.pair == retest.pair and Meter.read.calls[at].result == retest.reading
   }
 
-  tracing.settle(suspect, pair => Meter.read(suspect.net, pair))
+  tracing.settle(suspect, pair => Meter.read(suspect.net, pair), second_look)
 }
 
 spec fn are_acceptable(suspects: [Suspect]) -> Bool {

@@ -12,10 +12,10 @@ spec fn share_a_group(finding: Finding, a: Pad, b: Pad) -> Bool {
 }
 
 // Every pad is in exactly one group, and two share a group exactly when passes link them.
-pub proof fn every_pad_is_accounted_for(finding: Finding, suspect: Suspect) {
+pub proof fn every_pad_is_accounted_for(finding: Finding, suspect: Suspect, second_look: Bool) {
   spec listed = groups_of(finding)
 
-  require tracing.is_sound(finding, suspect)
+  require tracing.is_sound(finding, suspect, second_look)
 
   claim every pad: Pad {
     suspect.pads.has(pad) == any group in listed { group.has(pad) }
@@ -40,8 +40,13 @@ pub proof fn every_pad_is_accounted_for(finding: Finding, suspect: Suspect) {
 
 // If nothing passes across a break, a broken net is never clean, whatever false opens it had and
 // whichever pairs were swept. Nor does a group hide a break.
-pub proof fn a_traced_break_is_never_missed(finding: Finding, suspect: Suspect, copper: Copper) {
-  require tracing.is_sound(finding, suspect)
+pub proof fn a_traced_break_is_never_missed(
+  finding: Finding,
+  suspect: Suspect,
+  second_look: Bool,
+  copper: Copper,
+) {
+  require tracing.is_sound(finding, suspect, second_look)
   require every pair in suspect.passed { is_connected(pair, copper) }
   require every retest in finding.retests {
     if retest.reading == :passed { is_connected(retest.pair, copper) }
@@ -60,8 +65,8 @@ pub proof fn a_traced_break_is_never_missed(finding: Finding, suspect: Suspect, 
 
 // A confirmed open has two different failed pairs between the same two reported groups, and one of
 // them was a retest.
-pub proof fn a_traced_open_failed_twice(finding: Finding, suspect: Suspect) {
-  require tracing.is_sound(finding, suspect), suspect.has_no_stray_pad()
+pub proof fn a_traced_open_failed_twice(finding: Finding, suspect: Suspect, second_look: Bool) {
+  require tracing.is_sound(finding, suspect, second_look), suspect.has_no_stray_pad()
   claim if finding.verdict == :confirmed_open {
     any left in groups_of(finding) {
       any right in groups_of(finding) {
@@ -70,7 +75,7 @@ pub proof fn a_traced_open_failed_twice(finding: Finding, suspect: Suspect) {
     }
   }
 
-  traced_retests_are_untried(finding, suspect)
+  swept_pairs_get_one_second_look(finding, suspect, second_look)
   passed = passes(suspect, finding.retests)
   prove every pair: Pair {
     if groups.joins_two_groups(pair, suspect, finding.retests)
@@ -108,9 +113,10 @@ spec fn failed_twice_between(
 pub proof fn a_good_traced_net_is_not_condemned(
   finding: Finding,
   suspect: Suspect,
+  second_look: Bool,
   copper: Copper,
 ) {
-  require tracing.is_sound(finding, suspect)
+  require tracing.is_sound(finding, suspect, second_look)
   require every retest in finding.retests {
     if retest.reading == :failed { not is_connected(retest.pair, copper) }
   }
@@ -121,7 +127,7 @@ pub proof fn a_good_traced_net_is_not_condemned(
     }
   }
 
-  traced_retests_are_untried(finding, suspect)
+  swept_pairs_get_one_second_look(finding, suspect, second_look)
   prove if finding.verdict == :confirmed_open {
     any retest in finding.retests { retest.reading == :failed }
   }
@@ -129,8 +135,14 @@ pub proof fn a_good_traced_net_is_not_condemned(
 
 // Repair isn't sent after a break that's not there. If every reading is true, the groups of a
 // finished trace are on different pieces of copper.
-pub proof fn a_finished_trace_finds_the_copper(finding: Finding, suspect: Suspect, copper: Copper) {
-  require tracing.is_sound(finding, suspect), finding.trace is some(found) and found.is_finished
+pub proof fn a_finished_trace_finds_the_copper(
+  finding: Finding,
+  suspect: Suspect,
+  second_look: Bool,
+  copper: Copper,
+) {
+  require tracing.is_sound(finding, suspect, second_look),
+    finding.trace is some(found) and found.is_finished
   require every pair in passes(suspect, finding.retests) { is_connected(pair, copper) }
   require every pair in failures(suspect, finding.retests) { not is_connected(pair, copper) }
   claim every pair: Pair {
@@ -138,18 +150,40 @@ pub proof fn a_finished_trace_finds_the_copper(finding: Finding, suspect: Suspec
       share_a_group(finding, pair.low, pair.high) == is_connected(pair, copper)
     }
   } by {
-    prove not surveys.is_worth_measuring(pair, suspect, finding.retests)
+    prove not surveys.is_worth_measuring(pair, suspect, finding.retests, second_look)
   }
 
   linked_pads_share_copper(passes(suspect, finding.retests), copper)
 }
 
-// A retest uses two pads of its own net, in a pair that the sweep didn't try.
-pub proof fn traced_retests_are_untried(finding: Finding, suspect: Suspect) {
-  require tracing.is_sound(finding, suspect)
-  claim every retest in finding.retests { suspect.is_untried(retest.pair) }
+// A retest uses two pads of its own net. If the sweep tried that pair, the net asked for a second
+// look, and the pair failed there. No pair is retested once a retest of it has given a reading.
+pub proof fn swept_pairs_get_one_second_look(
+  finding: Finding,
+  suspect: Suspect,
+  second_look: Bool,
+) {
+  spec retests = finding.retests
 
-  prove every at, retest in finding.retests { suspect.is_untried(retest.pair) } by {
-    a_pass_links_its_pads(passes(suspect, finding.retests[..at]), retest.pair)
+  require tracing.is_sound(finding, suspect, second_look)
+
+  claim are_on_net(retests, suspect)
+  claim every retest in retests {
+    suspect.is_untried(retest.pair) or (second_look and suspect.failed.has(retest.pair))
+  }
+
+  claim every at, retest in retests {
+    every earlier in retests[..at] {
+      earlier.pair != retest.pair or earlier.reading == :no_reading
+    }
+  }
+
+  prove every at, retest in retests {
+    suspect.pads.has(retest.pair.low)
+      and suspect.pads.has(retest.pair.high)
+      and (suspect.is_untried(retest.pair) or (second_look and suspect.failed.has(retest.pair)))
+      and not surveys.has_been_read(retest.pair, retests[..at])
+  } by {
+    a_pass_links_its_pads(passes(suspect, retests[..at]), retest.pair)
   }
 }

@@ -185,7 +185,7 @@ pub spec fn keeps_the_rules(
 ) -> Bool {
   match mode {
     :ordinary => retesting.is_sound(finding, suspect, second_look)
-    :traced => tracing.is_sound(finding, suspect)
+    :traced => tracing.is_sound(finding, suspect, second_look)
   }
 }
 

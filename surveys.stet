@@ -12,24 +12,60 @@ import ./pairing { beats_all, best_untried }
 import ./troubles { Troubles, trouble_of }
 import ./verdicts { Retest, pairs_with, read_as }
 
-pub spec fn is_worth_measuring(pair: Pair, suspect: Suspect, retests: [Retest]) -> Bool {
+pub spec fn is_worth_measuring(
+  pair: Pair,
+  suspect: Suspect,
+  retests: [Retest],
+  second_look: Bool,
+) -> Bool {
+  if second_look and has_no_first_look_left(suspect, retests) {
+    is_worth_a_second_look(pair, suspect, retests)
+  } else {
+    is_worth_a_first_look(pair, suspect, retests)
+  }
+}
+
+pub spec fn is_worth_a_first_look(pair: Pair, suspect: Suspect, retests: [Retest]) -> Bool {
   joins_two_groups(pair, suspect, retests)
     and not is_shown_apart(pair, suspect, retests)
     and not failures(suspect, retests).has(pair)
 }
 
-pub spec fn is_finished(suspect: Suspect, retests: [Retest]) -> Bool {
+pub spec fn is_worth_a_second_look(pair: Pair, suspect: Suspect, retests: [Retest]) -> Bool {
+  joins_two_groups(pair, suspect, retests)
+    and not is_shown_apart(pair, suspect, retests)
+    and suspect.failed.has(pair)
+    and not has_been_read(pair, retests)
+}
+
+// Whether a retest of this pair has given a reading.
+pub spec fn has_been_read(pair: Pair, retests: [Retest]) -> Bool {
+  any retest in retests { retest.pair == pair and retest.reading != :no_reading }
+}
+
+pub spec fn has_no_first_look_left(suspect: Suspect, retests: [Retest]) -> Bool {
   opaque
 
-  every pair: Pair { not is_worth_measuring(pair, suspect, retests) }
+  every pair: Pair { not is_worth_a_first_look(pair, suspect, retests) }
+}
+
+pub spec fn is_finished(suspect: Suspect, retests: [Retest], second_look: Bool) -> Bool {
+  opaque
+
+  every pair: Pair { not is_worth_measuring(pair, suspect, retests, second_look) }
 }
 
 // The rules for the pair that's measured after these retests.
-pub spec fn is_well_chosen(pair: Pair, suspect: Suspect, retests: [Retest]) -> Bool {
+pub spec fn is_well_chosen(
+  pair: Pair,
+  suspect: Suspect,
+  retests: [Retest],
+  second_look: Bool,
+) -> Bool {
   opaque
 
-  is_worth_measuring(pair, suspect, retests) and every other: Pair {
-    if is_worth_measuring(other, suspect, retests) {
+  is_worth_measuring(pair, suspect, retests, second_look) and every other: Pair {
+    if is_worth_measuring(other, suspect, retests, second_look) {
       rank(pair, suspect, retests) <= rank(other, suspect, retests)
     }
   }
@@ -46,8 +82,8 @@ pub fn survey(suspect: Suspect, retests: [Retest], second_look: Bool = false) ->
   proved require suspect.has_no_stray_pad(), are_on_net(retests, suspect)
   claim result.0.are_linked_by(passes(suspect, retests), suspect.pads)
   claim result.0.have_failures_of(suspect, retests) and result.0.are_separate()
-  claim (result.1 is none) == is_finished(suspect, retests)
-  claim if result.1 is some(pair) { is_well_chosen(pair, suspect, retests) }
+  claim (result.1 is none) == is_finished(suspect, retests, second_look)
+  claim if result.1 is some(pair) { is_well_chosen(pair, suspect, retests, second_look) }
 
   failed = suspect.failed + pairs_with(retests, :failed)
   troubles = Troubles(failed, pairs_with(retests, :no_reading))
@@ -59,9 +95,11 @@ pub fn survey(suspect: Suspect, retests: [Retest], second_look: Bool = false) ->
   proof open_gaps_hold_the_pairs_with_a_failure(groups, suspect, retests)
   proof leaders_stand_for_the_other_pairs(groups, suspect, retests, pads, troubles, elsewhere)
   first_look = prefer(across, elsewhere, troubles)
+  prove (first_look is none) == has_no_first_look_left(suspect, retests)
   if first_look is not none or not second_look { return (groups, first_look) }
 
   next = best_second_look(suspect.failed, retests, groups, troubles)
+  proof open_gaps_hold_the_second_looks(groups, suspect, retests)
   (groups, next)
 }
 
@@ -120,9 +158,30 @@ fn best_second_look(
   groups: Groups,
   troubles: Troubles,
 ) -> Pair? {
+  proved require every pair in failed {
+    groups.leader_of.has(pair.low) and groups.leader_of.has(pair.high)
+  }
+
+  claim if result is some(pair) {
+    failed.has(pair) and is_unread_and_undecided(pair, retests, groups)
+  }
+
+  claim every other in failed {
+    if is_unread_and_undecided(other, retests, groups) { troubles.is_no_worse(result, other) }
+  }
+
   settled = Set.of(pairs_with(retests, :passed) + pairs_with(retests, :failed))
   var best: Pair? = none
-  for pair in failed {
+  prove every pair: Pair { settled.has(pair) == has_been_read(pair, retests) }
+  for at, pair in failed {
+    invariant if best is some(found) {
+      failed.has(found) and is_unread_and_undecided(found, retests, groups)
+    }
+
+    invariant every other in failed[..at] {
+      if is_unread_and_undecided(other, retests, groups) { troubles.is_no_worse(best, other) }
+    }
+
     gap = gap_of(pair, groups.leader_of) else continue
     if not groups.apart.has(gap) and not settled.has(pair) { best = troubles.better(best, pair) }
   }

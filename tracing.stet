@@ -14,7 +14,7 @@ import ./verdicts { Reading, Retest, Verdict }
 
 pub fn settle(suspect: Suspect, action: fn(Pair) -> Reading, second_look: Bool = false) -> Finding {
   proved require not suspect.failed.is_empty(), suspect.has_no_stray_pad()
-  claim is_sound(result, suspect)
+  claim is_sound(result, suspect, second_look)
 
   // The finding lists just the retests that ran.
   claim run_action.calls.map(call => call.result) == result.retests.map(retest => some(retest))
@@ -23,7 +23,7 @@ pub fn settle(suspect: Suspect, action: fn(Pair) -> Reading, second_look: Bool =
   loop {
     decreases suspect.limit - retests.size
     invariant retests.size <= suspect.limit
-    invariant are_well_chosen(retests, suspect) and are_on_net(retests, suspect)
+    invariant are_well_chosen(retests, suspect, second_look) and are_on_net(retests, suspect)
 
     (groups, next) = survey(suspect, retests, second_look)
     if next is some(pair) and retests.size < suspect.limit {
@@ -53,33 +53,35 @@ fn judge(suspect: Suspect, groups: Groups, is_finished: Bool) -> Verdict {
 }
 
 // The rules that the finding of a traced net keeps.
-pub spec fn is_sound(finding: Finding, suspect: Suspect) -> Bool {
+pub spec fn is_sound(finding: Finding, suspect: Suspect, second_look: Bool) -> Bool {
   retests = finding.retests
-  is_finished = surveys.is_finished(suspect, retests)
+  is_finished = surveys.is_finished(suspect, retests, second_look)
 
   finding.net == suspect.net
-    and are_well_chosen(retests, suspect)
+    and are_well_chosen(retests, suspect, second_look)
     and retests.size <= suspect.limit
     and (is_finished or retests.size == suspect.limit)
-    and finding.verdict == verdict_for(suspect, retests)
+    and finding.verdict == verdict_for(suspect, retests, second_look)
     and finding.trace is some(found)
     and found.is_finished == is_finished
     and are_in_rising_order(found.groups)
     and are_the_groups(found.groups, passes(suspect, retests), suspect.pads)
 }
 
-spec fn are_well_chosen(retests: [Retest], suspect: Suspect) -> Bool {
-  every at, retest in retests { surveys.is_well_chosen(retest.pair, suspect, retests[..at]) }
+spec fn are_well_chosen(retests: [Retest], suspect: Suspect, second_look: Bool) -> Bool {
+  every at, retest in retests {
+    surveys.is_well_chosen(retest.pair, suspect, retests[..at], second_look)
+  }
 }
 
-spec fn verdict_for(suspect: Suspect, retests: [Retest]) -> Verdict {
+spec fn verdict_for(suspect: Suspect, retests: [Retest], second_look: Bool) -> Verdict {
   if is_one_group(suspect, retests) {
     :clean
   } else if has_groups_apart(suspect, retests) {
     :confirmed_open
   } else if suspect.has_tried_all() {
     :unresolved(:no_untried_pair)
-  } else if surveys.is_finished(suspect, retests) {
+  } else if surveys.is_finished(suspect, retests, second_look) {
     :unresolved(:no_spanning_pair)
   } else {
     :unresolved(:limit_reached)

@@ -1,4 +1,4 @@
-// Lemmas for `survey`, which show that its two searches cover just the pairs worth measuring.
+// Lemmas for `survey`, which show that its searches cover just the pairs worth measuring.
 
 part of surveys
 
@@ -42,8 +42,8 @@ proof fn open_gaps_hold_the_pairs_with_a_failure(
   }
 }
 
-// The best pair of leaders with no gap is worth measuring, and is as good as any other pair between
-// groups that have no failure between them.
+// The best pair of leaders with no gap is worth a first look, and is as good as any other pair
+// between groups that have no failure between them.
 proof fn leaders_stand_for_the_other_pairs(
   groups: Groups,
   suspect: Suspect,
@@ -65,7 +65,8 @@ proof fn leaders_stand_for_the_other_pairs(
   }
 
   claim if best is some(pair) {
-    is_worth_measuring(pair, suspect, retests) and not has_failure_between(pair, suspect, retests)
+    is_worth_a_first_look(pair, suspect, retests)
+      and not has_failure_between(pair, suspect, retests)
   }
 
   claim every pair: Pair {
@@ -78,5 +79,35 @@ proof fn leaders_stand_for_the_other_pairs(
     prove lies_across(pair, gap, groups.leader_of)
     prove joins_leaders_with_no_gap(gap, groups, pads)
     prove troubles.sum_for(gap) <= troubles.sum_for(pair)
+  }
+}
+
+// Whether no retest has read the pair, and it joins two groups that aren't shown apart.
+spec fn is_unread_and_undecided(pair: Pair, retests: [Retest], groups: Groups) -> Bool {
+  not has_been_read(pair, retests)
+    and groups.leader_of.get(pair.low) is some(a)
+    and groups.leader_of.get(pair.high) is some(b)
+    and a != b
+    and not groups.apart.has(Pair(a, b))
+}
+
+// Every pair that's worth a second look has a failure between its groups, so they tie on that.
+proof fn open_gaps_hold_the_second_looks(groups: Groups, suspect: Suspect, retests: [Retest]) {
+  require suspect.has_no_stray_pad()
+  require groups.are_linked_by(passes(suspect, retests), suspect.pads)
+  require groups.have_failures_of(suspect, retests)
+  claim every pair in suspect.failed {
+    is_unread_and_undecided(pair, retests, groups) == is_worth_a_second_look(pair, suspect, retests)
+  } by {
+    prove suspect.pads.has(pair.low) and suspect.pads.has(pair.high)
+    if joins_two_groups(pair, suspect, retests) {
+      gap = Pair(groups.leader_of[pair.low], groups.leader_of[pair.high])
+      prove lies_across(pair, gap, groups.leader_of)
+    }
+  }
+
+  claim every pair in suspect.failed { has_failure_between(pair, suspect, retests) } by {
+    prove suspect.pads.has(pair.low) and suspect.pads.has(pair.high)
+    prove islands.spans(pair, pair, passes(suspect, retests))
   }
 }
