@@ -1,10 +1,10 @@
 // Claims about the package as an importer calls it. Nothing imports this file.
 
-part proofs/chains, proved_traces
+part proofs/chains, proofs/merges, proved_traces
 
-import ./groups { are_on_net, failures, is_shown_apart, passes }
+import ./groups { are_on_net, failures, is_shown_apart, joins_two_groups, passes }
 import ./islands { are_linked, can_span, joins, spans, spans_a_failure }
-import ./retest { Finding, Mode, Pad, Pair, Queue, Reading, Suspect }
+import ./retest { Finding, Mode, Pad, Pair, Queue, Reading, Retest, Suspect }
 import ./retesting { gets_a_second_look, is_sound }
 import ./surveys
 import ./tracing

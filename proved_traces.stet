@@ -78,7 +78,7 @@ pub proof fn a_traced_open_failed_twice(finding: Finding, suspect: Suspect, seco
   swept_pairs_get_one_second_look(finding, suspect, second_look)
   passed = passes(suspect, finding.retests)
   prove every pair: Pair {
-    if groups.joins_two_groups(pair, suspect, finding.retests)
+    if joins_two_groups(pair, suspect, finding.retests)
         and is_shown_apart(pair, suspect, finding.retests) {
       every left in groups_of(finding) {
         every right in groups_of(finding) {
@@ -154,6 +154,40 @@ pub proof fn a_finished_trace_finds_the_copper(
   }
 
   linked_pads_share_copper(passes(suspect, finding.retests), copper)
+}
+
+// With a second look, a good net needs no operator, whatever the sweep reported.
+pub proof fn passing_retests_clear_a_traced_net(finding: Finding, suspect: Suspect) {
+  spec retests = finding.retests
+  spec pads = SpecSet.of(suspect.pads).keys()
+
+  require tracing.is_sound(finding, suspect, second_look: true), suspect.has_no_stray_pad()
+  require every retest in retests { retest.reading == :passed }
+  require suspect.limit >= pads.size - 1
+
+  claim finding.verdict == :clean
+
+  prove every at, retest in retests { joins_two_groups(retest.pair, suspect, retests[..at]) }
+  each_pass_merges_two_groups(suspect, retests, pads)
+
+  // A pair that still joined two groups would be worth measuring, with a retest to spare for it.
+  prove every pair: Pair { not joins_two_groups(pair, suspect, retests) } by {
+    if joins_two_groups(pair, suspect, retests) {
+      a_merge_leaves_one_group_fewer(passes(suspect, retests), pair, pads)
+      prove surveys.is_finished(suspect, retests, second_look: true)
+      a_pass_links_its_pads(passes(suspect, retests), pair)
+      prove not is_shown_apart(pair, suspect, retests)
+      prove not surveys.has_been_read(pair, retests)
+      prove not surveys.is_worth_measuring(pair, suspect, retests, second_look: true)
+    }
+  }
+
+  prove every a in suspect.pads {
+    every b in suspect.pads { are_linked(passes(suspect, retests), a, b) }
+  } by {
+    labels_name_the_groups(passes(suspect, retests), pads)
+    if a != b { prove not joins_two_groups(Pair(a, b), suspect, retests) }
+  }
 }
 
 // A retest uses two pads of its own net. If the sweep tried that pair, the net asked for a second
