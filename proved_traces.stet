@@ -167,7 +167,6 @@ pub proof fn passing_retests_clear_a_traced_net(finding: Finding, suspect: Suspe
 
   claim finding.verdict == :clean
 
-  prove every at, retest in retests { joins_two_groups(retest.pair, suspect, retests[..at]) }
   each_pass_merges_two_groups(suspect, retests, pads)
 
   // A pair that still joined two groups would be worth measuring, with a retest to spare for it.
@@ -177,7 +176,6 @@ pub proof fn passing_retests_clear_a_traced_net(finding: Finding, suspect: Suspe
       prove surveys.is_finished(suspect, retests, second_look: true)
       a_pass_links_its_pads(passes(suspect, retests), pair)
       prove not is_shown_apart(pair, suspect, retests)
-      prove not surveys.has_been_read(pair, retests)
       prove not surveys.is_worth_measuring(pair, suspect, retests, second_look: true)
     }
   }

@@ -98,16 +98,7 @@ proof fn open_gaps_hold_the_second_looks(groups: Groups, suspect: Suspect, retes
   require groups.have_failures_of(suspect, retests)
   claim every pair in suspect.failed {
     is_unread_and_undecided(pair, retests, groups) == is_worth_a_second_look(pair, suspect, retests)
-  } by {
-    prove suspect.pads.has(pair.low) and suspect.pads.has(pair.high)
-    if joins_two_groups(pair, suspect, retests) {
-      gap = Pair(groups.leader_of[pair.low], groups.leader_of[pair.high])
-      prove lies_across(pair, gap, groups.leader_of)
-    }
   }
 
-  claim every pair in suspect.failed { has_failure_between(pair, suspect, retests) } by {
-    prove suspect.pads.has(pair.low) and suspect.pads.has(pair.high)
-    prove islands.spans(pair, pair, passes(suspect, retests))
-  }
+  claim every pair in suspect.failed { has_failure_between(pair, suspect, retests) }
 }

@@ -40,13 +40,8 @@ proof fn a_merge_leaves_one_group_fewer(passed: [Pair], pair: Pair, pads: [Pad])
 
   labels_name_the_groups(passed, pads)
   (kept, lost) = (label(passed, pair.low), label(passed, pair.high))
-  prove merged[..merged.size - 1] == passed
   prove every pad in pads {
     (label(merged, pad) == pad) == (label(passed, pad) == pad and pad != lost)
-  }
-
-  if pads.find(lost) is some(at) {
-    count_differs_at(pads, at, pad => label(passed, pad) == pad, pad => label(merged, pad) == pad)
   }
 
   prove pads.has(kept) and label(merged, kept) == kept
@@ -66,7 +61,5 @@ proof fn each_pass_merges_two_groups(suspect: Suspect, retests: [Retest], pads: 
     earlier = retests[..retests.size - 1]
     each_pass_merges_two_groups(suspect, earlier, pads)
     a_merge_leaves_one_group_fewer(passes(suspect, earlier), last.pair, pads)
-    prove retests == earlier + [last]
-    prove passes(suspect, retests) == passes(suspect, earlier) + [last.pair]
   }
 }

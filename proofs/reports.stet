@@ -54,15 +54,12 @@ proof fn groups_settle_the_verdict(groups: Groups, suspect: Suspect, retests: [R
     joins_two_groups(gap, suspect, retests) and is_shown_apart(gap, suspect, retests)
   }
 
-  if not groups.apart.is_empty() { prove groups.apart.has(groups.apart.key_at(0)) }
-
   prove every pair: Pair {
     if joins_two_groups(pair, suspect, retests) and is_shown_apart(pair, suspect, retests) {
       not groups.apart.is_empty()
     }
   } by {
     gap = Pair(groups.leader_of[pair.low], groups.leader_of[pair.high])
-    prove lies_across(pair, gap, groups.leader_of)
     prove groups.apart.has(gap)
   }
 }
