@@ -1,7 +1,7 @@
 # Notes
 
 ## Open questions about the spec
-None.
+- Does any test program have proofs of its own that use `retest.is_sound`? Existing programs are meant to work unchanged, and they compile and run as before. But if such a proof goes through a helper that claims what it adds to `queue.modes()`, the helper now has to claim what it adds to `queue.second_looks()` too, as `defer_all` does in proved.stet.
 
 ## Rules that must always hold
 A net is queued as *ordinary* or as *traced*, and either kind may ask for a *second look*: a retest of a pair that failed in the sweep. SPEC.md describes only ordinary nets that don't ask.

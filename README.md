@@ -1,13 +1,13 @@
 # retest
 An open net retest queue for bare-board testers. While it sweeps a board, a test program queues a retest action for each net that fails continuity. When the sweep has ended, the package runs those actions on pad pairs that the sweep didn't try, and reports each net.
 
-An *ordinary* net is settled by its first retest that gives a reading, as this table shows. A *traced* net is retested until every pad is accounted for, and has [its own verdicts](#tracing-a-net).
+An *ordinary* net is settled by its first retest that gives a reading, as this table shows. A *traced* net is retested until every pad is accounted for, and has [its own verdicts](#tracing-a-net). Either kind can ask for [a second look](#a-second-look) at a pair that failed in the sweep.
 
 | Verdict | When |
 |-|-|
 | `:clean` | A retest passed. |
-| `:confirmed_open` | A retest failed. Failures in the sweep never confirm an open by themselves. |
-| `:unresolved(:no_untried_pair)` | The sweep tried every pair of the net's pads. A net of two pads always ends here. |
+| `:confirmed_open` | A retest failed, on a pair that the sweep didn't try. Failures in the sweep never confirm an open by themselves. |
+| `:unresolved(:no_untried_pair)` | The sweep tried every pair of the net's pads. A net of two pads always ends here, unless a second look clears it. |
 | `:unresolved(:no_spanning_pair)` | Two or more different pairs failed in the sweep, and no untried pair spans a failure. No retest runs, so a higher limit wouldn't help. |
 | `:unresolved(:limit_reached)` | Every retest that the limit allowed gave no reading, or the limit was 0. |
 
@@ -63,7 +63,7 @@ To trace a net, queue it with `:traced`. Its details and its action are the same
 queue.defer(suspect, pair => probe(fixture, pair), :traced)
 ```
 
-A *group* is a set of pads that passes link, in the sweep or in retests. Two groups are *shown apart* when two different pairs between them have failed, at least one in a retest. A pair is *worth measuring* if it joins two groups that aren't shown apart, and hasn't failed. Retests go on until the limit, or until no such pair is left and the trace is *finished*. The verdict is the first of these that holds:
+A *group* is a set of pads that passes link, in the sweep or in retests. Two groups are *shown apart* when two different pairs between them have failed, at least one in a retest. A pair is *worth measuring* if it joins two groups that aren't shown apart, and hasn't failed. A second look adds to those pairs. Retests go on until the limit, or until no such pair is left and the trace is *finished*. The verdict is the first of these that holds:
 
 | Verdict | When |
 |-|-|
@@ -92,6 +92,31 @@ The groups of an unfinished trace may yet be connected to each other.
 A finished trace stops, so a generous limit usually costs nothing. Choosing each pair takes time in proportion to the net's size: about 2 ms for the 20,000 pads of a ground net, and about 50 ms for 100,000 pads that are all in different groups.
 
 **A pad that stays dirty still looks cut off.** It ends in a group of its own, and a good net can be confirmed open.
+
+## A second look
+A retest normally takes a pair that the sweep didn't try, so a false open is left for an operator when no such pair can settle it. To let the tester land on a failed pair again, queue the net with `second_look: true`.
+
+```stet
+queue.defer(suspect, pair => probe(fixture, pair), second_look: true)
+queue.defer(other, pair => probe(fixture, pair), :traced, second_look: true)
+```
+
+- **An ordinary net** gets one if the sweep tried every pair, and just one pair failed. Its retests take that pair. Any other ordinary net goes as if it hadn't asked, since one pass mustn't excuse several failures.
+- **A traced net** gets one when no other pair is worth measuring. A pair that failed in the sweep then becomes so, if it joins two groups that aren't shown apart and no retest of it has given a reading. The trace isn't finished while one is left.
+
+A second look is a retest like any other. It goes through the net's action, counts toward the limit, and is listed with the rest. The pair may be chosen again only if it gave no reading. Here's a net of two pads with a false open, and one with a real open:
+
+```
+TX: clean (11-12 passed)
+RX: unresolved(no_untried_pair) (13-14 failed)
+```
+
+**When it helps.** Ask for one on a net of two pads, or a small one that's swept on every pair. On a traced net, it also settles a pad that failed against every other: a pass links the pad, and a failure confirms that it's cut off. A traced net that asks is clean if all of its retests pass, and its limit is at least one less than its number of pads.
+
+**What it can't do.**
+- One pair that fails twice never confirms an open. So a broken net of two pads stays unresolved, and so does an ordinary net whose second look fails.
+- A net whose sweep tried every pair is unresolved as `no_untried_pair` even if its limit cut its second looks short. Look at its `retests`, or at `is_finished`, to see whether a higher limit might help.
+- It can't tell a pad that stays dirty from one that's cut off. A good traced net with such a pad can be confirmed open, where it would have been left unresolved, so have the action scrub the pads if it can.
 
 ## Testing your program
 A test that says `with retest` gets a fake probe head, on which all pads are connected until you script a fault. It's one head on one board, whichever fixture you name.
@@ -123,10 +148,11 @@ These hold of what `run` returns, for any nets and any readings.
 - No retest runs until the sweep has returned.
 - No net is retested more than its limit.
 - A finding lists just the retests that ran, each with the pair that the action was given and the reading that it answered.
-- A retest uses two pads of its net, in a pair that the sweep didn't try.
+- A retest uses two pads of its net. If the sweep tried that pair, the net asked for a second look, and the pair failed there.
+- No pair is retested again once a retest of it has given a reading.
 - `reading_of` gives a pass only for `:connected`, and a failure only for `:open`. So a canceled, late or broken measurement is no reading.
 - A net is refused exactly when one of the three problems listed for `queue.defer` holds, and the refusal names one that does. So none is queued twice.
-- `run` returns one finding for each net that was queued, in order, by the rules for its kind.
+- `run` returns one finding for each net that was queued, in order, by the rules for its kind, and with a second look only if that net asked.
 - A good net is never confirmed open, whatever the sweep reported, provided that no retest failed between connected pads.
 
 ### An ordinary net
@@ -136,11 +162,12 @@ A pair *spans* a failed pair if it has a pad for each end of it: the end itself,
 - A net is confirmed open exactly when one of its retests failed, on a different pair from those that failed in the sweep. A pair is the same either way round.
 - A net is reported clean exactly when one of its retests passed.
 - Any other net is unresolved. That includes every net whose limit is 0, or whose retests all gave no reading. Its reason is the first in the table at the top that's true of it.
-- A net with no untried pair, or no spanning pair, gets that verdict and no retest whatever its limit.
+- A net with no untried pair, or no spanning pair, gets that verdict and no retest whatever its limit, unless it gets a second look.
 
 **Retests**
 - If any untried pair spans a failure, every retest does, and no such pair comes before it in NOTES.md's order of preference. If none does, a retest keeps a pad of the failed pair if it can.
-- A net is retested until its first reading or its limit, unless it has no untried pair, or two pairs failed in the sweep and no untried pair spans a failure. Those nets get no retest.
+- A net gets a second look exactly when it asked, the sweep tried every pair, and just one failed. It's then retested on that pair until its first reading or its limit, and is never confirmed open.
+- Any other net is retested until its first reading or its limit, unless it has no untried pair, or two pairs failed in the sweep and no untried pair spans a failure. Those nets get no retest.
 
 **The board**
 - A net that failed across a real break is never reported clean, provided that:
@@ -151,11 +178,12 @@ A pair *spans* a failed pair if it has a pad for each end of it: the end itself,
 ### A traced net
 **Verdicts and groups**
 - Its verdict is the first in the table for traced nets that holds. So it's clean exactly when passes link all of its pads.
+- If it asks for a second look, all of its retests pass, and its limit is at least one less than its number of pads, it's clean.
 - It's confirmed open only when two different pairs, one of them a retest, failed between the same two reported groups.
 - Each of its pads is listed once, in one group, and no other pad is. Two pads share a group exactly when passes link them. Pads and groups are in rising order.
 
 **Retests**
-- Each retest takes a pair that's worth measuring, and no such pair comes before it in NOTES.md's order of preference.
+- Each retest takes a pair that's worth measuring, which includes a second look once it's due, and no such pair comes before it in NOTES.md's order of preference.
 - Retests go on until none is left or the limit is reached, and `is_finished` is true exactly when none is left.
 
 **The board**
@@ -174,10 +202,10 @@ proved.stet and proved_traces.stet have the claims from an importer's side, and 
 ## What's only tested
 - That the queue gives each net its own action, passes pairs and readings on unchanged, and calls no action at any other time.
 - That `run` passes on a sweep's failure.
-- That a single missed probe is cleared, on generated ordinary nets of three or more pads whose sweep linked them all.
+- That a single missed probe is cleared, on generated ordinary nets of three or more pads whose sweep linked them all, and on those of two pads if they ask for a second look.
 - The counts under Sizing the limit, and that a trace breaks ties the same way each time.
 - That the compiler refuses an importer who runs, empties or copies the queue (test/misuse.sh).
 - How findings and refusals print, the fake and the demo.
-- Size: test/large_board.stet runs 100,000 nets, and nets of 100,000 pads. test/large_traces.stet traces nets of 20,000 and 100,000 pads.
+- Size: test/large_board.stet runs 100,000 nets, and nets of 100,000 pads. test/large_traces.stet traces nets of 20,000 and 100,000 pads. Both include second looks.
 
 That a pair's pads differ is checked at run time, and `Pair(4, 4)` panics. So are the lookups that group a net's pads, which only a bug in the package could break.
