@@ -116,6 +116,7 @@ RX: unresolved(no_untried_pair) (13-14 failed)
 **What it can't do.**
 - One pair that fails twice never confirms an open. So a broken net of two pads stays unresolved, and so does an ordinary net whose second look fails.
 - A net whose sweep tried every pair is unresolved as `no_untried_pair` even if its limit cut its second looks short. Look at its `retests`, or at `is_finished`, to see whether a higher limit might help.
+- A trace takes none while another pair is worth measuring, so a pad that's out of reach can use up the limit first.
 - It can't tell a pad that stays dirty from one that's cut off. A good traced net with such a pad can be confirmed open, where it would have been left unresolved, so have the action scrub the pads if it can.
 
 ## Testing your program

@@ -110,6 +110,7 @@ spec fn ran_when_due(retests: [Retest], suspect: Suspect, second_look: Bool) -> 
     and (retests.size == suspect.limit or any retest in retests { retest.reading != :no_reading })
 }
 
+// The only reading that can leave a net unresolved is a failure in a second look.
 spec fn is_supported(verdict: Verdict, retests: [Retest], suspect: Suspect) -> Bool {
   (verdict == :clean) == verdicts.has_pass(retests) and match verdict {
     :clean => true
