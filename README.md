@@ -143,7 +143,7 @@ test "a real open is confirmed" with retest {
 | `measured` | Lists the pairs that were measured, in order. |
 
 ## What's proved
-These hold of what `run` returns, for any nets and any readings.
+These hold for any nets and any readings, apart from the gaps under [Where the proofs stop](#where-the-proofs-stop).
 
 ### Every net
 - No retest runs until the sweep has returned.
@@ -163,18 +163,18 @@ A pair *spans* a failed pair if it has a pad for each end of it: the end itself,
 - A net is confirmed open exactly when one of its retests failed, on a different pair from those that failed in the sweep. A pair is the same either way round.
 - A net is reported clean exactly when one of its retests passed.
 - Any other net is unresolved. That includes every net whose limit is 0, or whose retests all gave no reading. Its reason is the first in the table at the top that's true of it.
-- A net with no untried pair, or no spanning pair, gets that verdict and no retest whatever its limit, unless it gets a second look.
+- A higher limit wouldn't change a verdict of `no_untried_pair` or `no_spanning_pair`, unless the net gets a second look.
 
 **Retests**
-- If any untried pair spans a failure, every retest does, and no such pair comes before it in NOTES.md's order of preference. If none does, a retest keeps a pad of the failed pair if it can.
+- If any untried pair spans a failure, each retest takes the best such pair, by NOTES.md's order of preference. If none does and just one pair failed, any untried pair may be taken, but one with a pad of the failed pair comes first.
 - A net gets a second look exactly when it asked, the sweep tried every pair, and just one failed. It's then retested on that pair until its first reading or its limit, and is never confirmed open.
 - Any other net is retested until its first reading or its limit, unless it has no untried pair, or two pairs failed in the sweep and no untried pair spans a failure. Those nets get no retest.
 
 **The board**
-- A net that failed across a real break is never reported clean, provided that:
-  - any false opens on it were disproved,
-  - no measurement passed across a break, and
-  - the sweep's pairs link all of its pads, or two of them failed, or some untried pair spans a failure.
+- A net that failed across a real break in the sweep is never reported clean, provided that all of these hold:
+  - Any false opens on it were disproved.
+  - No measurement passed across a break.
+  - The sweep's pairs link all of its pads, or two different pairs failed in the sweep, or some untried pair spans a failure.
 
 ### A traced net
 **Verdicts and groups**
@@ -184,7 +184,7 @@ A pair *spans* a failed pair if it has a pad for each end of it: the end itself,
 - Each of its pads is listed once, in one group, and no other pad is. Two pads share a group exactly when passes link them. Pads and groups are in rising order.
 
 **Retests**
-- Each retest takes a pair that's worth measuring, which includes a second look once it's due, and no such pair comes before it in NOTES.md's order of preference.
+- Each retest takes the best pair that's worth measuring, by NOTES.md's order of preference. That includes a second look, once it's due.
 - Retests go on until none is left or the limit is reached, and `is_finished` is true exactly when none is left.
 
 **The board**
@@ -193,10 +193,10 @@ A pair *spans* a failed pair if it has a pad for each end of it: the end itself,
 
 ### Where the proofs stop
 - They take a `Suspect`'s word for what the sweep measured, and an action's word for its reading.
-- They can't follow an action through the queue. They show what's done with a net's action once its turn has come, and the step between is only tested (below).
+- They cover when a net is retested, on which pairs, and what its readings mean. The queue's part, calling that net's own action once for each retest, is only tested.
 - They say nothing of a call that panics or never returns, except that no retest runs before the sweep has returned.
 - They assume that a sweep only adds nets to its queue, and that neither it nor an action calls `run`.
-- An ordinary net that has a real open, and a false one that wasn't disproved, can be reported clean.
+- A broken ordinary net can be reported clean if it also has a false open that wasn't disproved, or if the sweep's pairs don't link all of its pads.
 
 proved.stet and proved_traces.stet have the claims from an importer's side, and `is_sound` in retesting.stet and in tracing.stet has the rules for a finding.
 
@@ -206,6 +206,7 @@ proved.stet and proved_traces.stet have the claims from an importer's side, and 
 - That a single missed probe is cleared, on generated ordinary nets of three or more pads whose sweep linked them all, and on those of two pads if they ask for a second look.
 - The counts under Sizing the limit, and that a trace breaks ties the same way each time.
 - That the compiler refuses an importer who runs, empties or copies the queue (test/misuse.sh).
+- That a net is ordinary, with no second look, when `queue.defer` isn't told otherwise.
 - How findings and refusals print, the fake and the demo.
 - Size: test/large_board.stet runs 100,000 nets, and nets of 100,000 pads. test/large_traces.stet traces nets of 20,000 and 100,000 pads. Both include second looks.
 
