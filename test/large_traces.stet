@@ -17,6 +17,26 @@ fn traced(suspect: Suspect, reading: Reading, second_look: Bool = false) -> Find
   retest.run((edit queue) => queue.defer(suspect, _ => reading, :traced, second_look))[0]
 }
 
+port Counter {
+  next() -> Int
+}
+
+shared type Tally { count: Int = 0 }
+
+Tally is Counter {
+  fn next(edit self) -> Int {
+    @count += 1
+    @count
+  }
+}
+
+// Traces the net with an action that answers by the retest's number, from 1.
+fn traced_by(suspect: Suspect, reading_at: fn(Int) -> Reading) -> Finding {
+  with Counter = (Tally {}) {
+    retest.run((edit queue) => queue.defer(suspect, _ => reading_at(Counter.next()), :traced))[0]
+  }
+}
+
 fn group_count(finding: Finding) -> Int? { finding.trace.map(found => found.groups.size) }
 
 // A good ground net, whose every hundredth link was missed. It takes about a second in a test
@@ -25,6 +45,12 @@ fn ground_is_cleared() -> Bool {
   start = Clock.monotonic()
   finding = traced(plane(20_000, false, 1_000, pair => pair.low % 100 == 0), :passed)
   finding.verdict == :clean and finding.retests.size == 199 and Clock.monotonic() - start < 10s
+}
+
+fn ground_survives_a_miss() -> Bool {
+  ground = plane(20_000, false, 39_800, pair => pair.low % 100 == 0)
+  finding = traced_by(ground, number => if number == 1 { :failed } else { :passed })
+  finding.verdict == :clean and finding.retests.size == 200
 }
 
 // Every pair of the sweep failed, so each pad starts in a group of its own.
@@ -65,6 +91,7 @@ fn a_mesh_is_cleared() -> Bool {
 
 fn main() -> u8 {
   is_right = ground_is_cleared()
+    and ground_survives_a_miss()
     and scattered_pads_are_traced(is_star: false)
     and scattered_pads_are_traced(is_star: true)
     and a_hub_is_left_apart()

@@ -21,6 +21,18 @@ pub fn sweep(pads: [Pad], pairs: [Pair], limit: Size) -> Suspect? {
   if suspect.failed.is_empty() { none } else { suspect }
 }
 
+// A net N of pads 1 to `pad_count`, swept as a chain. These are the lower pads of its failed links.
+pub fn chain(pad_count: Size, failed_at: [Pad], limit: Size = 9) -> Suspect {
+  links = List.filled_by(pad_count - 1, i => Pair(i + 1, i + 2))
+  Suspect {
+    net: "N",
+    pads: List.filled_by(pad_count, i => i + 1),
+    failed: links.filter(link => failed_at.has(link.low)),
+    passed: links.filter(link => not failed_at.has(link.low)),
+    limit,
+  }
+}
+
 pub fn retest_one(suspect: Suspect, second_look: Bool = false) -> Finding {
   retest.run((edit queue) => queue.defer(suspect, probe, :ordinary, second_look))[0]
 }

@@ -1,0 +1,37 @@
+// A probe can miss in a retest just as it can in the sweep.
+import retest { Pair, ProbeHead, Trace }
+import ./bench { chain, trace_one }
+
+with retest
+
+fn miss_once() { ProbeHead.measure.answer_next(:open) }
+
+test "a good traced net is cleared though its first retest misses" {
+  miss_once()
+  expect "{trace_one(chain(4, [2]))}" == "N: clean (1-4 failed) (1-3 passed)"
+}
+
+test "one miss still condemns a net whose limit ends there" {
+  miss_once()
+  expect "{trace_one(chain(4, [2], limit: 1))}"
+    == "N: confirmed_open (1-4 failed) groups so far: 1 2 | 3 4"
+}
+
+test "a real break takes two retests, and no more" {
+  ProbeHead.cut([3, 4])
+  finding = trace_one(chain(4, [2]), second_look: each(false, true))
+  expect finding.verdict == :confirmed_open and finding.retests.size == 2
+  expect finding.trace == Trace { groups: [[1, 2], [3, 4]], is_finished: true }
+}
+
+test "if just one pair is untried across a break, the second retest has to be a second look" {
+  ProbeHead.cut([3])
+  expect "{trace_one(chain(3, [2]))}" == "N: confirmed_open (1-3 failed) groups: 1 2 | 3"
+  expect "{trace_one(chain(3, [2]), second_look: true)}"
+    == "N: confirmed_open (1-3 failed) (2-3 failed) groups: 1 2 | 3"
+}
+
+test "a second look clears a good net whose only untried pair missed" {
+  miss_once()
+  expect "{trace_one(chain(3, [2]), second_look: true)}" == "N: clean (1-3 failed) (2-3 passed)"
+}
