@@ -133,6 +133,27 @@ pub proof fn a_good_traced_net_is_not_condemned(
   }
 }
 
+// Nor is it scrapped for one missed retest, while there's another pair to measure. If a trace
+// finishes with at most one failed retest, every pair that joins two of its groups has failed, and
+// a net that asked for a second look isn't confirmed open.
+pub proof fn one_miss_is_never_the_last_word(
+  finding: Finding,
+  suspect: Suspect,
+  second_look: Bool,
+) {
+  spec retests = finding.retests
+
+  require tracing.is_sound(finding, suspect, second_look),
+    finding.trace is some(found) and found.is_finished
+  require retests.count(retest => retest.reading == :failed) <= 1
+
+  claim every pair: Pair {
+    if joins_two_groups(pair, suspect, retests) { failures(suspect, retests).has(pair) }
+  }
+
+  claim if second_look { finding.verdict != :confirmed_open }
+}
+
 // Repair isn't sent after a break that's not there. If every reading is true, the groups of a
 // finished trace are on different pieces of copper.
 pub proof fn a_finished_trace_finds_the_copper(

@@ -190,7 +190,23 @@ test "a broken net is never clean, whatever was swept, missed or out of reach" (
   expect trace_one(suspect, second_look: each(false, true)).verdict != :clean
 }
 
-// The next is a repair that's sent to the wrong pads.
+// The next is a good board that's scrapped.
+test "one missed retest never condemns a good net that asks for a second look" (seed: Int) {
+  var rng = random.new(seed)
+  pads = copy eight_pads[..2 + rng.below(7)]
+  failed = some_of(all_pairs(pads), 1 + rng.below(12), edit rng)
+  passed = some_of(all_pairs(pads), rng.below(8), edit rng)
+  suspect = Suspect { net: "CLK", pads, failed, passed, limit: pads.size }
+
+  for missed in 0..suspect.limit {
+    answers =
+      List.filled_by(suspect.limit, at => if at == missed { Reading.failed } else { :passed })
+    finding = trace_with(suspect, true, answers)
+    expect finding.verdict != :confirmed_open and finding.trace?.is_finished == true
+  }
+}
+
+// The last is a repair that's sent to the wrong pads.
 test "with true readings and a retest for every pair, the groups are the copper" (seed: Int) {
   var rng = random.new(seed)
   piece_of = eight_pads.map(_ => rng.below(4))
