@@ -28,7 +28,7 @@ A *group* is a set of pads that passes link, directly or through other pads, in 
 10. It's clean exactly when passes link all of its pads. So if nothing passes across a break, a broken net is never clean, whatever false opens it had and whichever pairs were swept.
 11. It's confirmed open exactly when two of its reported groups are shown apart, even if the trace isn't finished.
 12. Each of its pads is in exactly one reported group, and two pads share a group exactly when passes link them.
-13. A pair is *worth measuring* if it joins two groups that aren't shown apart, and hasn't failed, in the sweep or in a retest. When no such pair is left on a net that asks for a second look, a pair that failed in the sweep is worth measuring, if it joins two groups that aren't shown apart and no retest of it has given a reading. Retests go on, through passes and failures, until the limit, or until no pair is worth measuring and the trace is *finished*.
+13. A pair is *worth measuring* if it joins two groups with fewer than two failed retests between them, and hasn't failed, in the sweep or in a retest. When no such pair is left on a net that asks for a second look, a pair that failed in the sweep is worth measuring, if it joins two such groups and no retest of it has given a reading. Retests go on, through passes and failures, until the limit, or until no pair is worth measuring and the trace is *finished*.
 14. If it asks for a second look, it's clean if all of its retests pass and its limit is at least one less than its number of pads.
 15. If it's neither clean nor confirmed open, it's unresolved, for the first of these reasons that's true of it:
     1. No untried pair: the sweep tried every pair of its pads.

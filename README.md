@@ -63,7 +63,7 @@ To trace a net, queue it with `:traced`. Its details and its action are the same
 queue.defer(suspect, pair => probe(fixture, pair), :traced)
 ```
 
-A *group* is a set of pads that passes link, in the sweep or in retests. Two groups are *shown apart* when two different pairs between them have failed, at least one in a retest. A pair is *worth measuring* if it joins two groups that aren't shown apart, and hasn't failed. A second look adds to those pairs. Retests go on until the limit, or until no such pair is left and the trace is *finished*. The verdict is the first of these that holds:
+A *group* is a set of pads that passes link, in the sweep or in retests. Two groups are *shown apart* when two different pairs between them have failed, at least one in a retest. A pair is *worth measuring* if it hasn't failed, and joins two groups with fewer than two failed retests between them. So groups that are shown apart may be measured once more, and a pass then links them. A second look adds to those pairs. Retests go on until the limit, or until no such pair is left and the trace is *finished*. The verdict is the first of these that holds:
 
 | Verdict | When |
 |-|-|
@@ -76,7 +76,7 @@ A *group* is a set of pads that passes link, in the sweep or in retests. Two gro
 The finding's `trace` has the `groups`, and whether it `is_finished`. It's none for an ordinary net. Each group lists its pads in rising order, and groups are in order of their lowest pads. They print unless the net is clean:
 
 ```
-CLK: confirmed_open (1-3 passed) (1-4 failed) groups: 1 2 3 | 4
+CLK: confirmed_open (1-3 passed) (1-4 failed) (2-4 failed) groups: 1 2 3 | 4
 RST: unresolved(limit_reached) groups so far: 5 6 | 7 | 8
 ```
 
@@ -86,10 +86,16 @@ The groups of an unfinished trace may yet be connected to each other.
 
 **Sizing the limit.** Every retest counts, even one that passes. Start from the number of groups that the sweep left, `g`. If it swept the net as a chain or a star, that's one more than the number of failed pairs.
 - A good net needs `g - 1` passes, so a lower limit can never clear it. With 199 missed links, it takes 199 retests.
-- Breaks and false failures take more, since showing two groups apart takes up to two failed retests. `g * (g - 1)` readings are enough to finish any trace.
+- Breaks and false failures take more, since two groups are measured until two retests between them have failed. `g * (g - 1)` readings are enough to finish any trace.
 - Add some for retests that give no reading. A pad that's out of reach can use up all that's left.
 
 A finished trace stops, so a generous limit usually costs nothing. Choosing each pair takes time in proportion to the net's size: about 2 ms for the 20,000 pads of a ground net, and about 50 ms for 100,000 pads that are all in different groups.
+
+**When one miss can still condemn a good net.** A retest that misses shows two groups apart if another pair between them failed in the sweep. The trace measures between them again, and a pass undoes that. It can't in two cases:
+- The trace stops first. Its verdict is then `confirmed_open` with `groups so far`.
+- Every other pair between the groups failed in the sweep, and the net didn't ask for a second look. Sweep 1-2 and 2-3 of three pads, and miss both 2-3 and the retest 1-3: the net is confirmed open.
+
+Two misses between the same two groups can condemn any net.
 
 **A pad that stays dirty still looks cut off.** It ends in a group of its own, and a good net can be confirmed open.
 
@@ -102,7 +108,7 @@ queue.defer(other, pair => probe(fixture, pair), :traced, second_look: true)
 ```
 
 - **An ordinary net** gets one if the sweep tried every pair, and just one pair failed. Its retests take that pair. Any other ordinary net goes as if it hadn't asked, since one pass mustn't excuse several failures.
-- **A traced net** gets one when no other pair is worth measuring. A pair that failed in the sweep then becomes so, if it joins two groups that aren't shown apart and no retest of it has given a reading. The trace isn't finished while one is left.
+- **A traced net** gets one when no other pair is worth measuring. A pair that failed in the sweep then becomes so, if it joins two groups with fewer than two failed retests between them, and no retest of it has given a reading. The trace isn't finished while one is left.
 
 A second look is a retest like any other. It goes through the net's action, counts toward the limit, and is listed with the rest. The pair may be chosen again only if it gave no reading. Here's a net of two pads with a false open, and one with a real open:
 
@@ -189,6 +195,7 @@ A pair *spans* a failed pair if it has a pad for each end of it: the end itself,
 
 **The board**
 - A broken net is never reported clean, and no group has pads from both sides of a break, provided only that no measurement passed across one.
+- If the trace finished with at most one failed retest, every pair that joins two of its groups has failed, and a net that asked for a second look isn't confirmed open.
 - If the trace finished, and every pass and failure was true, two pads share a group exactly when they're really connected.
 
 ### Where the proofs stop

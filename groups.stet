@@ -1,4 +1,4 @@
-// Sorts a traced net's pads into the groups that passes link, and finds those that are shown apart.
+// Sorts a traced net's pads into the groups that passes link, and notes what lies between them.
 
 part proofs/leaders
 
@@ -42,6 +42,14 @@ pub spec fn is_shown_apart(pair: Pair, suspect: Suspect, retests: [Retest]) -> B
   }
 }
 
+// How many retests have failed between those groups.
+pub spec fn failed_retests_between(pair: Pair, suspect: Suspect, retests: [Retest]) -> Int {
+  opaque
+
+  passed = passes(suspect, retests)
+  retests.count(retest => retest.reading == :failed and spans(pair, retest.pair, passed))
+}
+
 pub spec fn are_on_net(retests: [Retest], suspect: Suspect) -> Bool {
   every retest in retests {
     suspect.pads.has(retest.pair.low) and suspect.pads.has(retest.pair.high)
@@ -53,9 +61,21 @@ pub spec fn are_on_net(retests: [Retest], suspect: Suspect) -> Bool {
 pub data Groups {
   leader_of: Map<Pad, Pad>,
   members: Map<Pad, List<Pad>>,  // Each group's pads, by its leader.
-  gaps: Set<Pair>,               // The groups that have a failed pair between them.
-  apart: Set<Pair>,              // The groups that are shown apart.
+  gaps: Map<Pair, Gap>,          // The groups that have a failed pair between them.
 }
+
+// What has been measured between two groups.
+pub data Gap {
+  failed: List<Pair> = [],  // In the sweep or in retests.
+  failed_retests: Int = 0,
+}
+
+pub fn Gap.is_shown_apart(self) -> Bool {
+  @failed_retests > 0 and verdicts.has_different_pairs(@failed)
+}
+
+// Whether its pairs may still be measured. One failed retest may be no more than a missed probe.
+pub fn Gap.is_open(self) -> Bool { @failed_retests < 2 }
 
 // `pads` has each of the net's pads once, in the order that each group is to list them.
 pub fn Groups.new(suspect: Suspect, retests: [Retest], pads: [Pad]) -> Groups {
@@ -64,7 +84,7 @@ pub fn Groups.new(suspect: Suspect, retests: [Retest], pads: [Pad]) -> Groups {
     every pad: Pad { pads.has(pad) == suspect.pads.has(pad) }
   claim result.are_linked_by(passes(suspect, retests), suspect.pads)
   claim result.are_separate()
-  claim result.have_failures_of(suspect, retests)
+  claim are_the_gaps(result.gaps, suspect.failed, retests, result.leader_of)
   claim every _, group in result.members { keeps_order(group, pads) }
   claim every late, pad in pads {
     any early in 0..=late { pads[early] == result.leader_of[pad] }
@@ -72,10 +92,7 @@ pub fn Groups.new(suspect: Suspect, retests: [Retest], pads: [Pad]) -> Groups {
 
   leader_of = islands.label_islands(pads, suspect.passed + pairs_with(retests, :passed))
   members = islands.group_by_label(pads, leader_of)
-  retested = pairs_with(retests, :failed)
-  (gaps, apart) = find_gaps(suspect.failed + retested, retested, leader_of)
-  proof leaders_stand_for_groups(leader_of, suspect, retests)
-  Groups { leader_of, members, gaps, apart }
+  Groups { leader_of, members, gaps: find_gaps(suspect.failed, retests, leader_of) }
 }
 
 // Whether `leader_of` and `members` sort these pads into the groups that the passes link.
@@ -91,26 +108,32 @@ pub spec fn Groups.are_linked_by(self, passed: [Pair], pads: [Pad]) -> Bool {
     }
 }
 
-// Whether `gaps` and `apart` hold just the groups that they should.
-pub spec fn Groups.have_failures_of(self, suspect: Suspect, retests: [Retest]) -> Bool {
-  (every gap in @gaps { @members.has(gap.low) and @members.has(gap.high) })
-    and (every gap in @apart { @gaps.has(gap) })
-    and every pair: Pair {
-      every gap: Pair {
-        if suspect.pads.has(pair.low)
-            and suspect.pads.has(pair.high)
-            and lies_across(pair, gap, @leader_of) {
-          @gaps.has(gap) == has_failure_between(pair, suspect, retests)
-            and @apart.has(gap) == is_shown_apart(pair, suspect, retests)
-        }
+// Whether `gaps` has a record of just the groups that it should, and each record is right.
+pub spec fn are_the_gaps(
+  gaps: Map<Pair, Gap>,
+  swept: [Pair],
+  retests: [Retest],
+  leader_of: Map<Pad, Pad>,
+) -> Bool {
+  failed = swept + read_as(retests, :failed)
+  (every ends: Pair {
+    gaps.has(ends) == any pair in failed { lies_across(pair, ends, leader_of) }
+  })
+    and every ends, gap in gaps {
+      gap.failed_retests == failed_retests_across(ends, retests, leader_of) and every pair: Pair {
+        gap.failed.has(pair) == (failed.has(pair) and lies_across(pair, ends, leader_of))
       }
     }
 }
 
-// Whether the gap's pads are the leaders of the pair's.
-pub spec fn lies_across(pair: Pair, gap: Pair, leader_of: Map<Pad, Pad>) -> Bool {
-  (leader_of.get(pair.low) == gap.low and leader_of.get(pair.high) == gap.high)
-    or (leader_of.get(pair.low) == gap.high and leader_of.get(pair.high) == gap.low)
+spec fn failed_retests_across(ends: Pair, retests: [Retest], leader_of: Map<Pad, Pad>) -> Int {
+  retests.count(retest => retest.reading == :failed and lies_across(retest.pair, ends, leader_of))
+}
+
+// Whether `ends` has the leaders of the pair's pads.
+pub spec fn lies_across(pair: Pair, ends: Pair, leader_of: Map<Pad, Pad>) -> Bool {
+  (leader_of.get(pair.low) == ends.low and leader_of.get(pair.high) == ends.high)
+    or (leader_of.get(pair.low) == ends.high and leader_of.get(pair.high) == ends.low)
 }
 
 // Returns each group's pads in rising order, with the groups in order of their lowest pads.
@@ -188,61 +211,34 @@ pub spec fn are_in_rising_order(groups: [List<Pad>]) -> Bool {
   }
 }
 
-// Returns the gaps that the failed pairs lie across, and those of them that are shown apart.
-// `retested` has the ones that failed in a retest.
-fn find_gaps(failed: [Pair], retested: [Pair], leader_of: Map<Pad, Pad>) -> (Set<Pair>, Set<Pair>) {
-  proved require every pair in retested { failed.has(pair) }
-  claim every gap: Pair { result.0.has(gap) == has_one_across(gap, failed, leader_of) }
-  claim every gap: Pair {
-    result.1.has(gap) == has_two_across(gap, retested, failed, leader_of)
+// `swept` has the pairs that failed in the sweep.
+fn find_gaps(swept: [Pair], retests: [Retest], leader_of: Map<Pad, Pad>) -> Map<Pair, Gap> {
+  claim are_the_gaps(result, swept, retests, leader_of)
+
+  var gaps = Map<Pair, Gap>()
+  for at, pair in swept {
+    invariant are_the_gaps(gaps, swept[..at], [], leader_of)
+
+    ends = gap_of(pair, leader_of) else continue
+    gaps.get_or_insert(ends, Gap {}).failed.push(pair)
   }
 
-  claim every gap in result.1 { result.0.has(gap) }
+  for at, retest in retests {
+    invariant are_the_gaps(gaps, swept, retests[..at], leader_of)
 
-  failed_across = group_by_gap(failed, leader_of)
-  var apart = Set<Pair>()
-  for at, pair in retested {
-    invariant every gap: Pair {
-      apart.has(gap) == has_two_across(gap, retested[..at], failed, leader_of)
-    }
+    if retest.reading != :failed { continue }
 
-    gap = gap_of(pair, leader_of) else continue
-    if verdicts.has_different_pairs(failed_across[gap]) { apart.add(gap) }
+    ends = gap_of(retest.pair, leader_of) else continue
+    edit gap = gaps.get_or_insert(ends, Gap {})
+    gap.failed.push(retest.pair)
+    gap.failed_retests += 1
   }
 
-  (Set.of(failed_across.keys()), apart)
+  gaps
 }
 
 // Returns the leaders of the two groups that the pair joins, or none if it's inside one group.
 pub fn gap_of(pair: Pair, leader_of: Map<Pad, Pad>) -> Pair? {
   (a, b) = (leader_of[pair.low], leader_of[pair.high])
   if a == b { none } else { Pair(a, b) }
-}
-
-// Lists the pairs that lie across each gap.
-fn group_by_gap(pairs: [Pair], leader_of: Map<Pad, Pad>) -> Map<Pair, List<Pair>> {
-  claim lists_by_gap(result, pairs, leader_of)
-
-  var across = Map<Pair, List<Pair>>()
-  for at, pair in pairs {
-    invariant lists_by_gap(across, pairs[..at], leader_of)
-
-    gap = gap_of(pair, leader_of) else continue
-    across.get_or_insert(gap, []).push(pair)
-  }
-
-  across
-}
-
-spec fn lists_by_gap(
-  across: Map<Pair, List<Pair>>,
-  pairs: [Pair],
-  leader_of: Map<Pad, Pad>,
-) -> Bool {
-  (every gap: Pair { across.has(gap) == has_one_across(gap, pairs, leader_of) })
-    and every gap, listed in across {
-      every pair: Pair {
-        listed.has(pair) == (pairs.has(pair) and lies_across(pair, gap, leader_of))
-      }
-    }
 }

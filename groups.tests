@@ -7,6 +7,8 @@ fn groups_after(take failed: List<Pair>, take passed: List<Pair>, retests: [Rete
 
 fn retest(a: Int, b: Int, reading: Reading) -> Retest { Retest { pair: Pair(a, b), reading } }
 
+fn Groups.apart(self) -> List<Pair> { @gaps.keys().filter(ends => @gaps[ends].is_shown_apart()) }
+
 test "passes from the sweep and from retests both link pads, and no other reading does" {
   retests = [retest(1, 3, :passed), retest(1, 4, each(:failed, :no_reading))]
   expect groups_after([Pair(1, 2)], [Pair(2, 3)], retests).in_order() == [[1, 2, 3], [4]]
@@ -32,20 +34,27 @@ test "groups are listed in rising order, whichever pads lead them" {
 
 test "failures in the sweep don't show two groups apart by themselves" {
   groups = groups_after([Pair(1, 3), Pair(2, 3)], [Pair(1, 2)], [retest(3, 4, :failed)])
-  expect groups.gaps.keys() == [Pair(1, 3), Pair(3, 4)] and groups.apart.is_empty()
+  expect groups.gaps.keys() == [Pair(1, 3), Pair(3, 4)] and groups.apart().is_empty()
 }
 
 test "a failed retest shows two groups apart if another pair between them has failed" {
   groups = groups_after([Pair(1, 3)], [Pair(1, 2)], [retest(2, 3, :failed)])
-  expect groups.apart.keys() == [Pair(1, 3)]
+  expect groups.apart() == [Pair(1, 3)]
 }
 
 test "the same pair failing twice doesn't show two groups apart" {
-  expect groups_after([Pair(1, 3)], [Pair(1, 2)], [retest(3, 1, :failed)]).apart.is_empty()
+  expect groups_after([Pair(1, 3)], [Pair(1, 2)], [retest(3, 1, :failed)]).apart().is_empty()
 }
 
 test "failures still count after their groups grow" {
   retests = [retest(2, 3, :failed), retest(1, 3, :passed)]
-  expect groups_after([Pair(1, 2)], [], retests[..1]).apart.is_empty()
-  expect groups_after([Pair(1, 2)], [], retests).apart.keys() == [Pair(1, 2)]
+  expect groups_after([Pair(1, 2)], [], retests[..1]).apart().is_empty()
+  expect groups_after([Pair(1, 2)], [], retests).apart() == [Pair(1, 2)]
+}
+
+test "a gap closes when two retests across it have failed, even before its groups grew" {
+  retests = [retest(2, 3, :failed), retest(2, 4, :failed), retest(3, 4, :passed)]
+  failed = [Pair(1, 3), Pair(1, 4)].list()
+  expect groups_after(failed, [Pair(1, 2)], retests[..2]).gaps.all((_, gap) => gap.is_open())
+  expect not groups_after(failed, [Pair(1, 2)], retests).gaps[Pair(1, 3)].is_open()
 }

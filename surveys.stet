@@ -3,8 +3,8 @@
 part proofs/candidates
 
 import ./groups {
-  Groups, are_on_net, failures, gap_of, has_failure_between, is_shown_apart, joins_two_groups,
-  lies_across, passes,
+  Groups, are_on_net, are_the_gaps, failed_retests_between, failures, gap_of, has_failure_between,
+  joins_two_groups, leaders_stand_for_groups, lies_across, passes,
 }
 import ./islands { joins }
 import ./nets { Pad, Pair, Suspect }
@@ -27,13 +27,13 @@ pub spec fn is_worth_measuring(
 
 pub spec fn is_worth_a_first_look(pair: Pair, suspect: Suspect, retests: [Retest]) -> Bool {
   joins_two_groups(pair, suspect, retests)
-    and not is_shown_apart(pair, suspect, retests)
+    and failed_retests_between(pair, suspect, retests) < 2
     and not failures(suspect, retests).has(pair)
 }
 
 pub spec fn is_worth_a_second_look(pair: Pair, suspect: Suspect, retests: [Retest]) -> Bool {
   joins_two_groups(pair, suspect, retests)
-    and not is_shown_apart(pair, suspect, retests)
+    and failed_retests_between(pair, suspect, retests) < 2
     and suspect.failed.has(pair)
     and not has_been_read(pair, retests)
 }
@@ -81,7 +81,8 @@ spec fn rank(pair: Pair, suspect: Suspect, retests: [Retest]) -> (Int, Int, Int)
 pub fn survey(suspect: Suspect, retests: [Retest], second_look: Bool = false) -> (Groups, Pair?) {
   proved require suspect.has_no_stray_pad(), are_on_net(retests, suspect)
   claim result.0.are_linked_by(passes(suspect, retests), suspect.pads)
-  claim result.0.have_failures_of(suspect, retests) and result.0.are_separate()
+  claim are_the_gaps(result.0.gaps, suspect.failed, retests, result.0.leader_of)
+  claim result.0.are_separate()
   claim (result.1 is none) == is_finished(suspect, retests, second_look)
   claim if result.1 is some(pair) { is_well_chosen(pair, suspect, retests, second_look) }
 
@@ -103,11 +104,10 @@ pub fn survey(suspect: Suspect, retests: [Retest], second_look: Bool = false) ->
   (groups, next)
 }
 
-// Returns the least troubled pair that hasn't failed, between groups that have a failed pair
-// between them and aren't shown apart.
+// Returns the least troubled pair that hasn't failed, across an open gap.
 fn best_across_a_gap(groups: Groups, failed: Set<Pair>, troubles: Troubles) -> Pair? {
-  proved require every gap in groups.gaps {
-    groups.members.has(gap.low) and groups.members.has(gap.high)
+  proved require every ends, _ in groups.gaps {
+    groups.members.has(ends.low) and groups.members.has(ends.high)
   }
 
   proved require every _, group in groups.members { troubles.are_in_order(group) }
@@ -119,16 +119,16 @@ fn best_across_a_gap(groups: Groups, failed: Set<Pair>, troubles: Troubles) -> P
   }
 
   var best: Pair? = none
-  for gap in groups.gaps {
-    invariant every done in groups.gaps {
+  for ends, gap in groups.gaps {
+    invariant every done, seen in groups.gaps {
       _rest.has(done)
-        or groups.apart.has(done)
+        or not seen.is_open()
         or beats_all(best, groups.members[done.low], groups.members[done.high], failed, troubles)
     }
 
-    if groups.apart.has(gap) { continue }
+    if not gap.is_open() { continue }
 
-    (left, right) = (groups.members[gap.low], groups.members[gap.high])
+    (left, right) = (groups.members[ends.low], groups.members[ends.high])
     pair = best_untried(left, right, failed, troubles) else continue
     best = troubles.better(best, pair)
   }
@@ -147,11 +147,11 @@ fn best_elsewhere(groups: Groups, pads: [Pad], troubles: Troubles) -> Pair? {
   }
 
   leaders = pads.filter(pad => groups.leader_of[pad] == pad)
-  best_untried(leaders, leaders, groups.gaps, troubles)
+  best_untried(leaders, leaders, Set.of(groups.gaps.keys()), troubles)
 }
 
-// Returns the least troubled of the sweep's failed pairs that no retest has read, between groups
-// that aren't shown apart. Each is itself a failure between its groups, so only trouble ranks them.
+// Returns the least troubled of the sweep's failed pairs that no retest has read, across an open
+// gap. Each is itself a failure between its groups, so only trouble ranks them.
 fn best_second_look(
   failed: [Pair],
   retests: [Retest],
@@ -182,8 +182,8 @@ fn best_second_look(
       if is_unread_and_undecided(other, retests, groups) { troubles.is_no_worse(best, other) }
     }
 
-    gap = gap_of(pair, groups.leader_of) else continue
-    if not groups.apart.has(gap) and not settled.has(pair) { best = troubles.better(best, pair) }
+    ends = gap_of(pair, groups.leader_of) else continue
+    if groups.gaps[ends].is_open() and not settled.has(pair) { best = troubles.better(best, pair) }
   }
 
   best

@@ -25,12 +25,13 @@ test "a pair that gave no reading may be chosen again" {
 test "a retest's failure counts against its pads" {
   suspect = swept(5, [Pair(1, 2)], [Pair(2, 3), Pair(3, 4)])
   expect next_pair(suspect, []) == Pair(1, 3)
-  expect next_pair(suspect, [retest(1, 3, :failed)]) == Pair(4, 5)
+  expect next_pair(suspect, [retest(1, 3, :failed), retest(1, 4, :failed)]) == Pair(2, 5)
 }
 
-test "groups that are shown apart aren't measured again" {
+test "two groups are measured until two retests between them have failed" {
   suspect = swept(4, [Pair(3, 4)], [Pair(1, 2), Pair(2, 3)])
-  expect next_pair(suspect, [retest(1, 4, :failed)]) is none
+  expect next_pair(suspect, [retest(1, 4, :failed)]) == Pair(2, 4)
+  expect next_pair(suspect, [retest(1, 4, :failed), retest(2, 4, :failed)]) is none
 }
 
 test "a pair that has failed isn't measured again" {
@@ -65,10 +66,12 @@ test "a pair that failed only in a retest gets no second look" {
   expect next_look(swept(3, [Pair(1, 2)]), retests) is none
 }
 
-test "there's no second look inside a group, or between groups that are shown apart" {
+test "there's no second look inside a group, or once two retests between its groups have failed" {
   expect next_look(swept(3, [Pair(1, 3)], [Pair(1, 2), Pair(2, 3)]), []) is none
-  expect next_look(swept(3, [Pair(1, 3), Pair(2, 3)], [Pair(1, 2)]), [retest(1, 3, :failed)])
-    is none
+
+  suspect = swept(4, [Pair(1, 4), Pair(2, 4), Pair(3, 4)], [Pair(1, 2), Pair(2, 3)])
+  expect next_look(suspect, [retest(1, 4, :failed)]) == Pair(2, 4)
+  expect next_look(suspect, [retest(1, 4, :failed), retest(2, 4, :failed)]) is none
 }
 
 test "a second look avoids pads that have gone unread, and then those that have failed most" {

@@ -3,8 +3,8 @@
 part proofs/reports
 
 import ./groups {
-  Groups, are_in_rising_order, are_on_net, has_same_pads, is_shown_apart, joins_two_groups,
-  lies_across, passes,
+  Groups, are_in_rising_order, are_on_net, are_the_gaps, has_same_pads, is_shown_apart,
+  joins_two_groups, leaders_stand_for_groups, passes,
 }
 import ./islands { are_linked }
 import ./nets { Pad, Pair, Suspect }
@@ -46,7 +46,7 @@ pub fn settle(suspect: Suspect, action: fn(Pair) -> Reading, second_look: Bool =
 
 fn judge(suspect: Suspect, groups: Groups, is_finished: Bool) -> Verdict {
   if groups.members.size == 1 { return :clean }
-  if not groups.apart.is_empty() { return :confirmed_open }
+  if groups.gaps.any((_, gap) => gap.is_shown_apart()) { return :confirmed_open }
   if not suspect.has_untried_pair() { return :unresolved(:no_untried_pair) }
 
   :unresolved(if is_finished { :no_spanning_pair } else { :limit_reached })

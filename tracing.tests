@@ -20,6 +20,7 @@ test "a trace goes on after a pass, and reports its groups" {
     retests: [
       Retest { pair: Pair(1, 3), reading: :passed },
       Retest { pair: Pair(1, 4), reading: :failed },
+      Retest { pair: Pair(2, 4), reading: :failed },
     ],
     trace: Trace { groups: [[1, 2, 3], [4]], is_finished: true },
   }
@@ -31,8 +32,8 @@ test "a pass counts toward the limit, and doesn't clear a net that has a pad lef
 }
 
 test "a trace that needs its last allowed retest is finished" {
-  expect "{settle(chain(2), without_pad_4)}"
-    == "CLK: confirmed_open (1-3 passed) (1-4 failed) groups: 1 2 3 | 4"
+  expect "{settle(chain(3), without_pad_4)}"
+    == "CLK: confirmed_open (1-3 passed) (1-4 failed) (2-4 failed) groups: 1 2 3 | 4"
 }
 
 test "a clean net doesn't print its group" {
@@ -70,7 +71,7 @@ test "a failed second look confirms an open only if another pair has failed betw
 
   three = Suspect { ..two, pads: [1, 2, 3], failed: [Pair(1, 3), Pair(2, 3)], passed: [Pair(1, 2)] }
   expect "{settle(three, _ => :failed, second_look: true)}"
-    == "TX: confirmed_open (1-3 failed) groups: 1 2 | 3"
+    == "TX: confirmed_open (1-3 failed) (2-3 failed) groups: 1 2 | 3"
 }
 
 test "a trace isn't finished while a second look is left" {

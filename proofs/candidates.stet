@@ -2,14 +2,14 @@
 
 part of surveys
 
-// Whether the pair has a pad on each side of a gap whose groups aren't shown apart.
+// Whether the pair has a pad on each side of an open gap.
 spec fn crosses_an_open_gap(pair: Pair, groups: Groups) -> Bool {
   opaque
 
-  any gap in groups.gaps {
-    not groups.apart.has(gap)
-      and groups.members.get(gap.low) is some(left)
-      and groups.members.get(gap.high) is some(right)
+  any ends, gap in groups.gaps {
+    gap.is_open()
+      and groups.members.get(ends.low) is some(left)
+      and groups.members.get(ends.high) is some(right)
       and joins(pair, left, right)
   }
 }
@@ -28,12 +28,12 @@ proof fn open_gaps_hold_the_pairs_with_a_failure(
   retests: [Retest],
 ) {
   require groups.are_linked_by(passes(suspect, retests), suspect.pads)
-  require groups.have_failures_of(suspect, retests)
+  require are_the_gaps(groups.gaps, suspect.failed, retests, groups.leader_of)
   claim every pair: Pair {
     crosses_an_open_gap(pair, groups)
       == (joins_two_groups(pair, suspect, retests)
         and has_failure_between(pair, suspect, retests)
-        and not is_shown_apart(pair, suspect, retests))
+        and failed_retests_between(pair, suspect, retests) < 2)
   } by {
     if joins_two_groups(pair, suspect, retests) {
       gap = Pair(groups.leader_of[pair.low], groups.leader_of[pair.high])
@@ -53,7 +53,7 @@ proof fn leaders_stand_for_the_other_pairs(
   best: Pair?,
 ) {
   require groups.are_linked_by(passes(suspect, retests), suspect.pads)
-  require groups.have_failures_of(suspect, retests)
+  require are_the_gaps(groups.gaps, suspect.failed, retests, groups.leader_of)
   require every pad: Pad { pads.has(pad) == suspect.pads.has(pad) }
   require every pad in pads {
     troubles.of_pad(groups.leader_of[pad]) <= troubles.of_pad(pad)
@@ -82,20 +82,21 @@ proof fn leaders_stand_for_the_other_pairs(
   }
 }
 
-// Whether no retest has read the pair, and it joins two groups that aren't shown apart.
+// Whether no retest has read the pair, and it lies across an open gap.
 spec fn is_unread_and_undecided(pair: Pair, retests: [Retest], groups: Groups) -> Bool {
   not has_been_read(pair, retests)
     and groups.leader_of.get(pair.low) is some(a)
     and groups.leader_of.get(pair.high) is some(b)
     and a != b
-    and not groups.apart.has(Pair(a, b))
+    and groups.gaps.get(Pair(a, b)) is some(gap)
+    and gap.is_open()
 }
 
 // Every pair that's worth a second look has a failure between its groups, so they tie on that.
 proof fn open_gaps_hold_the_second_looks(groups: Groups, suspect: Suspect, retests: [Retest]) {
   require suspect.has_no_stray_pad()
   require groups.are_linked_by(passes(suspect, retests), suspect.pads)
-  require groups.have_failures_of(suspect, retests)
+  require are_the_gaps(groups.gaps, suspect.failed, retests, groups.leader_of)
   claim every pair in suspect.failed {
     is_unread_and_undecided(pair, retests, groups) == is_worth_a_second_look(pair, suspect, retests)
   }

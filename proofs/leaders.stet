@@ -1,42 +1,28 @@
-// Lemmas for `Groups.new`, which show that comparing leaders is as good as following passes.
+// A lemma about `Groups`, which shows that comparing leaders is as good as following passes.
 
 part of groups
 
-spec fn has_one_across(gap: Pair, failed: [Pair], leader_of: Map<Pad, Pad>) -> Bool {
-  any pair in failed { lies_across(pair, gap, leader_of) }
-}
-
-// Whether one of `retested` lies across the gap, and so does a different one of `failed`.
-spec fn has_two_across(
-  gap: Pair,
-  retested: [Pair],
-  failed: [Pair],
-  leader_of: Map<Pad, Pad>,
-) -> Bool {
-  any pair in retested {
-    lies_across(pair, gap, leader_of)
-      and any other in failed { other != pair and lies_across(other, gap, leader_of) }
-  }
-}
-
-proof fn leaders_stand_for_groups(leader_of: Map<Pad, Pad>, suspect: Suspect, retests: [Retest]) {
+pub proof fn leaders_stand_for_groups(groups: Groups, suspect: Suspect, retests: [Retest]) {
   spec passed = passes(suspect, retests)
   spec failed = failures(suspect, retests)
 
   require suspect.has_no_stray_pad(), are_on_net(retests, suspect)
-  require every pad in suspect.pads { leader_of.has(pad) }
-  require every a in suspect.pads {
-    every b in suspect.pads { (leader_of[a] == leader_of[b]) == are_linked(passed, a, b) }
+  require groups.are_linked_by(passed, suspect.pads)
+  require are_the_gaps(groups.gaps, suspect.failed, retests, groups.leader_of)
+
+  claim every ends, _ in groups.gaps {
+    groups.members.has(ends.low) and groups.members.has(ends.high)
   }
 
   claim every pair: Pair {
-    every gap: Pair {
+    every ends: Pair {
       if suspect.pads.has(pair.low)
           and suspect.pads.has(pair.high)
-          and lies_across(pair, gap, leader_of) {
-        has_failure_between(pair, suspect, retests) == has_one_across(gap, failed, leader_of)
-          and is_shown_apart(pair, suspect, retests)
-            == has_two_across(gap, read_as(retests, :failed), failed, leader_of)
+          and lies_across(pair, ends, groups.leader_of) {
+        gap = groups.gaps.get(ends) else Gap {}
+        has_failure_between(pair, suspect, retests) == not gap.failed.is_empty()
+          and failed_retests_between(pair, suspect, retests) == gap.failed_retests
+          and is_shown_apart(pair, suspect, retests) == gap.is_shown_apart()
       }
     }
   } by {
@@ -45,7 +31,7 @@ proof fn leaders_stand_for_groups(leader_of: Map<Pad, Pad>, suspect: Suspect, re
     }
 
     prove every failure in failed {
-      spans(pair, failure, passed) == lies_across(failure, gap, leader_of)
+      spans(pair, failure, passed) == lies_across(failure, ends, groups.leader_of)
     }
   }
 }

@@ -34,12 +34,13 @@ proof fn the_listed_groups_are_linked(
 }
 
 proof fn groups_settle_the_verdict(groups: Groups, suspect: Suspect, retests: [Retest]) {
-  require not suspect.pads.is_empty()
+  require not suspect.pads.is_empty(), suspect.has_no_stray_pad(), are_on_net(retests, suspect)
   require groups.are_linked_by(passes(suspect, retests), suspect.pads)
-  require groups.have_failures_of(suspect, retests)
+  require are_the_gaps(groups.gaps, suspect.failed, retests, groups.leader_of)
   claim (groups.members.size == 1) == is_one_group(suspect, retests)
-  claim groups.apart.is_empty() != has_groups_apart(suspect, retests)
+  claim groups.gaps.any((_, gap) => gap.is_shown_apart()) == has_groups_apart(suspect, retests)
 
+  leaders_stand_for_groups(groups, suspect, retests)
   prove groups.members.has(groups.leader_of[suspect.pads[0]])
   prove every leader, _ in groups.members {
     suspect.pads.has(leader) and groups.leader_of[leader] == leader
@@ -50,16 +51,17 @@ proof fn groups_settle_the_verdict(groups: Groups, suspect: Suspect, retests: [R
     prove not are_linked(passes(suspect, retests), a, b)
   }
 
-  prove every gap in groups.apart {
-    joins_two_groups(gap, suspect, retests) and is_shown_apart(gap, suspect, retests)
+  prove every ends, gap in groups.gaps {
+    joins_two_groups(ends, suspect, retests)
+      and is_shown_apart(ends, suspect, retests) == gap.is_shown_apart()
   }
 
   prove every pair: Pair {
     if joins_two_groups(pair, suspect, retests) and is_shown_apart(pair, suspect, retests) {
-      not groups.apart.is_empty()
+      any _, gap in groups.gaps { gap.is_shown_apart() }
     }
   } by {
-    gap = Pair(groups.leader_of[pair.low], groups.leader_of[pair.high])
-    prove groups.apart.has(gap)
+    ends = Pair(groups.leader_of[pair.low], groups.leader_of[pair.high])
+    prove groups.gaps[ends].is_shown_apart()
   }
 }

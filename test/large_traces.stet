@@ -74,11 +74,11 @@ fn a_hub_is_left_apart() -> Bool {
   finding.verdict == :unresolved(:no_spanning_pair) and group_count(finding) == 2
 }
 
-// All of them compete for a second look, and one reading settles the net.
+// All of them compete for a second look, and one pass or two failures settle the net.
 fn a_hub_gets_a_second_look() -> Bool {
   findings = Reading.all.map(reading => traced(hub(), reading, second_look: true))
   findings.map(finding => (finding.verdict, finding.retests.size))
-    == [(:clean, 1), (:confirmed_open, 1), (:unresolved(:limit_reached), 10)]
+    == [(:clean, 1), (:confirmed_open, 2), (:unresolved(:limit_reached), 10)]
 }
 
 // A good net failed on every pair, so each of its retests is a second look.

@@ -57,7 +57,7 @@ test "a trace takes its untried pair, and then a second look if the limit allows
 test "a second look confirms that a pad which failed against every other is cut off" {
   ProbeHead.cut([1])
   expect "{traced(swept(4, [Pair(1, 2), Pair(1, 3), Pair(1, 4)]))}"
-    == "N: confirmed_open (2-3 passed) (2-4 passed) (1-2 failed) groups: 1 | 2 3 4"
+    == "N: confirmed_open (2-3 passed) (2-4 passed) (1-2 failed) (1-3 failed) groups: 1 | 2 3 4"
 }
 
 test "a good traced net whose every pair failed is cleared in one retest fewer than its pads" {
@@ -69,7 +69,7 @@ test "a good traced net whose every pair failed is cleared in one retest fewer t
 test "a trace that untried pairs can finish takes no second look" {
   ProbeHead.cut([4])
   expect "{traced(swept(4, [Pair(1, 2), Pair(3, 4)], [Pair(2, 3)]))}"
-    == "N: confirmed_open (1-3 passed) (1-4 failed) groups: 1 2 3 | 4"
+    == "N: confirmed_open (1-3 passed) (1-4 failed) (2-4 failed) groups: 1 2 3 | 4"
 }
 
 test "a pad that stays dirty through its second look gets a good traced net confirmed open" {

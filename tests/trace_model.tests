@@ -39,12 +39,17 @@ fn Model.is_shown_apart(self, pair: Pair) -> Bool {
   between.size >= 2 and between.any(other => @retested(:failed).has(other))
 }
 
+fn Model.failed_retests_between(self, pair: Pair) -> Int {
+  between = @failed_between(pair)
+  @retested(:failed).count(other => between.has(other))
+}
+
 fn Model.joining_pairs(self) -> List<Pair> {
   all_pairs(@suspect.pads).filter(pair => not @group_of(pair.low).has(pair.high))
 }
 
 fn Model.worth_measuring(self) -> List<Pair> {
-  undecided = @joining_pairs().filter(pair => not @is_shown_apart(pair))
+  undecided = @joining_pairs().filter(pair => @failed_retests_between(pair) < 2)
   fresh = undecided.filter(pair => not @failed().has(pair))
   if not fresh.is_empty() or not @second_look { return fresh }
 

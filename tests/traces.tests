@@ -17,7 +17,7 @@ test "a missed probe hides a break from an ordinary retest, but not from a trace
   ProbeHead.cut([4])
   expect "{retest_one(both_ends_failed())}" == "N: clean (1-3 passed)"
   expect "{trace_one(both_ends_failed())}"
-    == "N: confirmed_open (1-3 passed) (1-4 failed) groups: 1 2 3 | 4"
+    == "N: confirmed_open (1-3 passed) (1-4 failed) (2-4 failed) groups: 1 2 3 | 4"
 }
 
 test "two missed probes take two passes to clear" {
@@ -83,7 +83,7 @@ test "the sweep's passes can clear a net with no retest, and it can't be queued 
 test "a pad that stays dirty looks cut off" {
   ProbeHead.spoil(4, times: 100)
   expect "{trace_one(both_ends_failed())}"
-    == "N: confirmed_open (1-3 passed) (1-4 failed) groups: 1 2 3 | 4"
+    == "N: confirmed_open (1-3 passed) (1-4 failed) (2-4 failed) groups: 1 2 3 | 4"
 }
 
 test "a program that's canceled after its sweep neither condemns a traced net nor clears it" {
