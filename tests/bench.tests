@@ -1,5 +1,5 @@
 // A small test program, which sees only what an importer would.
-import retest { Finding, Pad, Pair, ProbeHead, Reading, Suspect }
+import retest { Finding, Mode, Pad, Pair, ProbeHead, Reading, Suspect }
 
 pub fn probe(pair: Pair) -> Reading {
   fixture: Path = "fixture0"
@@ -39,4 +39,31 @@ pub fn retest_one(suspect: Suspect, second_look: Bool = false) -> Finding {
 
 pub fn trace_one(suspect: Suspect, second_look: Bool = false) -> Finding {
   retest.run((edit queue) => queue.defer(suspect, probe, :traced, second_look))[0]
+}
+
+// Retests the net with an action that answers by how many retests came before.
+pub fn scripted(
+  suspect: Suspect,
+  mode: Mode,
+  second_look: Bool,
+  reading_at: fn(Size) -> Reading,
+) -> Finding {
+  with Counter = (Tally {}) {
+    retest.run((edit queue) => {
+      queue.defer(suspect, _ => reading_at(Counter.next()), mode, second_look)
+    })[0]
+  }
+}
+
+port Counter {
+  next() -> Size
+}
+
+shared type Tally { count: Size = 0 }
+
+Tally is Counter {
+  fn next(edit self) -> Size {
+    @count += 1
+    @count - 1
+  }
 }

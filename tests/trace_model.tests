@@ -1,7 +1,7 @@
 // Checks traces of generated nets against a slow model of NOTES.md's rules, and against the board.
 import random
 import retest { Finding, Pad, Pair, ProbeHead, Reading, Retest, Suspect, Trace, Verdict }
-import ./bench { sweep, trace_one }
+import ./bench { scripted, sweep, trace_one }
 
 with retest
 
@@ -162,22 +162,7 @@ test "with a second look, the same bounds hold however many pairs failed" (seed:
 
 // Traces the net with a meter that gives these answers in turn.
 fn trace_with(suspect: Suspect, second_look: Bool, answers: [Reading]) -> Finding {
-  with Meter = (Script { answers }) {
-    retest.run((edit queue) => queue.defer(suspect, _ => Meter.read(), :traced, second_look))[0]
-  }
-}
-
-port Meter {
-  read() -> Reading
-}
-
-shared type Script { answers: List<Reading>, used: Size = 0 }
-
-Script is Meter {
-  fn read(edit self) -> Reading {
-    @used += 1
-    @answers[@used - 1]
-  }
+  scripted(suspect, :traced, second_look, at => answers[at])
 }
 
 const eight_pads: List<Pad> = [0, 1, 2, 3, 4, 5, 6, 7]

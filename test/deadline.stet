@@ -1,0 +1,53 @@
+// Tests a board as an isolated job, whose deadline passes during the trace of a ground net. The
+// runtime stops a job that goes on trying to wait, and every finding would be lost with it.
+import retest { Pair, ProbeHead, Reading, Suspect }
+import tasks
+
+// A head on a good board.
+type SlowHead {}
+
+SlowHead is ProbeHead {
+  fn move(self, _fixture: Path, _pair: Pair) -> ProbeHead.move {
+    if tasks.sleep(20ms) == :woke { :placed } else { :device_error }
+  }
+
+  fn measure(self, _fixture: Path) -> ProbeHead.measure { :connected }
+}
+
+fn probe(pair: Pair) -> Reading {
+  fixture: Path = "fixture0"
+  :placed = ProbeHead.move(fixture, pair) else return :no_reading
+  retest.reading_of(ProbeHead.measure(fixture))
+}
+
+// Pads 1 to `pad_count`, swept as a chain, in which one link in every `spacing` failed.
+fn chain(net: Str, pad_count: Size, spacing: Int, limit: Size) -> Suspect {
+  links = List.filled_by(pad_count - 1, i => Pair(i + 1, i + 2))
+  Suspect {
+    net,
+    pads: List.filled_by(pad_count, i => i + 1),
+    failed: links.filter(link => link.low % spacing == 0),
+    passed: links.filter(link => link.low % spacing != 0),
+    limit,
+  }
+}
+
+fn main() -> u8 {
+  start = Clock.monotonic()
+  findings = tasks.isolated(() => with ProbeHead = (SlowHead {}) {
+    tasks.limit_waits(1s, () => retest.run((edit queue) => {
+      queue.defer(chain("CLK", 3, spacing: 2, limit: 9), probe)
+      queue.defer(chain("GND", 20_000, spacing: 100, limit: 39_800), probe, :traced)
+    }))
+  })
+
+  [clock, ground] = findings else return 1
+  is_right = Clock.monotonic() - start < 3s
+    and clock.verdict == :clean
+    and "{ground.verdict}" == "unresolved(no_readings)"
+    and ground.trace?.is_finished == false
+    and ground.retests.count(retest => retest.reading == :no_reading) == 50
+    and ground.retests.last_items(50).all(retest => retest.reading == :no_reading)
+
+  if is_right { 0 } else { 1 }
+}

@@ -1,0 +1,44 @@
+// Retests that give no reading, because the head is broken, blocked or out of time.
+import retest { Mode, Pair, Suspect }
+import ./bench { chain, scripted }
+
+test "a net that gives no reading has 50 retests, whatever its limit" {
+  finding = scripted(chain(4, [2], limit: 40_000), each(Mode.all), false, _ => :no_reading)
+  expect finding.retests.size == 50 and "{finding.verdict}" == "unresolved(no_readings)"
+}
+
+test "a limit of 50 is reached first" {
+  finding = scripted(chain(4, [2], limit: 50), each(Mode.all), false, _ => :no_reading)
+  expect finding.retests.size == 50 and finding.verdict == :unresolved(:limit_reached)
+}
+
+test "second looks stop too, and the net still has no untried pair" {
+  finding = scripted(chain(2, [1], limit: 99), each(Mode.all), true, _ => :no_reading)
+  expect finding.retests.size == 50 and finding.verdict == :unresolved(:no_untried_pair)
+}
+
+test "a reading resets the count" {
+  failed = [Pair(1, 2), Pair(1, 3), Pair(1, 4)].list()
+  suspect = Suspect { net: "N", pads: [1, 2, 3, 4], failed, passed: [], limit: 200 }
+  finding =
+    scripted(suspect, :traced, true, at => if at % 50 == 49 { :passed } else { :no_reading })
+  expect finding.verdict == :clean and finding.retests.size == 150
+}
+
+test "groups that were shown apart before the readings stopped still confirm the open" {
+  suspect = chain(4, [2], limit: 99)
+  finding = scripted(suspect, :traced, false, at => if at == 0 { :failed } else { :no_reading })
+  expect finding.verdict == :confirmed_open and finding.retests.size == 51
+  expect finding.trace?.is_finished == false
+}
+
+test "each net has its own count" {
+  (suspect, mode) = (chain(4, [2], limit: 99), each(Mode.all))
+  findings = retest.run((edit queue) => {
+    queue.defer(Suspect { ..suspect, net: "A" }, _ => :no_reading, mode)
+    queue.defer(Suspect { ..suspect, net: "B" }, _ => :no_reading, mode)
+    queue.defer(Suspect { ..suspect, net: "C" }, _ => :passed, mode)
+  })
+
+  expect findings.map(finding => finding.retests.size) == [50, 50, 1]
+}
