@@ -76,6 +76,20 @@ spec fn are_acceptable(suspects: [Suspect]) -> Bool {
   }
 }
 
+// A tester that has stopped answering isn't asked for long, whatever the net's kind or limit. Of
+// any 50 retests that another follows, one gave a reading.
+pub proof fn a_silent_tester_is_left_alone(
+  finding: Finding,
+  suspect: Suspect,
+  mode: Mode,
+  second_look: Bool,
+) {
+  require retest.keeps_the_rules(finding, suspect, mode, second_look)
+  claim every at in 50..finding.retests.size {
+    any earlier in at - 50..at { finding.retests[earlier].reading != :no_reading }
+  }
+}
+
 // The rest says what an ordinary net's sound finding means for the board. It's worded from the side
 // of whoever ships or scraps it, in case a rule in `is_sound` is wrong, or is loosened later.
 
