@@ -8,7 +8,7 @@ A net is queued as *ordinary* or as *traced*, and either kind may ask for a *sec
 
 ### Every net
 1. No retest runs before the sweep has ended.
-2. No net is retested more often than its limit. Every retest counts, whatever its reading.
+2. No net is retested more often than its limit. Every retest counts, whatever its reading. Nor is it retested once 50 of its retests in a row have given no reading.
 3. A retest uses two pads of its own net, in a pair that the sweep didn't try. The one exception is a second look, on a net that asked for it. So a swept pair is retested only if it failed there, and never again once a retest of it has given a reading. Pads 1 and 2 are the same pair as pads 2 and 1.
 4. Every queued net is reported, once. Both kinds share one queue, its order and its refusals.
 5. A fault in the tester, or a canceled measurement, is neither a pass nor a failure. So a broken tester, a canceled program or a limit of 0 never gets a net confirmed open without a reading from a retest. Nor does it get one cleared, unless the net is traced and the sweep's own passes link all of its pads.
@@ -21,6 +21,7 @@ A net is queued as *ordinary* or as *traced*, and either kind may ask for a *sec
    1. No untried pair: the sweep tried every pair of its pads.
    2. No spanning pair: two or more different pairs failed in the sweep, and no untried pair spans a failure.
    3. Limit reached: every retest that the limit allowed gave no reading, or the limit was 0.
+   4. No readings: its last 50 retests gave none.
 
 ### A traced net
 A *group* is a set of pads that passes link, directly or through other pads, in the sweep or in retests. A pad with no pass is a group by itself. Two groups are *shown apart* when two different pairs between them have failed, at least one in a retest. Failures still count after their groups grow.
@@ -28,19 +29,20 @@ A *group* is a set of pads that passes link, directly or through other pads, in 
 10. It's clean exactly when passes link all of its pads. So if nothing passes across a break, a broken net is never clean, whatever false opens it had and whichever pairs were swept.
 11. It's confirmed open exactly when two of its reported groups are shown apart, even if the trace isn't finished.
 12. Each of its pads is in exactly one reported group, and two pads share a group exactly when passes link them.
-13. A pair is *worth measuring* if it joins two groups with fewer than two failed retests between them, and hasn't failed, in the sweep or in a retest. When no such pair is left on a net that asks for a second look, a pair that failed in the sweep is worth measuring, if it joins two such groups and no retest of it has given a reading. Retests go on, through passes and failures, until the limit, or until no pair is worth measuring and the trace is *finished*.
+13. A pair is *worth measuring* if it joins two groups with fewer than two failed retests between them, and hasn't failed, in the sweep or in a retest. When no such pair is left on a net that asks for a second look, a pair that failed in the sweep is worth measuring, if it joins two such groups and no retest of it has given a reading. Retests go on, through passes and failures, until rule 2 stops them, or until no pair is worth measuring and the trace is *finished*.
 14. If it asks for a second look, it's clean if all of its retests pass and its limit is at least one less than its number of pads.
 15. If it's neither clean nor confirmed open, it's unresolved, for the first of these reasons that's true of it:
     1. No untried pair: the sweep tried every pair of its pads.
     2. No spanning pair: the trace is finished.
     3. Limit reached.
+    4. No readings: its last 50 retests gave none.
 
 ## Other rules
 ### Every net
 - A pad that stays dirty through its retests can't be told from one that's cut off, so its net can be confirmed open.
 - A pair that gave no reading may be chosen again, in a second look too.
 - A second look is a retest like any other. A pair that fails in the sweep and again in a second look is still one failed pair.
-- A net whose sweep tried every pair is unresolved for having no untried pair, even if its limit is what cut its second looks short.
+- A net whose sweep tried every pair is unresolved for having no untried pair, even if its limit or a lack of readings is what cut its second looks short.
 - A pad that's listed twice is one pad, and a pair that's listed twice is one measurement. A pair that both passed and failed in the sweep counts as failed, and also as connecting its pads.
 
 ### An ordinary net

@@ -10,8 +10,9 @@ An *ordinary* net is settled by its first retest that gives a reading, as this t
 | `:unresolved(:no_untried_pair)` | The sweep tried every pair of the net's pads. A net of two pads always ends here, unless a second look clears it. |
 | `:unresolved(:no_spanning_pair)` | Two or more different pairs failed in the sweep, and no untried pair spans a failure. No retest runs, so a higher limit wouldn't help. |
 | `:unresolved(:limit_reached)` | Every retest that the limit allowed gave no reading, or the limit was 0. |
+| `:unresolved(:no_readings)` | 50 retests in a row gave no reading, so [its retests stopped](#when-readings-stop). |
 
-An unresolved net gets the first of those three reasons that holds. It may be good or broken, so someone has to look at the board. [What's proved](#whats-proved) says when a pair spans a failure.
+An unresolved net gets the first of those four reasons that holds. It may be good or broken, so someone has to look at the board. [What's proved](#whats-proved) says when a pair spans a failure.
 
 ## Using it
 Add it with `stet add PATH/TO/THIS/FOLDER bench/retest`. It needs no grants.
@@ -45,7 +46,7 @@ demo/main.stet is a whole test program, with a sweep and a simulated fixture.
 
 - `run(sweep)` calls your sweep, and then retests the nets in the order that they were queued. Each `Finding` has the `net`, its `verdict` and its `retests`, and prints as `CLK: clean (4-6 passed)`. If the sweep fails, so does `run`, and no retest runs.
 - `queue.defer(suspect, action)` queues a net, once the sweep has made all of its measurements on it. It fails with `Refused` if the net is already queued, has no failed pair, or was measured at a pad that isn't in `pads`.
-- An action measures the pair that it's given, and answers `:passed`, `:failed` or `:no_reading`. It may do more, such as scrub the pads first. An ordinary net's first pass or failure ends its retests. One with no reading counts toward `limit`, and is followed by another.
+- An action measures the pair that it's given, and answers `:passed`, `:failed` or `:no_reading`. It may do more, such as scrub the pads first. An ordinary net's first pass or failure ends its retests. One with no reading counts toward `limit`, and is followed by another, unless it's the 50th in a row.
 - `Pair(a, b)` takes two different pad numbers, in either order.
 - `ProbeHead` is the port for your driver. Put its `with` outside the call of `run`. If the driver keeps state, that has to be in a `shared type`.
 
@@ -63,7 +64,7 @@ To trace a net, queue it with `:traced`. Its details and its action are the same
 queue.defer(suspect, pair => probe(fixture, pair), :traced)
 ```
 
-A *group* is a set of pads that passes link, in the sweep or in retests. Two groups are *shown apart* when two different pairs between them have failed, at least one in a retest. A pair is *worth measuring* if it hasn't failed, and joins two groups with fewer than two failed retests between them. So groups that are shown apart may be measured once more, and a pass then links them. A second look adds to those pairs. Retests go on until the limit, or until no such pair is left and the trace is *finished*. The verdict is the first of these that holds:
+A *group* is a set of pads that passes link, in the sweep or in retests. Two groups are *shown apart* when two different pairs between them have failed, at least one in a retest. A pair is *worth measuring* if it hasn't failed, and joins two groups with fewer than two failed retests between them. So groups that are shown apart may be measured once more, and a pass then links them. A second look adds to those pairs. Retests go on until the limit, until 50 in a row give no reading, or until no such pair is left and the trace is *finished*. The verdict is the first of these that holds:
 
 | Verdict | When |
 |-|-|
@@ -71,7 +72,8 @@ A *group* is a set of pads that passes link, in the sweep or in retests. Two gro
 | `:confirmed_open` | Two groups are shown apart, even if the trace isn't finished. |
 | `:unresolved(:no_untried_pair)` | The sweep tried every pair. |
 | `:unresolved(:no_spanning_pair)` | The trace is finished. |
-| `:unresolved(:limit_reached)` | None of those holds. |
+| `:unresolved(:limit_reached)` | It had as many retests as its limit allows. |
+| `:unresolved(:no_readings)` | Its last 50 retests gave no reading. |
 
 The finding's `trace` has the `groups`, and whether it `is_finished`. It's none for an ordinary net. Each group lists its pads in rising order, and groups are in order of their lowest pads. They print unless the net is clean:
 
@@ -87,12 +89,12 @@ The groups of an unfinished trace may yet be connected to each other.
 **Sizing the limit.** Every retest counts, even one that passes. Start from the number of groups that the sweep left, `g`. If it swept the net as a chain or a star, that's one more than the number of failed pairs.
 - A good net needs `g - 1` passes, so a lower limit can never clear it. With 199 missed links, it takes 199 retests.
 - Breaks and false failures take more, since two groups are measured until two retests between them have failed. `g * (g - 1)` readings are enough to finish any trace.
-- Add some for retests that give no reading. A pad that's out of reach can use up all that's left.
+- Add some for retests that give no reading. A pad that's out of reach can use up 50 in a row.
 
 A finished trace stops, so a generous limit usually costs nothing. Choosing each pair takes time in proportion to the net's size: about 2 ms for the 20,000 pads of a ground net, and about 50 ms for 100,000 pads that are all in different groups.
 
 **When one miss can still condemn a good net.** A retest that misses shows two groups apart if another pair between them failed in the sweep. The trace measures between them again, and a pass undoes that. It can't in two cases:
-- The trace stops first. Its verdict is then `confirmed_open` with `groups so far`.
+- The trace stops first, at its limit or for lack of readings. Its verdict is then `confirmed_open` with `groups so far`.
 - Every other pair between the groups failed in the sweep, and the net didn't ask for a second look. Sweep 1-2 and 2-3 of three pads, and miss both 2-3 and the retest 1-3: the net is confirmed open.
 
 Two misses between the same two groups can condemn any net.
@@ -121,9 +123,17 @@ RX: unresolved(no_untried_pair) (13-14 failed)
 
 **What it can't do.**
 - One pair that fails twice never confirms an open. So a broken net of two pads stays unresolved, and so does an ordinary net whose second look fails.
-- A net whose sweep tried every pair is unresolved as `no_untried_pair` even if its limit cut its second looks short. Look at its `retests`, or at `is_finished`, to see whether a higher limit might help.
-- A trace takes none while another pair is worth measuring, so a pad that's out of reach can use up the limit first.
+- A net whose sweep tried every pair is unresolved as `no_untried_pair` even if its limit or a lack of readings cut its second looks short. Look at its `retests`, or at `is_finished`, to see whether a higher limit might help.
+- A trace takes none while another pair is worth measuring, so a pad that's out of reach can stop the trace first.
 - It can't tell a pad that stays dirty from one that's cut off. A good traced net with such a pad can be confirmed open, where it would have been left unresolved, so have the action scrub the pads if it can.
+
+## When readings stop
+A net's retests stop once 50 in a row have given no reading, whether it's ordinary or traced. Each net has its own count, and a reading resets it. The net gets the verdict that its readings support, and is `unresolved(no_readings)` if no other verdict or reason fits. So after a cancel or a deadline, or on a broken tester, a large limit doesn't hold up the board's findings.
+
+The rule has limits:
+- It only counts, and can't tell a cancel from a pad that's out of reach. A net can stop with a pair in reach still untried, and the 50 can't be changed.
+- Every net that's still queued gets up to 50 retests of its own. The runtime stops a job that's still trying to wait 5 s after its cancel, once it has tried 1,000 times. So a board with many large nets left, or a great many small ones, can still lose its findings. To shorten that, have the action answer `:no_reading` without waiting if `tasks.is_canceled()`.
+- It doesn't bound time. A head that times out on every move takes 50 times 10 s for each net, and one that gives a reading once in 50 can use the whole limit.
 
 ## Testing your program
 A test that says `with retest` gets a fake probe head, on which all pads are connected until you script a fault. It's one head on one board, whichever fixture you name.
@@ -153,7 +163,7 @@ These hold for any nets and any readings, apart from the gaps under [Where the p
 
 ### Every net
 - No retest runs until the sweep has returned.
-- No net is retested more than its limit.
+- No net is retested more than its limit, or once 50 of its retests in a row have given no reading.
 - A finding lists just the retests that ran, each with the pair that the action was given and the reading that it answered.
 - A retest uses two pads of its net. If the sweep tried that pair, the net asked for a second look, and the pair failed there.
 - No pair is retested again once a retest of it has given a reading.
@@ -173,8 +183,8 @@ A pair *spans* a failed pair if it has a pad for each end of it: the end itself,
 
 **Retests**
 - If any untried pair spans a failure, each retest takes the best such pair, by NOTES.md's order of preference. If none does and just one pair failed, any untried pair may be taken, but one with a pad of the failed pair comes first.
-- A net gets a second look exactly when it asked, the sweep tried every pair, and just one failed. It's then retested on that pair until its first reading or its limit, and is never confirmed open.
-- Any other net is retested until its first reading or its limit, unless it has no untried pair, or two pairs failed in the sweep and no untried pair spans a failure. Those nets get no retest.
+- A net gets a second look exactly when it asked, the sweep tried every pair, and just one failed. It's then retested on that pair until its first reading, its limit or 50 retests, and is never confirmed open.
+- Any other net is retested until its first reading, its limit or 50 retests, unless it has no untried pair, or two pairs failed in the sweep and no untried pair spans a failure. Those nets get no retest.
 
 **The board**
 - A net that failed across a real break in the sweep is never reported clean, provided that all of these hold:
@@ -191,7 +201,7 @@ A pair *spans* a failed pair if it has a pad for each end of it: the end itself,
 
 **Retests**
 - Each retest takes the best pair that's worth measuring, by NOTES.md's order of preference. That includes a second look, once it's due.
-- Retests go on until none is left or the limit is reached, and `is_finished` is true exactly when none is left.
+- Retests go on until none is left, the limit is reached or 50 in a row give no reading, and `is_finished` is true exactly when none is left.
 
 **The board**
 - A broken net is never reported clean, and no group has pads from both sides of a break, provided only that no measurement passed across one.
@@ -215,6 +225,7 @@ proved.stet and proved_traces.stet have the claims from an importer's side, and 
 - That the compiler refuses an importer who runs, empties or copies the queue (test/misuse.sh).
 - That a net is ordinary, with no second look, when `queue.defer` isn't told otherwise.
 - How findings and refusals print, the fake and the demo.
+- That a job whose deadline passes during a trace returns its findings promptly (test/deadline.stet).
 - Size: test/large_board.stet runs 100,000 nets, and nets of 100,000 pads. test/large_traces.stet traces nets of 20,000 and 100,000 pads. Both include second looks.
 
 That a pair's pads differ is checked at run time, and `Pair(4, 4)` panics. So are the lookups that group a net's pads, which only a bug in the package could break.

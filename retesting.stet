@@ -1,4 +1,4 @@
-// Retests an ordinary net, until it gets a reading or reaches its limit.
+// Retests an ordinary net, until it gets a reading or has to stop.
 import ./islands { can_span }
 import ./nets { Pad, Pair, Suspect }
 import ./pairing
@@ -43,14 +43,14 @@ pub fn settle(suspect: Suspect, action: fn(Pair) -> Reading, second_look: Bool =
   second_look_pair = if second_look { pairing.choose_second_look(suspect) } else { none }
 
   // A second look means that the sweep tried every pair, which comes first among the reasons.
-  var reason: Reason = if second_look_pair is none { :limit_reached } else { :no_untried_pair }
+  var reason: Reason = :no_untried_pair
   var retests = List<Retest>()
   prove (second_look_pair is not none) == gets_a_second_look(suspect, second_look)
   loop {
     decreases suspect.limit - retests.size
     invariant are_well_chosen(retests, suspect, second_look)
     invariant every done in retests { done.reading == :no_reading }
-    invariant retests.size <= suspect.limit
+    invariant verdicts.stopped_in_time(suspect, retests)
 
     unread = retests.map(retest => retest.pair)
     pair = (second_look_pair else pairing.choose(suspect, unread)) catch no_pair {
@@ -58,7 +58,10 @@ pub fn settle(suspect: Suspect, action: fn(Pair) -> Reading, second_look: Bool =
       break
     }
 
-    if retests.size >= suspect.limit { break }
+    if verdicts.reason_to_stop(suspect, retests) is some(stop) {
+      if second_look_pair is none { reason = stop }
+      break
+    }
 
     retest = run_action(pair, action)
     retests.push(retest)
@@ -100,14 +103,15 @@ spec fn are_well_chosen(retests: [Retest], suspect: Suspect, second_look: Bool) 
   }
 }
 
-// A net that's worth retesting is retested until its first reading or its limit, and no other is.
+// A net that's worth retesting is retested until it gets a reading or has to stop, and no other is.
 spec fn ran_when_due(retests: [Retest], suspect: Suspect, second_look: Bool) -> Bool {
   is_due = pairing.is_worth_retesting(suspect) or gets_a_second_look(suspect, second_look)
   if not is_due { return retests.is_empty() }
 
-  retests.size <= suspect.limit
+  verdicts.stopped_in_time(suspect, retests)
     and (every at in 0..retests.size - 1 { retests[at].reading == :no_reading })
-    and (retests.size == suspect.limit or any retest in retests { retest.reading != :no_reading })
+    and (verdicts.has_to_stop(suspect, retests)
+      or any retest in retests { retest.reading != :no_reading })
 }
 
 // The only reading that can leave a net unresolved is a failure in a second look.
@@ -127,7 +131,9 @@ spec fn is_first_reason(reason: Reason, retests: [Retest], suspect: Suspect) -> 
     reason == :no_untried_pair
   } else if verdicts.failed_on_two_pairs(suspect) and not can_span(suspect) {
     reason == :no_spanning_pair
+  } else if retests.size == suspect.limit {
+    reason == :limit_reached
   } else {
-    reason == :limit_reached and retests.size == suspect.limit
+    reason == :no_readings and verdicts.have_readings_stopped(retests)
   }
 }

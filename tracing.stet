@@ -1,4 +1,4 @@
-// Traces a net, until every pad is accounted for or it reaches its limit.
+// Traces a net, until every pad is accounted for or it has to stop.
 
 part proofs/reports
 
@@ -10,7 +10,7 @@ import ./islands { are_linked }
 import ./nets { Pad, Pair, Suspect }
 import ./retesting { Finding, Trace, run_action }
 import ./surveys { survey }
-import ./verdicts { Reading, Retest, Verdict }
+import ./verdicts { Reading, Reason, Retest, Verdict }
 
 pub fn settle(suspect: Suspect, action: fn(Pair) -> Reading, second_look: Bool = false) -> Finding {
   proved require not suspect.failed.is_empty(), suspect.has_no_stray_pad()
@@ -22,11 +22,12 @@ pub fn settle(suspect: Suspect, action: fn(Pair) -> Reading, second_look: Bool =
   var retests = List<Retest>()
   loop {
     decreases suspect.limit - retests.size
-    invariant retests.size <= suspect.limit
+    invariant verdicts.stopped_in_time(suspect, retests)
     invariant are_well_chosen(retests, suspect, second_look) and are_on_net(retests, suspect)
 
     (groups, next) = survey(suspect, retests, second_look)
-    if next is some(pair) and retests.size < suspect.limit {
+    stop = verdicts.reason_to_stop(suspect, retests)
+    if next is some(pair) and stop is none {
       retests.push(run_action(pair, action))
       continue
     }
@@ -37,19 +38,20 @@ pub fn settle(suspect: Suspect, action: fn(Pair) -> Reading, second_look: Bool =
     proof groups_settle_the_verdict(groups, suspect, retests)
     return Finding {
       net: suspect.net,
-      verdict: judge(suspect, groups, is_finished),
+      verdict: judge(suspect, groups, if is_finished { none } else { stop }),
       retests,
       trace: Trace { groups: listed, is_finished },
     }
   }
 }
 
-fn judge(suspect: Suspect, groups: Groups, is_finished: Bool) -> Verdict {
+// `stop` says what cut the trace short, and is none if it finished.
+fn judge(suspect: Suspect, groups: Groups, stop: Reason?) -> Verdict {
   if groups.members.size == 1 { return :clean }
   if groups.gaps.any((_, gap) => gap.is_shown_apart()) { return :confirmed_open }
   if not suspect.has_untried_pair() { return :unresolved(:no_untried_pair) }
 
-  :unresolved(if is_finished { :no_spanning_pair } else { :limit_reached })
+  :unresolved(stop else :no_spanning_pair)
 }
 
 // The rules that the finding of a traced net keeps.
@@ -59,8 +61,8 @@ pub spec fn is_sound(finding: Finding, suspect: Suspect, second_look: Bool) -> B
 
   finding.net == suspect.net
     and are_well_chosen(retests, suspect, second_look)
-    and retests.size <= suspect.limit
-    and (is_finished or retests.size == suspect.limit)
+    and verdicts.stopped_in_time(suspect, retests)
+    and (is_finished or verdicts.has_to_stop(suspect, retests))
     and finding.verdict == verdict_for(suspect, retests, second_look)
     and finding.trace is some(found)
     and found.is_finished == is_finished
@@ -83,8 +85,10 @@ spec fn verdict_for(suspect: Suspect, retests: [Retest], second_look: Bool) -> V
     :unresolved(:no_untried_pair)
   } else if surveys.is_finished(suspect, retests, second_look) {
     :unresolved(:no_spanning_pair)
-  } else {
+  } else if retests.size == suspect.limit {
     :unresolved(:limit_reached)
+  } else {
+    :unresolved(:no_readings)
   }
 }
 

@@ -7,7 +7,24 @@ pub type Reading = passed | failed | no_reading
 pub data Retest { pair: Pair, reading: Reading }
 
 pub type Verdict = clean | confirmed_open | unresolved(Reason)
-pub type Reason = no_untried_pair | limit_reached | no_spanning_pair
+pub type Reason = no_untried_pair | limit_reached | no_spanning_pair | no_readings
+
+// A package with no grants can't ask whether its program was canceled, so it counts instead.
+const most_unread_in_a_row = 50
+
+// Returns why the net may have no more retests, whatever pairs are left, or none if it may.
+pub fn reason_to_stop(suspect: Suspect, retests: [Retest]) -> Reason? {
+  claim (result == :limit_reached) == (retests.size >= suspect.limit)
+  claim (result == :no_readings)
+    == (retests.size < suspect.limit and have_readings_stopped(retests))
+  claim result is none | some(:limit_reached) | some(:no_readings)
+
+  if retests.size >= suspect.limit { return :limit_reached }
+  if retests.size < most_unread_in_a_row { return none }
+
+  latest = retests.last_items(most_unread_in_a_row)
+  if latest.all(retest => retest.reading == :no_reading) { :no_readings } else { none }
+}
 
 // Returns the verdict that the retests support, or none if they don't settle it. Failures in the
 // sweep never do, however many there are, since one dirty pad can cause them all.
@@ -38,6 +55,22 @@ pub fn has_different_pairs(pairs: [Pair]) -> Bool {
   }
 
   pairs.any(pair => pair != pairs[0])
+}
+
+// Whether the last 50 retests gave no reading.
+pub spec fn have_readings_stopped(retests: [Retest]) -> Bool {
+  retests.size >= 50
+    and every at in retests.size - 50..retests.size { retests[at].reading == :no_reading }
+}
+
+// Whether no retest ran past the limit, or after the readings had stopped.
+pub spec fn stopped_in_time(suspect: Suspect, retests: [Retest]) -> Bool {
+  retests.size <= suspect.limit
+    and every at in 0..retests.size { not have_readings_stopped(retests[..at]) }
+}
+
+pub spec fn has_to_stop(suspect: Suspect, retests: [Retest]) -> Bool {
+  retests.size == suspect.limit or have_readings_stopped(retests)
 }
 
 pub spec fn has_pass(retests: [Retest]) -> Bool {

@@ -44,7 +44,7 @@ fn main() -> u8 {
   [clock, ground] = findings else return 1
   is_right = Clock.monotonic() - start < 3s
     and clock.verdict == :clean
-    and "{ground.verdict}" == "unresolved(no_readings)"
+    and ground.verdict == :unresolved(:no_readings)
     and ground.trace?.is_finished == false
     and ground.retests.count(retest => retest.reading == :no_reading) == 50
     and ground.retests.last_items(50).all(retest => retest.reading == :no_reading)

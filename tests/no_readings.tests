@@ -4,7 +4,7 @@ import ./bench { chain, scripted }
 
 test "a net that gives no reading has 50 retests, whatever its limit" {
   finding = scripted(chain(4, [2], limit: 40_000), each(Mode.all), false, _ => :no_reading)
-  expect finding.retests.size == 50 and "{finding.verdict}" == "unresolved(no_readings)"
+  expect finding.retests.size == 50 and finding.verdict == :unresolved(:no_readings)
 }
 
 test "a limit of 50 is reached first" {

@@ -78,8 +78,15 @@ fn Model.verdict(self) -> Verdict {
   if @joining_pairs().any(pair => @is_shown_apart(pair)) { return :confirmed_open }
   if all_pairs(@suspect.pads).all(pair => swept.has(pair)) { return :unresolved(:no_untried_pair) }
   if @worth_measuring().is_empty() { return :unresolved(:no_spanning_pair) }
+  if @retests.size == @suspect.limit { return :unresolved(:limit_reached) }
 
-  :unresolved(:limit_reached)
+  :unresolved(:no_readings)
+}
+
+fn Model.has_to_stop(self) -> Bool {
+  unread_in_a_row =
+    @retests.reversed().find_where(done => done.reading != :no_reading) else @retests.size
+  @retests.size == @suspect.limit or unread_in_a_row == 50
 }
 
 fn all_pairs(pads: [Pad]) -> List<Pair> {
@@ -107,21 +114,41 @@ test "a trace follows the model, for any sweep and any readings" (seed: Int) {
     suspect = Suspect { net: "CLK", pads, failed, passed, limit: rng.below(16) }
 
     answers = List.filled_by(suspect.limit, _ => Reading.all[rng.below(3)])
-    finding = trace_with(suspect, second_look, answers)
-    expect finding.retests.size <= suspect.limit
-
-    var model = Model { suspect, second_look, retests: [] }
-    for at, done in finding.retests {
-      worth = model.worth_measuring()
-      expect worth.has(done.pair) and done.reading == answers[at]
-      expect model.rank(done.pair) == worth.map(pair => model.rank(pair)).min()
-      model.retests.push(done)
-    }
-
-    expect finding.verdict == model.verdict() and finding.trace == model.trace()
-    expect model.trace().is_finished or finding.retests.size == suspect.limit
-    expect trace_with(suspect, second_look, answers) == finding
+    check_against_the_model(suspect, second_look, answers)
   }
+}
+
+test "a trace follows the model when readings are scarce" (seed: Int) {
+  var rng = random.new(seed)
+  pads = copy eight_pads[..2 + rng.below(4)]
+  failed = some_of(all_pairs(pads), 1 + rng.below(4), edit rng)
+  passed = some_of(all_pairs(pads), rng.below(2), edit rng)
+
+  var answers = List<Reading>()
+  for _ in 0..3 {
+    answers.grow_by([0, 49, 50][rng.below(3)], :no_reading)
+    answers.push(if rng.below(2) == 0 { :passed } else { :failed })
+  }
+
+  suspect = Suspect { net: "CLK", pads, failed, passed, limit: answers.size - rng.below(2) }
+  check_against_the_model(suspect, rng.below(2) == 0, answers)
+}
+
+fn check_against_the_model(suspect: Suspect, second_look: Bool, answers: [Reading]) {
+  finding = trace_with(suspect, second_look, answers)
+  expect finding.retests.size <= suspect.limit
+
+  var model = Model { suspect, second_look, retests: [] }
+  for at, done in finding.retests {
+    worth = model.worth_measuring()
+    expect not model.has_to_stop() and worth.has(done.pair) and done.reading == answers[at]
+    expect model.rank(done.pair) == worth.map(pair => model.rank(pair)).min()
+    model.retests.push(done)
+  }
+
+  expect finding.verdict == model.verdict() and finding.trace == model.trace()
+  expect model.trace().is_finished or model.has_to_stop()
+  expect trace_with(suspect, second_look, answers) == finding
 }
 
 // README.md's advice on the limit rests on this.
