@@ -1,7 +1,7 @@
 // Traces nets on the fake probe head.
 import retest { Pair, ProbeHead, Refused, Suspect, Trace }
 import tasks
-import ./bench { probe, retest_one, trace_one }
+import ./bench { chain, probe, retest_one, trace_one }
 
 with retest
 
@@ -57,6 +57,16 @@ test "two breaks give three groups" {
   ProbeHead.cut([4])
   expect "{trace_one(both_ends_failed())}"
     == "N: confirmed_open (1-3 failed) (2-4 failed) (1-4 failed) groups: 1 | 2 3 | 4"
+}
+
+test "a net whose pads are all cut off from each other is confirmed open, once its trace finishes" {
+  for pad in 1..=3 { ProbeHead.cut([pad]) }
+  expect "{trace_one(chain(3, [1, 2]), second_look: true)}"
+    == "N: confirmed_open (1-3 failed) (1-2 failed) (2-3 failed) groups: 1 | 2 | 3"
+  expect trace_one(chain(3, [1, 2], limit: 2), second_look: true).verdict
+    == :unresolved(:limit_reached)
+  expect "{trace_one(chain(3, [1, 2]))}"
+    == "N: unresolved(no_spanning_pair) (1-3 failed) groups: 1 | 2 | 3"
 }
 
 test "a pad out of reach leaves a good net unresolved" {
