@@ -108,6 +108,28 @@ spec fn failed_twice_between(
   }
 }
 
+// A finished trace is confirmed open if two or more of its failed retests join different reported
+// groups. If it asked for a second look, nothing less will do.
+pub proof fn two_failed_retests_confirm_an_open(
+  finding: Finding,
+  suspect: Suspect,
+  second_look: Bool,
+) {
+  require tracing.is_sound(finding, suspect, second_look), suspect.has_no_stray_pad()
+  require finding.trace is some(found) and found.is_finished
+  claim if failed_retests_between_groups(finding) >= 2 { finding.verdict == :confirmed_open }
+  claim if second_look and finding.verdict == :confirmed_open {
+    failed_retests_between_groups(finding) >= 2
+  }
+}
+
+spec fn failed_retests_between_groups(finding: Finding) -> Int {
+  finding.retests.count(
+    retest => retest.reading == :failed
+      and not share_a_group(finding, retest.pair.low, retest.pair.high)
+  )
+}
+
 // A board isn't scrapped on the sweep's word, or for a broken tester. If no retest fails between
 // pads that are connected, a net that's confirmed open is really broken.
 pub proof fn a_good_traced_net_is_not_condemned(

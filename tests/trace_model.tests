@@ -235,3 +235,18 @@ test "with true readings and a retest for every pair, the groups are the copper"
   finding = trace_one(suspect, second_look: each(false, true))
   expect finding.trace == Trace { groups: pieces, is_finished: true }
 }
+
+// Nor is an operator sent to look at a board that the tester could have judged.
+test "with true readings and a second look, a broken net of three or more pads is confirmed open" (
+  seed: Int,
+) {
+  var rng = random.new(seed)
+  pads = copy eight_pads[..3 + rng.below(6)]
+  piece_of = pads.map(_ => rng.below(12))
+  pieces = pads.group_by(pad => piece_of[pad]).values()
+  for piece in pieces { ProbeHead.cut(piece) }
+  pairs = some_of(all_pairs(pads), 1 + rng.below(30), edit rng)
+  suspect = sweep(pads, pairs, all_pairs(pads).size) else return
+
+  expect trace_one(suspect, second_look: true).verdict == :confirmed_open
+}
