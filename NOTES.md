@@ -27,7 +27,7 @@ A net is queued as *ordinary* or as *traced*, and either kind may ask for a *sec
 A *group* is a set of pads that passes link, directly or through other pads, in the sweep or in retests. A pad with no pass is a group by itself. Two groups are *shown apart* when two different pairs between them have failed, at least one in a retest. Failures still count after their groups grow.
 
 10. It's clean exactly when passes link all of its pads. So if nothing passes across a break, a broken net is never clean, whatever false opens it had and whichever pairs were swept.
-11. It's confirmed open exactly when two of its reported groups are shown apart, even if the trace isn't finished.
+11. It's confirmed open exactly when two of its reported groups are shown apart, even if the trace isn't finished, or when it's finished and two or more of its failed retests each join two different reported groups. If it's finished and asked for a second look, the first of those never holds without the second.
 12. Each of its pads is in exactly one reported group, and two pads share a group exactly when passes link them.
 13. A pair is *worth measuring* if it joins two groups with fewer than two failed retests between them, and hasn't failed, in the sweep or in a retest. When no such pair is left on a net that asks for a second look, a pair that failed in the sweep is worth measuring, if it joins two such groups and no retest of it has given a reading. Retests go on, through passes and failures, until rule 2 stops them, or until no pair is worth measuring and the trace is *finished*.
 14. If it asks for a second look, it's clean if all of its retests pass and its limit is at least one less than its number of pads.

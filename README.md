@@ -69,7 +69,7 @@ A *group* is a set of pads that passes link, in the sweep or in retests. Two gro
 | Verdict | When |
 |-|-|
 | `:clean` | All pads are in one group. The sweep's passes may show that with no retest. |
-| `:confirmed_open` | Two groups are shown apart, even if the trace isn't finished. |
+| `:confirmed_open` | Two groups are shown apart, even if the trace isn't finished. Or it's finished, and two or more failed retests each join two different groups, as when every pad is cut off from the rest. |
 | `:unresolved(:no_untried_pair)` | The sweep tried every pair. |
 | `:unresolved(:no_spanning_pair)` | The trace is finished. |
 | `:unresolved(:limit_reached)` | It had as many retests as its limit allows. |
@@ -97,7 +97,7 @@ A finished trace stops, so a generous limit usually costs nothing. Choosing each
 - The trace stops first, at its limit or for lack of readings. Its verdict is then `confirmed_open` with `groups so far`.
 - Every other pair between the groups failed in the sweep, and the net didn't ask for a second look. Sweep 1-2 and 2-3 of three pads, and miss both 2-3 and the retest 1-3: the net is confirmed open.
 
-Two misses between the same two groups can condemn any net.
+Two missed retests can condemn a good net, second look or not.
 
 **A pad that stays dirty still looks cut off.** It ends in a group of its own, and a good net can be confirmed open.
 
@@ -119,7 +119,7 @@ TX: clean (11-12 passed)
 RX: unresolved(no_untried_pair) (13-14 failed)
 ```
 
-**When it helps.** Ask for one on a net of two pads, or a small one that's swept on every pair. On a traced net, it also settles a pad that failed against every other: a pass links the pad, and a failure confirms that it's cut off. A traced net that asks is clean if all of its retests pass, and its limit is at least one less than its number of pads.
+**When it helps.** Ask for one on a net of two pads, or a small one that's swept on every pair. On a traced net, it also settles a pad that failed against every other: a pass links the pad, and two failures confirm that it's cut off. A traced net that asks is clean if all of its retests pass, and its limit is at least one less than its number of pads.
 
 **What it can't do.**
 - One pair that fails twice never confirms an open. So a broken net of two pads stays unresolved, and so does an ordinary net whose second look fails.
@@ -196,7 +196,8 @@ A pair *spans* a failed pair if it has a pad for each end of it: the end itself,
 **Verdicts and groups**
 - Its verdict is the first in the table for traced nets that holds. So it's clean exactly when passes link all of its pads.
 - If it asks for a second look, all of its retests pass, and its limit is at least one less than its number of pads, it's clean.
-- It's confirmed open only when two different pairs, one of them a retest, failed between the same two reported groups.
+- It's confirmed open only when two different pairs failed, one of them in a retest. They're between the same two reported groups, unless the trace finished and two of its failed retests join different groups.
+- A finished trace that asked for a second look is confirmed open exactly when two or more of its failed retests join different groups.
 - Each of its pads is listed once, in one group, and no other pad is. Two pads share a group exactly when passes link them. Pads and groups are in rising order.
 
 **Retests**
@@ -221,6 +222,7 @@ proved.stet and proved_traces.stet have the claims from an importer's side, and 
 - That the queue gives each net its own action, passes pairs and readings on unchanged, and calls no action at any other time.
 - That `run` passes on a sweep's failure.
 - That a single missed probe is cleared, on generated ordinary nets of three or more pads whose sweep linked them all, and on those of two pads if they ask for a second look.
+- That true readings and a second look get a broken traced net of three or more pads confirmed open.
 - The counts under Sizing the limit, and that a trace breaks ties the same way each time.
 - That the compiler refuses an importer who runs, empties or copies the queue (test/misuse.sh).
 - That a net is ordinary, with no second look, when `queue.defer` isn't told otherwise.

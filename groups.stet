@@ -136,6 +136,11 @@ pub spec fn lies_across(pair: Pair, ends: Pair, leader_of: Map<Pad, Pad>) -> Boo
     or (leader_of.get(pair.low) == ends.high and leader_of.get(pair.high) == ends.low)
 }
 
+// Counts the failed retests that join two groups.
+pub fn Groups.count_standing_failures(self, retests: [Retest]) -> Size {
+  retests.count(retest => retest.reading == :failed and gap_of(retest.pair, @leader_of) is not none)
+}
+
 // Returns each group's pads in rising order, with the groups in order of their lowest pads.
 pub fn Groups.in_order(self) -> List<List<Pad>> {
   proved require @are_separate()

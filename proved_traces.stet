@@ -63,16 +63,25 @@ pub proof fn a_traced_break_is_never_missed(
   linked_pads_share_copper(passes(suspect, finding.retests), copper)
 }
 
-// A confirmed open has two different failed pairs between the same two reported groups, and one of
-// them was a retest.
+// A confirmed open has two different failed pairs, and one of them was a retest. They're between
+// the same two reported groups, unless the trace finished with two failed retests that join groups.
 pub proof fn a_traced_open_failed_twice(finding: Finding, suspect: Suspect, second_look: Bool) {
   require tracing.is_sound(finding, suspect, second_look), suspect.has_no_stray_pad()
   claim if finding.verdict == :confirmed_open {
-    any left in groups_of(finding) {
-      any right in groups_of(finding) {
-        left != right and failed_twice_between(left, right, finding, suspect)
-      }
+    any retested in read_as(finding.retests, :failed) {
+      any other in failures(suspect, finding.retests) { other != retested }
     }
+  }
+
+  claim if finding.verdict == :confirmed_open {
+    (finding.trace is some(found)
+        and found.is_finished
+        and failed_retests_between_groups(finding) >= 2)
+      or any left in groups_of(finding) {
+        any right in groups_of(finding) {
+          left != right and failed_twice_between(left, right, finding, suspect)
+        }
+      }
   }
 
   swept_pairs_get_one_second_look(finding, suspect, second_look)

@@ -38,7 +38,7 @@ pub fn settle(suspect: Suspect, action: fn(Pair) -> Reading, second_look: Bool =
     proof groups_settle_the_verdict(groups, suspect, retests)
     return Finding {
       net: suspect.net,
-      verdict: judge(suspect, groups, if is_finished { none } else { stop }),
+      verdict: judge(suspect, retests, groups, if is_finished { none } else { stop }),
       retests,
       trace: Trace { groups: listed, is_finished },
     }
@@ -46,9 +46,13 @@ pub fn settle(suspect: Suspect, action: fn(Pair) -> Reading, second_look: Bool =
 }
 
 // `stop` says what cut the trace short, and is none if it finished.
-fn judge(suspect: Suspect, groups: Groups, stop: Reason?) -> Verdict {
+fn judge(suspect: Suspect, retests: [Retest], groups: Groups, stop: Reason?) -> Verdict {
   if groups.members.size == 1 { return :clean }
   if groups.gaps.any((_, gap) => gap.is_shown_apart()) { return :confirmed_open }
+
+  // Only one pair joins two lone pads, so they're never shown apart. Until the trace is finished,
+  // though, passes may yet link the ends of its failures.
+  if stop is none and groups.count_standing_failures(retests) >= 2 { return :confirmed_open }
   if not suspect.has_untried_pair() { return :unresolved(:no_untried_pair) }
 
   :unresolved(stop else :no_spanning_pair)
@@ -77,13 +81,15 @@ spec fn are_well_chosen(retests: [Retest], suspect: Suspect, second_look: Bool) 
 }
 
 spec fn verdict_for(suspect: Suspect, retests: [Retest], second_look: Bool) -> Verdict {
+  is_finished = surveys.is_finished(suspect, retests, second_look)
   if is_one_group(suspect, retests) {
     :clean
-  } else if has_groups_apart(suspect, retests) {
+  } else if has_groups_apart(suspect, retests)
+      or (is_finished and standing_failures(suspect, retests) >= 2) {
     :confirmed_open
   } else if suspect.has_tried_all() {
     :unresolved(:no_untried_pair)
-  } else if surveys.is_finished(suspect, retests, second_look) {
+  } else if is_finished {
     :unresolved(:no_spanning_pair)
   } else if retests.size == suspect.limit {
     :unresolved(:limit_reached)
@@ -106,6 +112,15 @@ spec fn has_groups_apart(suspect: Suspect, retests: [Retest]) -> Bool {
   any pair: Pair {
     joins_two_groups(pair, suspect, retests) and is_shown_apart(pair, suspect, retests)
   }
+}
+
+// How many failed retests join two groups.
+spec fn standing_failures(suspect: Suspect, retests: [Retest]) -> Int {
+  opaque
+
+  retests.count(
+    retest => retest.reading == :failed and joins_two_groups(retest.pair, suspect, retests)
+  )
 }
 
 // Whether each pad is in a group, and each group has just the pads that are linked to its own.

@@ -52,10 +52,12 @@ test "retests with no reading stop at the limit, and settle nothing" {
   expect finding.trace == Trace { groups: [[1], [2, 3], [4]], is_finished: false }
 }
 
-test "failed retests don't confirm an open if no two are between the same groups" {
+test "failed retests between different groups confirm an open only once the trace is finished" {
   suspect = Suspect { net: "CLK", pads: [1, 2, 3], failed: [Pair(1, 2)], passed: [], limit: 9 }
   expect "{settle(suspect, _ => :failed)}"
-    == "CLK: unresolved(no_spanning_pair) (1-3 failed) (2-3 failed) groups: 1 | 2 | 3"
+    == "CLK: confirmed_open (1-3 failed) (2-3 failed) groups: 1 | 2 | 3"
+  expect "{settle(Suspect { ..suspect, limit: 2 }, _ => :failed, second_look: true)}"
+    == "CLK: unresolved(limit_reached) (1-3 failed) (2-3 failed) groups so far: 1 | 2 | 3"
 }
 
 test "a sweep of every pair doesn't confirm an open, however many failed" {

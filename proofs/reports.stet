@@ -39,6 +39,7 @@ proof fn groups_settle_the_verdict(groups: Groups, suspect: Suspect, retests: [R
   require are_the_gaps(groups.gaps, suspect.failed, retests, groups.leader_of)
   claim (groups.members.size == 1) == is_one_group(suspect, retests)
   claim groups.gaps.any((_, gap) => gap.is_shown_apart()) == has_groups_apart(suspect, retests)
+  claim groups.count_standing_failures(retests) == standing_failures(suspect, retests)
 
   leaders_stand_for_groups(groups, suspect, retests)
   prove groups.members.has(groups.leader_of[suspect.pads[0]])

@@ -76,6 +76,9 @@ fn Model.verdict(self) -> Verdict {
   swept = @suspect.failed + @suspect.passed
   if @joining_pairs().is_empty() { return :clean }
   if @joining_pairs().any(pair => @is_shown_apart(pair)) { return :confirmed_open }
+
+  standing = @retested(:failed).count(pair => @joining_pairs().has(pair))
+  if @worth_measuring().is_empty() and standing >= 2 { return :confirmed_open }
   if all_pairs(@suspect.pads).all(pair => swept.has(pair)) { return :unresolved(:no_untried_pair) }
   if @worth_measuring().is_empty() { return :unresolved(:no_spanning_pair) }
   if @retests.size == @suspect.limit { return :unresolved(:limit_reached) }
