@@ -1,0 +1,43 @@
+// Nets with pads that the head can't reach.
+import retest { Finding, Mode, Pad, Pair, ProbeHead, Suspect }
+import ./bench { chain, probe }
+
+with retest
+
+fn blocking(pads: [Pad], suspect: Suspect, mode: Mode, second_look: Bool = false) -> Finding {
+  for pad in pads { ProbeHead.block(pad) }
+  retest.run((edit queue) => queue.defer(suspect, probe, mode, second_look))[0]
+}
+
+fn pairs_of(finding: Finding) -> List<Pair> { finding.retests.map(retest => retest.pair) }
+
+test "the one pair in reach is found before any pair is repeated" {
+  finding = blocking([1, 5, 6], chain(6, [3], limit: 20), each(Mode.all))
+  pairs = pairs_of(finding)
+  expect finding.verdict == :clean and pairs.size <= 8
+  expect Set.of(pairs).size == pairs.size and pairs.last() == Pair(2, 4)
+}
+
+test "a pair that spans no failure comes no sooner on an ordinary net" {
+  pairs = pairs_of(blocking([4], chain(4, [3], limit: 4), :ordinary))
+  expect pairs == [Pair(1, 4), Pair(2, 4), Pair(1, 4), Pair(2, 4)]
+}
+
+test "if nothing spans an ordinary net's failure, it goes round the pairs that keep a pad of it" {
+  suspect = Suspect { ..chain(4, [3], limit: 9), passed: [] }
+  pairs = pairs_of(blocking([3, 4], suspect, :ordinary))
+  expect pairs.size == 9 and not pairs.has(Pair(1, 2))
+  expect Set.of(pairs[..4]).size == 4
+}
+
+test "a second look comes no sooner on a traced net" {
+  pairs = pairs_of(blocking([1], chain(3, [1, 2], limit: 3), :traced, second_look: true))
+  expect pairs == [Pair(1, 3), Pair(1, 3), Pair(1, 3)]
+}
+
+test "second looks are each tried before any is repeated" {
+  failed = [1, 2, 3].flat_map(low => [4, 5, 6].map(high => Pair(low, high)))
+  finding = blocking([1, 2, 4, 6], Suspect { ..chain(6, [3]), failed }, :traced, second_look: true)
+  pairs = pairs_of(finding)
+  expect finding.verdict == :clean and Set.of(pairs).size == pairs.size
+}
