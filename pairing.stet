@@ -57,6 +57,16 @@ pub spec fn is_worth_retesting(suspect: Suspect) -> Bool {
   }
 }
 
+// Whether a retest may take this pair, if the net is worth retesting.
+pub spec fn may_take(pair: Pair, suspect: Suspect) -> Bool {
+  if not suspect.is_untried(pair) { return false }
+  if can_span(suspect) { return spans_a_failure(suspect, pair) }
+
+  keeps_a_failed_pad(pair, suspect) or every other: Pair {
+    not (suspect.is_untried(other) and keeps_a_failed_pad(other, suspect))
+  }
+}
+
 // The rules for the pair of a retest, which follows the retests of `unread`.
 pub spec fn is_well_chosen(pair: Pair, suspect: Suspect, unread: [Pair]) -> Bool {
   if not suspect.is_untried(pair) { return false }

@@ -4,6 +4,7 @@ part proofs/chains, proofs/merges, proved_traces
 
 import ./groups { are_on_net, failures, is_shown_apart, joins_two_groups, passes }
 import ./islands { are_linked, can_span, joins, spans, spans_a_failure }
+import ./pairing
 import ./retest { Finding, Mode, Pad, Pair, Queue, Reading, Retest, Suspect }
 import ./retesting { gets_a_second_look, is_sound }
 import ./surveys
@@ -193,6 +194,26 @@ pub proof fn one_pass_excuses_one_failure(finding: Finding, suspect: Suspect, se
   }
 
   claim every at in 0..finding.retests.size - 1 { finding.retests[at].reading == :no_reading }
+}
+
+// The limit isn't spent on pairs out of reach while one that might be in reach is left. A pair is
+// retested again only when every pair that a retest may take has had its turn.
+pub proof fn every_pair_has_its_turn(finding: Finding, suspect: Suspect, second_look: Bool) {
+  spec retests = finding.retests
+
+  require is_sound(finding, suspect, second_look)
+
+  claim every at, retest in retests {
+    if was_retested(retest.pair, retests[..at]) {
+      every other: Pair {
+        if pairing.may_take(other, suspect) { was_retested(other, retests[..at]) }
+      }
+    }
+  }
+}
+
+spec fn was_retested(pair: Pair, retests: [Retest]) -> Bool {
+  any retest in retests { retest.pair == pair }
 }
 
 // An operator who's told that there's no pair to try would gain nothing from another limit, unless

@@ -271,3 +271,20 @@ pub proof fn swept_pairs_get_one_second_look(
     a_pass_links_its_pads(passes(suspect, retests[..at]), retest.pair)
   }
 }
+
+// A pair is retested again only when every pair that's worth measuring has had its turn.
+pub proof fn every_traced_pair_has_its_turn(finding: Finding, suspect: Suspect, second_look: Bool) {
+  spec retests = finding.retests
+
+  require tracing.is_sound(finding, suspect, second_look)
+
+  claim every at, retest in retests {
+    if was_retested(retest.pair, retests[..at]) {
+      every other: Pair {
+        if surveys.is_worth_measuring(other, suspect, retests[..at], second_look) {
+          was_retested(other, retests[..at])
+        }
+      }
+    }
+  }
+}

@@ -1,4 +1,5 @@
 // Nets with pads that the head can't reach.
+import random
 import retest { Finding, Mode, Pad, Pair, ProbeHead, Suspect }
 import ./bench { chain, probe }
 
@@ -40,4 +41,18 @@ test "second looks are each tried before any is repeated" {
   finding = blocking([1, 2, 4, 6], Suspect { ..chain(6, [3]), failed }, :traced, second_look: true)
   pairs = pairs_of(finding)
   expect finding.verdict == :clean and Set.of(pairs).size == pairs.size
+}
+
+// There are at most 35 pairs to try, so neither the limit nor the count of 50 gets in the way.
+test "a good net is cleared if any untried pair across its false open is in reach" (seed: Int) {
+  var rng = random.new(seed)
+  pad_count = 3 + rng.below(10)
+  low = 1 + rng.below(pad_count - 1)
+  suspect = chain(pad_count, [low], limit: 35)
+  blocked = suspect.pads.filter(_ => rng.below(2) == 0)
+
+  in_reach = suspect.pads.filter(pad => not blocked.has(pad))
+  can_clear =
+    in_reach.any(a => in_reach.any(b => a <= low < b and Pair(a, b) != Pair(low, low + 1)))
+  expect (blocking(blocked, suspect, each(Mode.all)).verdict == :clean) == can_clear
 }
