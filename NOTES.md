@@ -1,7 +1,7 @@
 # Notes
 
 ## Open questions about the spec
-- Does any test program have proofs of its own that use `retest.is_sound`? Existing programs are meant to work unchanged, and they compile and run as before. But if such a proof goes through a helper that claims what it adds to `queue.modes()`, the helper now has to claim what it adds to `queue.second_looks()` too, as `defer_all` does in proved.stet.
+- If an ordinary net has one failed pair and nothing spans it, may a retest take a pair with neither of its pads, once all the pairs that keep one have given no reading? Today it repeats those instead, since a pass elsewhere would clear the net without probing either end of its failure.
 
 ## Rules that must always hold
 A net is queued as *ordinary* or as *traced*, and either kind may ask for a *second look*: a retest of a pair that failed in the sweep. SPEC.md describes only ordinary nets that don't ask.
@@ -9,7 +9,7 @@ A net is queued as *ordinary* or as *traced*, and either kind may ask for a *sec
 ### Every net
 1. No retest runs before the sweep has ended.
 2. No net is retested more often than its limit. Every retest counts, whatever its reading. Nor is it retested once 50 of its retests in a row have given no reading.
-3. A retest uses two pads of its own net, in a pair that the sweep didn't try. The one exception is a second look, on a net that asked for it. So a swept pair is retested only if it failed there, and never again once a retest of it has given a reading. Pads 1 and 2 are the same pair as pads 2 and 1.
+3. A retest uses two pads of its own net, in a pair that the sweep didn't try. The one exception is a second look, on a net that asked for it. So a swept pair is retested only if it failed there, and never again once a retest of it has given a reading. Nor is any pair retested twice while another that the retest may take has never been retested. Pads 1 and 2 are the same pair as pads 2 and 1.
 4. Every queued net is reported, once. Both kinds share one queue, its order and its refusals.
 5. A fault in the tester, or a canceled measurement, is neither a pass nor a failure. So a broken tester, a canceled program or a limit of 0 never gets a net confirmed open without a reading from a retest. Nor does it get one cleared, unless the net is traced and the sweep's own passes link all of its pads.
 
@@ -40,7 +40,7 @@ A *group* is a set of pads that passes link, directly or through other pads, in 
 ## Other rules
 ### Every net
 - A pad that stays dirty through its retests can't be told from one that's cut off, so its net can be confirmed open.
-- A pair that gave no reading may be chosen again, in a second look too.
+- A pair that gave no reading may be chosen again, in a second look too, once each pair that the retest may take has been retested. That comes before the preferences below, and doesn't add to the pairs that a retest may take.
 - A second look is a retest like any other. A pair that fails in the sweep and again in a second look is still one failed pair.
 - A net whose sweep tried every pair is unresolved for having no untried pair, even if its limit or a lack of readings is what cut its second looks short.
 - A pad that's listed twice is one pad, and a pair that's listed twice is one measurement. A pair that both passed and failed in the sweep counts as failed, and also as connecting its pads.
@@ -49,7 +49,7 @@ A *group* is a set of pads that passes link, directly or through other pads, in 
 - A retest spans a failed pair if it can: one of its pads is, or passed the sweep as connected to, each end of that pair.
 - A failure is disproved if the sweep's passes link its two ends. While a net has a failure that isn't, the disproved ones aren't spanned. They still count as failed pairs.
 - Among such pads, it prefers those that were in the fewest retests with no reading, and then in the fewest failed pairs. The counts of a pair's two pads are added, and all the spanning pairs compete.
-- If a net has one failed pair and nothing spans it, the retest keeps one pad of that pair if it can, and otherwise takes any untried pair.
+- If a net has one failed pair and nothing spans it, the retest keeps one pad of that pair if it can, and otherwise takes any untried pair. It has the same preferences among those.
 
 ### A traced net
 - Of the pairs worth measuring, a retest takes one whose pads were in the fewest retests with no reading. Among equals, it prefers one between two groups that already have a failed pair between them, and then one whose pads were in the fewest failed pairs, retests included. The counts of a pair's two pads are added. Other ties go the same way on every run.

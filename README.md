@@ -50,7 +50,7 @@ demo/main.stet is a whole test program, with a sweep and a simulated fixture.
 - `Pair(a, b)` takes two different pad numbers, in either order.
 - `ProbeHead` is the port for your driver. Put its `with` outside the call of `run`. If the driver keeps state, that has to be in a `shared type`.
 
-**List the pairs that passed, too.** A break splits a net in two, and a pair on one side of it still passes. The package uses `passed` to choose a pair that spans the suspected break. NOTES.md has the rules for choosing.
+**List the pairs that passed, too.** A break splits a net in two, and a pair on one side of it still passes. The package uses `passed` to choose a pair that spans the suspected break. A pair that gave no reading is repeated only when every pair that the retest may take has had its turn. NOTES.md has the rules for choosing.
 
 **An ordinary net's verdict can still be wrong.** Tracing rules out the first two of these.
 - A broken net can be reported clean if the sweep's pairs don't link all of its pads, so don't stop at its first failure. Sweep only 1-2 of three pads, with pad 2 cut off: 1-3 passes, and the net is clean.
@@ -167,6 +167,7 @@ These hold for any nets and any readings, apart from the gaps under [Where the p
 - A finding lists just the retests that ran, each with the pair that the action was given and the reading that it answered.
 - A retest uses two pads of its net. If the sweep tried that pair, the net asked for a second look, and the pair failed there.
 - No pair is retested again once a retest of it has given a reading.
+- No pair is retested twice while another that the retest may take has never been retested.
 - `reading_of` gives a pass only for `:connected`, and a failure only for `:open`. So a canceled, late or broken measurement is no reading.
 - A net is refused exactly when one of the three problems listed for `queue.defer` holds, and the refusal names one that does. So none is queued twice.
 - `run` returns one finding for each net that was queued, in order, by the rules for its kind, and with a second look only if that net asked.
@@ -182,7 +183,7 @@ A pair *spans* a failed pair if it has a pad for each end of it: the end itself,
 - A higher limit wouldn't change a verdict of `no_untried_pair` or `no_spanning_pair`, unless the net gets a second look.
 
 **Retests**
-- If any untried pair spans a failure, each retest takes the best such pair, by NOTES.md's order of preference. If none does and just one pair failed, any untried pair may be taken, but one with a pad of the failed pair comes first.
+- If any untried pair spans a failure, each retest takes the best such pair, by NOTES.md's order of preference. If none does and just one pair failed, it takes the best untried pair that has a pad of the failed one, or of them all if there's no such pair.
 - A net gets a second look exactly when it asked, the sweep tried every pair, and just one failed. It's then retested on that pair until its first reading, its limit or 50 retests, and is never confirmed open.
 - Any other net is retested until its first reading, its limit or 50 retests, unless it has no untried pair, or two pairs failed in the sweep and no untried pair spans a failure. Those nets get no retest.
 
@@ -223,6 +224,7 @@ proved.stet and proved_traces.stet have the claims from an importer's side, and 
 - That `run` passes on a sweep's failure.
 - That a single missed probe is cleared, on generated ordinary nets of three or more pads whose sweep linked them all, and on those of two pads if they ask for a second look.
 - That true readings and a second look get a broken traced net of three or more pads confirmed open.
+- That a good net with one false open is cleared if a pair across it is in reach, on generated nets of up to 12 pads.
 - The counts under Sizing the limit, and that a trace breaks ties the same way each time.
 - That the compiler refuses an importer who runs, empties or copies the queue (test/misuse.sh).
 - That a net is ordinary, with no second look, when `queue.defer` isn't told otherwise.

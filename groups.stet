@@ -61,7 +61,7 @@ pub spec fn are_on_net(retests: [Retest], suspect: Suspect) -> Bool {
 pub data Groups {
   leader_of: Map<Pad, Pad>,
   members: Map<Pad, List<Pad>>,  // Each group's pads, by its leader.
-  gaps: Map<Pair, Gap>,          // The groups that have a failed pair between them.
+  gaps: Map<Pair, Gap>,          // The groups that have a failed or an unread pair between them.
 }
 
 // What has been measured between two groups.
@@ -117,7 +117,8 @@ pub spec fn are_the_gaps(
 ) -> Bool {
   failed = swept + read_as(retests, :failed)
   (every ends: Pair {
-    gaps.has(ends) == any pair in failed { lies_across(pair, ends, leader_of) }
+    gaps.has(ends)
+      == any pair in failed + read_as(retests, :no_reading) { lies_across(pair, ends, leader_of) }
   })
     and every ends, gap in gaps {
       gap.failed_retests == failed_retests_across(ends, retests, leader_of) and every pair: Pair {
@@ -134,6 +135,13 @@ spec fn failed_retests_across(ends: Pair, retests: [Retest], leader_of: Map<Pad,
 pub spec fn lies_across(pair: Pair, ends: Pair, leader_of: Map<Pad, Pad>) -> Bool {
   (leader_of.get(pair.low) == ends.low and leader_of.get(pair.high) == ends.high)
     or (leader_of.get(pair.low) == ends.high and leader_of.get(pair.high) == ends.low)
+}
+
+// Whether any pair has failed between the groups of this pair's pads.
+pub fn Groups.has_failure_across(self, pair: Pair) -> Bool {
+  gap_of(pair, @leader_of) is some(ends)
+    and @gaps.get(ends) is some(gap)
+    and not gap.failed.is_empty()
 }
 
 // Counts the failed retests that join two groups.
@@ -231,12 +239,14 @@ fn find_gaps(swept: [Pair], retests: [Retest], leader_of: Map<Pad, Pad>) -> Map<
   for at, retest in retests {
     invariant are_the_gaps(gaps, swept, retests[..at], leader_of)
 
-    if retest.reading != :failed { continue }
+    if retest.reading == :passed { continue }
 
     ends = gap_of(retest.pair, leader_of) else continue
     edit gap = gaps.get_or_insert(ends, Gap {})
-    gap.failed.push(retest.pair)
-    gap.failed_retests += 1
+    if retest.reading == :failed {
+      gap.failed.push(retest.pair)
+      gap.failed_retests += 1
+    }
   }
 
   gaps

@@ -69,17 +69,9 @@ pub spec fn may_take(pair: Pair, suspect: Suspect) -> Bool {
 
 // The rules for the pair of a retest, which follows the retests of `unread`.
 pub spec fn is_well_chosen(pair: Pair, suspect: Suspect, unread: [Pair]) -> Bool {
-  if not suspect.is_untried(pair) { return false }
-
-  if can_span(suspect) {
-    spans_a_failure(suspect, pair) and every other: Pair {
-      if suspect.is_untried(other) and spans_a_failure(suspect, other) {
-        trouble_of(pair, suspect.failed, unread) <= trouble_of(other, suspect.failed, unread)
-      }
-    }
-  } else {
-    keeps_a_failed_pad(pair, suspect) or every other: Pair {
-      not (suspect.is_untried(other) and keeps_a_failed_pad(other, suspect))
+  may_take(pair, suspect) and every other: Pair {
+    if may_take(other, suspect) {
+      trouble_of(pair, suspect.failed, unread) <= trouble_of(other, suspect.failed, unread)
     }
   }
 }
@@ -138,14 +130,33 @@ pub fn best_untried(left: [Pad], right: [Pad], tried: Set<Pair>, troubles: Troub
     invariant if best is some(pair) { not tried.has(pair) and joins(pair, left, right) }
     invariant beats_all(best, left[..at], right, tried, troubles)
 
-    b = right.first_where(pad => pad != a and not tried.has(Pair(a, pad))) else continue
-    best = troubles.better(best, Pair(a, b))
+    pair = best_untried_with(a, right, tried, troubles) else continue
+    best = troubles.better(best, pair)
 
     // No later pad can do better. This saves walking a large island once for each of its gaps.
-    if b == right[0] { break }
+    if a != right[0] and pair == Pair(a, right[0]) and not troubles.has_gone_unread(pair) { break }
   }
 
   best
+}
+
+// Returns the least troubled untried pair of this pad and one of `others`, which are in order.
+fn best_untried_with(pad: Pad, others: [Pad], tried: Set<Pair>, troubles: Troubles) -> Pair? {
+  proved require troubles.are_in_order(others)
+  claim if result is some(pair) { not tried.has(pair) and joins(pair, [pad], others) }
+  claim beats_all(result, [pad], others, tried, troubles)
+
+  var repeat: Pair? = none
+  for other in others {
+    if other == pad { continue }
+
+    pair = Pair(pad, other)
+    if tried.has(pair) { continue }
+    if not troubles.has_gone_unread(pair) { return pair }
+    if repeat is none { repeat = pair }
+  }
+
+  repeat
 }
 
 // Whether `best` is no worse than any untried pair that has a pad from each list.

@@ -8,7 +8,7 @@ import ./groups {
 }
 import ./islands { joins }
 import ./nets { Pad, Pair, Suspect }
-import ./pairing { beats_all, best_untried }
+import ./pairing { best_untried }
 import ./troubles { Troubles, trouble_of }
 import ./verdicts { Retest, pairs_with, read_as }
 
@@ -72,9 +72,10 @@ pub spec fn is_well_chosen(
 }
 
 // A lower rank is preferred.
-spec fn rank(pair: Pair, suspect: Suspect, retests: [Retest]) -> (Int, Int, Int) {
-  (unread, failed) = trouble_of(pair, failures(suspect, retests), read_as(retests, :no_reading))
-  (unread, if has_failure_between(pair, suspect, retests) { 0 } else { 1 }, failed)
+spec fn rank(pair: Pair, suspect: Suspect, retests: [Retest]) -> (Bool, Int, Bool, Int) {
+  (is_repeat, unread, failed) =
+    trouble_of(pair, failures(suspect, retests), read_as(retests, :no_reading))
+  (is_repeat, unread, not has_failure_between(pair, suspect, retests), failed)
 }
 
 // Returns the net's groups after these retests, and the best pair that's still worth measuring.
@@ -95,7 +96,7 @@ pub fn survey(suspect: Suspect, retests: [Retest], second_look: Bool = false) ->
   elsewhere = best_elsewhere(groups, pads, troubles)
   proof open_gaps_hold_the_pairs_with_a_failure(groups, suspect, retests)
   proof leaders_stand_for_the_other_pairs(groups, suspect, retests, pads, troubles, elsewhere)
-  first_look = prefer(across, elsewhere, troubles)
+  first_look = prefer(across, elsewhere, groups, troubles)
   prove (first_look is none) == has_no_first_look_left(suspect, retests)
   if first_look is not none or not second_look { return (groups, first_look) }
 
@@ -104,7 +105,7 @@ pub fn survey(suspect: Suspect, retests: [Retest], second_look: Bool = false) ->
   (groups, next)
 }
 
-// Returns the least troubled pair that hasn't failed, across an open gap.
+// Returns the best pair that hasn't failed, across an open gap.
 fn best_across_a_gap(groups: Groups, failed: Set<Pair>, troubles: Troubles) -> Pair? {
   proved require every ends, _ in groups.gaps {
     groups.members.has(ends.low) and groups.members.has(ends.high)
@@ -114,30 +115,23 @@ fn best_across_a_gap(groups: Groups, failed: Set<Pair>, troubles: Troubles) -> P
   claim if result is some(pair) { not failed.has(pair) and crosses_an_open_gap(pair, groups) }
   claim every other: Pair {
     if not failed.has(other) and crosses_an_open_gap(other, groups) {
-      troubles.is_no_worse(result, other)
+      result is some(pair) and rank_of(pair, groups, troubles) <= rank_of(other, groups, troubles)
     }
   }
 
   var best: Pair? = none
   for ends, gap in groups.gaps {
-    invariant every done, seen in groups.gaps {
-      _rest.has(done)
-        or not seen.is_open()
-        or beats_all(best, groups.members[done.low], groups.members[done.high], failed, troubles)
-    }
-
     if not gap.is_open() { continue }
 
     (left, right) = (groups.members[ends.low], groups.members[ends.high])
-    pair = best_untried(left, right, failed, troubles) else continue
-    best = troubles.better(best, pair)
+    best = prefer(best, best_untried(left, right, failed, troubles), groups, troubles)
   }
 
   best
 }
 
-// Returns the least troubled pair between groups that have no failed pair between them. Any of
-// their pads would do, and a group's leader is its least troubled, so only leaders compete.
+// Returns the least troubled pair between groups that have no failed or unread pair between them.
+// Any of their pads would do, and a group's leader is its least troubled, so only leaders compete.
 fn best_elsewhere(groups: Groups, pads: [Pad], troubles: Troubles) -> Pair? {
   proved require troubles.are_in_order(pads)
   proved require every pad in pads { groups.leader_of.has(pad) }
@@ -189,9 +183,14 @@ fn best_second_look(
   best
 }
 
-// The pair across a gap wins, unless its pads were in more retests with no reading.
-fn prefer(across: Pair?, elsewhere: Pair?, troubles: Troubles) -> Pair? {
-  near = across else return elsewhere
-  far = elsewhere else return near
-  if troubles.of_pair(far).0 < troubles.of_pair(near).0 { far } else { near }
+// Returns the pair of lower rank, or the first if they tie.
+fn prefer(first: Pair?, second: Pair?, groups: Groups, troubles: Troubles) -> Pair? {
+  a = first else return second
+  b = second else return a
+  if rank_of(a, groups, troubles) <= rank_of(b, groups, troubles) { a } else { b }
+}
+
+fn rank_of(pair: Pair, groups: Groups, troubles: Troubles) -> (Bool, Int, Bool, Int) {
+  (is_repeat, unread, failed) = troubles.of_pair(pair)
+  (is_repeat, unread, not groups.has_failure_across(pair), failed)
 }

@@ -6,12 +6,15 @@ import ./nets { Pad, Pair }
 // reading.
 pub type Trouble = (Int, Int)
 
-// The trouble of a pair's two pads, added. A failed pair counts once, however often it's listed.
-pub spec fn trouble_of(pair: Pair, failures: [Pair], unread: [Pair]) -> (Int, Int) {
+// Whether the pair itself has gone unread, and then the trouble of its two pads, added. The pads
+// alone won't do, since one in reach goes unread whenever it's tried with one that isn't. A failed
+// pair counts once, however often it's listed.
+pub spec fn trouble_of(pair: Pair, failures: [Pair], unread: [Pair]) -> (Bool, Int, Int) {
   opaque
 
   failed = SpecSet.of(failures).keys()
   (
+    unread.has(pair),
     times_in(unread, pair.low) + times_in(unread, pair.high),
     times_in(failed, pair.low) + times_in(failed, pair.high),
   )
@@ -21,22 +24,32 @@ spec fn times_in(pairs: [Pair], pad: Pad) -> Int {
   pairs.count(pair => pair.low == pad or pair.high == pad)
 }
 
-pub type Troubles { unread: Map<Pad, Int>, failed: Map<Pad, Int> }
+pub type Troubles { unread_pairs: Set<Pair>, unread: Map<Pad, Int>, failed: Map<Pad, Int> }
 
 pub fn Troubles.new(failures: [Pair], unread: [Pair]) -> Troubles {
   claim every pair: Pair { result.sum_for(pair) == trouble_of(pair, failures, unread) }
 
   failed = Set.of(failures).keys()
   proof same_members_same_times(failed, SpecSet.of(failures).keys())
-  Troubles { unread: count_by_pad(unread), failed: count_by_pad(failed) }
+  Troubles {
+    unread_pairs: Set.of(unread),
+    unread: count_by_pad(unread),
+    failed: count_by_pad(failed),
+  }
 }
 
 pub fn Troubles.of_pad(self, pad: Pad) -> Trouble {
   (@unread.get(pad) else 0, @failed.get(pad) else 0)
 }
 
-pub spec fn Troubles.sum_for(self, pair: Pair) -> (Int, Int) {
-  (@of_pad(pair.low).0 + @of_pad(pair.high).0, @of_pad(pair.low).1 + @of_pad(pair.high).1)
+pub fn Troubles.has_gone_unread(self, pair: Pair) -> Bool { @unread_pairs.has(pair) }
+
+pub spec fn Troubles.sum_for(self, pair: Pair) -> (Bool, Int, Int) {
+  (
+    @has_gone_unread(pair),
+    @of_pad(pair.low).0 + @of_pad(pair.high).0,
+    @of_pad(pair.low).1 + @of_pad(pair.high).1,
+  )
 }
 
 pub spec fn Troubles.is_no_worse(self, best: Pair?, other: Pair) -> Bool {
@@ -49,10 +62,10 @@ pub spec fn Troubles.are_in_order(self, pads: [Pad]) -> Bool {
   }
 }
 
-pub fn Troubles.of_pair(self, pair: Pair) -> Trouble {
+pub fn Troubles.of_pair(self, pair: Pair) -> (Bool, Int, Int) {
   low = @of_pad(pair.low)
   high = @of_pad(pair.high)
-  (low.0 + high.0, low.1 + high.1)
+  (@has_gone_unread(pair), low.0 + high.0, low.1 + high.1)
 }
 
 // Returns each of these pads once, with the least troubled first.

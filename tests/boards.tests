@@ -185,8 +185,9 @@ fn spanning_pairs(pad_count: Size, failed: [Pair], passed: [Pair]) -> List<Pair>
   )
 }
 
-fn trouble_of(pair: Pair, unread: [Pair], failed: Set<Pair>) -> (Int, Int) {
+fn trouble_of(pair: Pair, unread: [Pair], failed: Set<Pair>) -> (Bool, Int, Int) {
   (
+    unread.has(pair),
     unread.sum(other => shared_pads(pair, other)),
     failed.keys().sum(other => shared_pads(pair, other)),
   )

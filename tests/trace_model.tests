@@ -59,8 +59,9 @@ fn Model.worth_measuring(self) -> List<Pair> {
   )
 }
 
-fn Model.rank(self, pair: Pair) -> (Int, Bool, Int) {
+fn Model.rank(self, pair: Pair) -> (Bool, Int, Bool, Int) {
   (
+    @retests.any(done => done.pair == pair),
     times_in(@retested(:no_reading), pair),
     @failed_between(pair).is_empty(),
     times_in(@failed(), pair),
