@@ -56,8 +56,8 @@ pub spec fn are_on_net(retests: [Retest], suspect: Suspect) -> Bool {
   }
 }
 
-// What a net's measurements show so far. A group is named by its first pad, which is its leader, so
-// a pair of leaders stands for two groups.
+// What a net's measurements show so far. A group is named by one of its pads, which is its leader,
+// so a pair of leaders stands for two groups.
 pub data Groups {
   leader_of: Map<Pad, Pad>,
   members: Map<Pad, List<Pad>>,  // Each group's pads, by its leader.
@@ -86,13 +86,16 @@ pub fn Groups.new(suspect: Suspect, retests: [Retest], pads: [Pad]) -> Groups {
   claim result.are_separate()
   claim are_the_gaps(result.gaps, suspect.failed, retests, result.leader_of)
   claim every _, group in result.members { keeps_order(group, pads) }
-  claim every late, pad in pads {
-    any early in 0..=late { pads[early] == result.leader_of[pad] }
-  }
 
   leader_of = islands.label_islands(pads, suspect.passed + pairs_with(retests, :passed))
   members = islands.group_by_label(pads, leader_of)
   Groups { leader_of, members, gaps: find_gaps(suspect.failed, retests, leader_of) }
+}
+
+// Takes in a retest that didn't pass, and lists each group's pads in this new order.
+pub fn Groups.add(edit self, retest: Retest, pads: [Pad]) {
+  note(edit @gaps, retest, @leader_of)
+  @members = islands.group_by_label(pads, @leader_of)
 }
 
 // Whether `leader_of` and `members` sort these pads into the groups that the passes link.
@@ -142,6 +145,14 @@ pub fn Groups.has_failure_across(self, pair: Pair) -> Bool {
   gap_of(pair, @leader_of) is some(ends)
     and @gaps.get(ends) is some(gap)
     and not gap.failed.is_empty()
+}
+
+// Whether these pads are in different groups, with no failed or unread pair between them.
+pub fn Groups.are_unexplored(self, a: Pad, b: Pad) -> Bool {
+  @leader_of.get(a) is some(left)
+    and @leader_of.get(b) is some(right)
+    and left != right
+    and not @gaps.has(Pair(left, right))
 }
 
 // Counts the failed retests that join two groups.
@@ -239,17 +250,21 @@ fn find_gaps(swept: [Pair], retests: [Retest], leader_of: Map<Pad, Pad>) -> Map<
   for at, retest in retests {
     invariant are_the_gaps(gaps, swept, retests[..at], leader_of)
 
-    if retest.reading == :passed { continue }
-
-    ends = gap_of(retest.pair, leader_of) else continue
-    edit gap = gaps.get_or_insert(ends, Gap {})
-    if retest.reading == :failed {
-      gap.failed.push(retest.pair)
-      gap.failed_retests += 1
-    }
+    note(edit gaps, retest, leader_of)
   }
 
   gaps
+}
+
+fn note(edit gaps: Map<Pair, Gap>, retest: Retest, leader_of: Map<Pad, Pad>) {
+  if retest.reading == :passed { return }
+
+  ends = gap_of(retest.pair, leader_of) else return
+  edit gap = gaps.get_or_insert(ends, Gap {})
+  if retest.reading == :failed {
+    gap.failed.push(retest.pair)
+    gap.failed_retests += 1
+  }
 }
 
 // Returns the leaders of the two groups that the pair joins, or none if it's inside one group.

@@ -112,11 +112,6 @@ pub fn label_islands(pads: [Pad], connected: [Pair]) -> Map<Pad, Pad> {
   }
 
   claim every pad in pads { pads.has(result[pad]) and result[result[pad]] == result[pad] }
-  claim if pads.all_distinct(pad => pad) {
-    every late, pad in pads {
-      any early in 0..=late { pads[early] == result[pad] }
-    }
-  }
 
   var positions = Map<Pad, Size>(), sets = graph.UnionFind.new()
   for position, pad in pads {

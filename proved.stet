@@ -9,7 +9,7 @@ import ./retest { Finding, Mode, Pad, Pair, Queue, Reading, Retest, Suspect }
 import ./retesting { gets_a_second_look, is_sound }
 import ./surveys
 import ./tracing
-import ./verdicts { failed_on_two_pairs, read_as }
+import ./verdicts { failed_on_two_pairs, has_been_read, read_as }
 
 // Nothing provides this, so the proofs cover any readings, and not just those of the demo.
 pub port Meter {

@@ -266,7 +266,7 @@ pub proof fn swept_pairs_get_one_second_look(
     suspect.pads.has(retest.pair.low)
       and suspect.pads.has(retest.pair.high)
       and (suspect.is_untried(retest.pair) or (second_look and suspect.failed.has(retest.pair)))
-      and not surveys.has_been_read(retest.pair, retests[..at])
+      and not has_been_read(retest.pair, retests[..at])
   } by {
     a_pass_links_its_pads(passes(suspect, retests[..at]), retest.pair)
   }

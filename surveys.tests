@@ -6,46 +6,50 @@ fn swept(pad_count: Size, take failed: List<Pair>, take passed: List<Pair> = [])
 
 fn retest(a: Int, b: Int, reading: Reading) -> Retest { Retest { pair: Pair(a, b), reading } }
 
-fn next_pair(suspect: Suspect, retests: [Retest]) -> Pair? { survey(suspect, retests).1 }
+fn next_after(suspect: Suspect, retests: [Retest], second_look: Bool = false) -> Pair? {
+  var standing = Standing(suspect)
+  for count in 1..=retests.size { standing.update(suspect, retests[..count]) }
+  next_pair(standing, suspect, second_look)
+}
 
 test "a pair across a failure comes before one whose pads have failed less" {
-  expect next_pair(swept(5, [Pair(2, 3)], [Pair(1, 2)]), []) == Pair(1, 3)
+  expect next_after(swept(5, [Pair(2, 3)], [Pair(1, 2)]), []) == Pair(1, 3)
 }
 
 test "a pad that has gone unread is avoided, even if that means leaving the failure" {
   suspect = swept(5, [Pair(2, 3)], [Pair(1, 2)])
-  expect next_pair(suspect, [retest(1, 3, :no_reading)]) == Pair(4, 5)
+  expect next_after(suspect, [retest(1, 3, :no_reading)]) == Pair(4, 5)
 }
 
 test "a pair that gave no reading may be chosen again" {
   suspect = swept(3, [Pair(2, 3)], [Pair(1, 2)])
-  expect next_pair(suspect, [retest(1, 3, :no_reading)]) == Pair(1, 3)
+  expect next_after(suspect, [retest(1, 3, :no_reading)]) == Pair(1, 3)
 }
 
 test "a retest's failure counts against its pads" {
   suspect = swept(5, [Pair(1, 2)], [Pair(2, 3), Pair(3, 4)])
-  expect next_pair(suspect, []) == Pair(1, 3)
-  expect next_pair(suspect, [retest(1, 3, :failed), retest(1, 4, :failed)]) == Pair(2, 5)
+  expect next_after(suspect, []) == Pair(1, 3)
+  expect next_after(suspect, [retest(1, 3, :failed), retest(1, 4, :failed)]) == Pair(2, 5)
 }
 
 test "two groups are measured until two retests between them have failed" {
   suspect = swept(4, [Pair(3, 4)], [Pair(1, 2), Pair(2, 3)])
-  expect next_pair(suspect, [retest(1, 4, :failed)]) == Pair(2, 4)
-  expect next_pair(suspect, [retest(1, 4, :failed), retest(2, 4, :failed)]) is none
+  expect next_after(suspect, [retest(1, 4, :failed)]) == Pair(2, 4)
+  expect next_after(suspect, [retest(1, 4, :failed), retest(2, 4, :failed)]) is none
 }
 
 test "a pair that has failed isn't measured again" {
   suspect = swept(3, [Pair(1, 2)])
-  expect next_pair(suspect, [retest(1, 3, :failed)]) == Pair(2, 3)
-  expect next_pair(suspect, [retest(1, 3, :failed), retest(2, 3, :failed)]) is none
+  expect next_after(suspect, [retest(1, 3, :failed)]) == Pair(2, 3)
+  expect next_after(suspect, [retest(1, 3, :failed), retest(2, 3, :failed)]) is none
 }
 
 test "a pair inside a group isn't measured, even to span a failure" {
-  expect next_pair(swept(4, [Pair(1, 3)], [Pair(1, 2), Pair(2, 3), Pair(3, 4)]), []) is none
+  expect next_after(swept(4, [Pair(1, 3)], [Pair(1, 2), Pair(2, 3), Pair(3, 4)]), []) is none
 }
 
 fn next_look(suspect: Suspect, retests: [Retest]) -> Pair? {
-  survey(suspect, retests, second_look: true).1
+  next_after(suspect, retests, second_look: true)
 }
 
 test "a second look waits until no other pair is worth measuring, even one that goes unread" {

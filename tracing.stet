@@ -9,7 +9,8 @@ import ./groups {
 import ./islands { are_linked }
 import ./nets { Pad, Pair, Suspect }
 import ./retesting { Finding, Trace, run_action }
-import ./surveys { survey }
+import ./standings { Standing }
+import ./surveys
 import ./verdicts { Reading, Reason, Retest, Verdict }
 
 pub fn settle(suspect: Suspect, action: fn(Pair) -> Reading, second_look: Bool = false) -> Finding {
@@ -19,20 +20,23 @@ pub fn settle(suspect: Suspect, action: fn(Pair) -> Reading, second_look: Bool =
   // The finding lists just the retests that ran.
   claim run_action.calls.map(call => call.result) == result.retests.map(retest => some(retest))
 
-  var retests = List<Retest>()
+  var retests = List<Retest>(), standing = Standing(suspect)
   loop {
     decreases suspect.limit - retests.size
     invariant verdicts.stopped_in_time(suspect, retests)
-    invariant are_well_chosen(retests, suspect, second_look) and are_on_net(retests, suspect)
+    invariant are_well_chosen(retests, suspect, second_look)
+      and standing.describes(suspect, retests)
 
-    (groups, next) = survey(suspect, retests, second_look)
+    next = surveys.next_pair(standing, suspect, second_look)
     stop = verdicts.reason_to_stop(suspect, retests)
     if next is some(pair) and stop is none {
       retests.push(run_action(pair, action))
+      standing.update(suspect, retests)
       continue
     }
 
     is_finished = next is none
+    groups = standing.groups
     listed = groups.in_order()
     proof the_listed_groups_are_linked(listed, groups, passes(suspect, retests), suspect.pads)
     proof groups_settle_the_verdict(groups, suspect, retests)

@@ -24,18 +24,42 @@ spec fn times_in(pairs: [Pair], pad: Pad) -> Int {
   pairs.count(pair => pair.low == pad or pair.high == pad)
 }
 
-pub type Troubles { unread_pairs: Set<Pair>, unread: Map<Pad, Int>, failed: Map<Pad, Int> }
+pub type Troubles {
+  pub readonly failed_pairs: Set<Pair> = Set(),
+  unread_pairs: Set<Pair> = Set(),
+  failed: Map<Pad, Int> = Map(),
+  unread: Map<Pad, Int> = Map(),
+}
 
 pub fn Troubles.new(failures: [Pair], unread: [Pair]) -> Troubles {
-  claim every pair: Pair { result.sum_for(pair) == trouble_of(pair, failures, unread) }
+  claim result.are_of(failures, unread)
 
-  failed = Set.of(failures).keys()
-  proof same_members_same_times(failed, SpecSet.of(failures).keys())
-  Troubles {
-    unread_pairs: Set.of(unread),
-    unread: count_by_pad(unread),
-    failed: count_by_pad(failed),
-  }
+  var troubles = Troubles {}
+  for pair in failures { troubles.add_failure(pair) }
+  for pair in unread { troubles.add_unread(pair) }
+  troubles
+}
+
+pub spec fn Troubles.are_of(self, failures: [Pair], unread: [Pair]) -> Bool {
+  (every pair: Pair {
+    @failed_pairs.has(pair) == failures.has(pair) and @has_gone_unread(pair) == unread.has(pair)
+  })
+    and every pad: Pad {
+      @of_pad(pad) == (times_in(unread, pad), times_in(SpecSet.of(failures).keys(), pad))
+    }
+}
+
+pub fn Troubles.add_failure(edit self, pair: Pair) {
+  if not @failed_pairs.add(pair) { return }
+
+  @failed.increment(pair.low)
+  @failed.increment(pair.high)
+}
+
+pub fn Troubles.add_unread(edit self, pair: Pair) {
+  @unread_pairs.add(pair)
+  @unread.increment(pair.low)
+  @unread.increment(pair.high)
 }
 
 pub fn Troubles.of_pad(self, pad: Pad) -> Trouble {
@@ -83,20 +107,6 @@ pub fn Troubles.better(self, best: Pair?, other: Pair) -> Pair {
   claim if best is some(pair) { @sum_for(result) <= @sum_for(pair) }
 
   if best is some(pair) and @of_pair(pair) <= @of_pair(other) { pair } else { other }
-}
-
-fn count_by_pad(pairs: [Pair]) -> Map<Pad, Int> {
-  claim every pad: Pad { (result.get(pad) else 0) == times_in(pairs, pad) }
-
-  var counts = Map<Pad, Int>()
-  for at, pair in pairs {
-    invariant every pad: Pad { (counts.get(pad) else 0) == times_in(pairs[..at], pad) }
-
-    counts.increment(pair.low)
-    counts.increment(pair.high)
-  }
-
-  counts
 }
 
 proof fn same_members_same_times(a: [Pair], b: [Pair]) {

@@ -73,6 +73,11 @@ pub spec fn has_to_stop(suspect: Suspect, retests: [Retest]) -> Bool {
   retests.size == suspect.limit or have_readings_stopped(retests)
 }
 
+// Whether a retest of this pair has given a reading.
+pub spec fn has_been_read(pair: Pair, retests: [Retest]) -> Bool {
+  any retest in retests { retest.pair == pair and retest.reading != :no_reading }
+}
+
 pub spec fn has_pass(retests: [Retest]) -> Bool {
   any retest in retests { retest.reading == :passed }
 }
