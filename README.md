@@ -91,7 +91,7 @@ The groups of an unfinished trace may yet be connected to each other.
 - Breaks and false failures take more, since two groups are measured until two retests between them have failed. `g * (g - 1)` readings are enough to finish any trace.
 - Add some for retests that give no reading. A pad that's out of reach can use up 50 in a row.
 
-A finished trace stops, so a generous limit usually costs nothing. Choosing each pair takes time in proportion to the net's size: about 2 ms for the 20,000 pads of a ground net, and about 50 ms for 100,000 pads that are all in different groups.
+A finished trace stops, so a generous limit usually costs nothing. Choosing each pair takes time in proportion to the net's size, however many retests have run: about 1 ms for the 20,000 pads of a ground net, and about 40 ms for 100,000 pads that are all in different groups. 300 pads that are all cut off from each other take 44,551 retests, which are chosen in under 2 s. Those times are averages over a trace, since a pass regroups the net and takes longer than other readings.
 
 **When one miss can still condemn a good net.** A retest that misses shows two groups apart if another pair between them failed in the sweep. The trace measures between them again, and a pass undoes that. It can't in two cases:
 - The trace stops first, at its limit or for lack of readings. Its verdict is then `confirmed_open` with `groups so far`.
@@ -230,6 +230,6 @@ proved.stet and proved_traces.stet have the claims from an importer's side, and 
 - That a net is ordinary, with no second look, when `queue.defer` isn't told otherwise.
 - How findings and refusals print, the fake and the demo.
 - That a job whose deadline passes during a trace returns its findings promptly (test/deadline.stet).
-- Size: test/large_board.stet runs 100,000 nets, and nets of 100,000 pads. test/large_traces.stet traces nets of 20,000 and 100,000 pads. Both include second looks.
+- Size: test/large_board.stet runs 100,000 nets, and nets of 100,000 pads. test/large_traces.stet traces nets of 20,000 and 100,000 pads. Both include second looks. test/long_traces.stet checks that tens of thousands of retests don't slow the choosing down.
 
 That a pair's pads differ is checked at run time, and `Pair(4, 4)` panics. So are the lookups that group a net's pads, which only a bug in the package could break.

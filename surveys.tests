@@ -7,9 +7,9 @@ fn swept(pad_count: Size, take failed: List<Pair>, take passed: List<Pair> = [])
 fn retest(a: Int, b: Int, reading: Reading) -> Retest { Retest { pair: Pair(a, b), reading } }
 
 fn next_after(suspect: Suspect, retests: [Retest], second_look: Bool = false) -> Pair? {
-  var standing = Standing(suspect)
-  for count in 1..=retests.size { standing.update(suspect, retests[..count]) }
-  next_pair(standing, suspect, second_look)
+  var survey = Survey(suspect)
+  for count in 1..=retests.size { survey.update(suspect, retests[..count]) }
+  survey.next_pair(suspect, second_look)
 }
 
 test "a pair across a failure comes before one whose pads have failed less" {

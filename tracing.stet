@@ -9,8 +9,7 @@ import ./groups {
 import ./islands { are_linked }
 import ./nets { Pad, Pair, Suspect }
 import ./retesting { Finding, Trace, run_action }
-import ./standings { Standing }
-import ./surveys
+import ./surveys { Survey }
 import ./verdicts { Reading, Reason, Retest, Verdict }
 
 pub fn settle(suspect: Suspect, action: fn(Pair) -> Reading, second_look: Bool = false) -> Finding {
@@ -20,23 +19,23 @@ pub fn settle(suspect: Suspect, action: fn(Pair) -> Reading, second_look: Bool =
   // The finding lists just the retests that ran.
   claim run_action.calls.map(call => call.result) == result.retests.map(retest => some(retest))
 
-  var retests = List<Retest>(), standing = Standing(suspect)
+  var retests = List<Retest>(), survey = Survey(suspect)
   loop {
     decreases suspect.limit - retests.size
     invariant verdicts.stopped_in_time(suspect, retests)
     invariant are_well_chosen(retests, suspect, second_look)
-      and standing.describes(suspect, retests)
+      and survey.standing.describes(suspect, retests)
 
-    next = surveys.next_pair(standing, suspect, second_look)
+    next = survey.next_pair(suspect, second_look)
     stop = verdicts.reason_to_stop(suspect, retests)
     if next is some(pair) and stop is none {
       retests.push(run_action(pair, action))
-      standing.update(suspect, retests)
+      survey.update(suspect, retests)
       continue
     }
 
     is_finished = next is none
-    groups = standing.groups
+    groups = survey.standing.groups
     listed = groups.in_order()
     proof the_listed_groups_are_linked(listed, groups, passes(suspect, retests), suspect.pads)
     proof groups_settle_the_verdict(groups, suspect, retests)
