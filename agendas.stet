@@ -11,6 +11,9 @@ pub type Agenda {
 }
   claim @in_order.is_valid()
   claim every ends, place in @places { place.1 < @added and @in_order.get(place) == ends }
+  claim every a, first in @places {
+    every b, second in @places { a == b or first.1 != second.1 }
+  }
   claim every entry in @in_order.entries() { @places.get(entry.value) == entry.key }
 
 // A gap's floor, and how many gaps were added before it.

@@ -94,21 +94,28 @@ pub fn Groups.new(suspect: Suspect, retests: [Retest], pads: [Pad]) -> Groups {
 
 // Takes in a retest that didn't pass, and lists each group's pads in this new order.
 pub fn Groups.add(edit self, retest: Retest, pads: [Pad]) {
+  proved require @are_indexed(), pads.all_distinct(pad => pad)
+  proved require every pad: Pad { pads.has(pad) == @leader_of.has(pad) }
+  claim @are_indexed() and @are_separate() and identical(@leader_of, old @leader_of)
+  claim every _, group in @members { keeps_order(group, pads) }
+  claim is_noted(retest, old @gaps, @gaps, @leader_of)
+
   note(edit @gaps, retest, @leader_of)
   @members = islands.group_by_label(pads, @leader_of)
 }
 
-// Whether `leader_of` and `members` sort these pads into the groups that the passes link.
+// Whether `leader_of` and `members` agree.
+pub spec fn Groups.are_indexed(self) -> Bool {
+  (every _, leader in @leader_of { @members.has(leader) }) and every leader, group in @members {
+    group.has(leader) and every pad: Pad { group.has(pad) == (@leader_of.get(pad) == leader) }
+  }
+}
+
+// Whether they sort these pads into the groups that the passes link.
 pub spec fn Groups.are_linked_by(self, passed: [Pair], pads: [Pad]) -> Bool {
-  (every pad in pads { @leader_of.has(pad) and @members.has(@leader_of[pad]) })
-    and (every a in pads {
-      every b in pads { (@leader_of[a] == @leader_of[b]) == are_linked(passed, a, b) }
-    })
-    and every leader, group in @members {
-      group.has(leader) and every pad: Pad {
-        group.has(pad) == (pads.has(pad) and @leader_of[pad] == leader)
-      }
-    }
+  @are_indexed() and (every pad: Pad { @leader_of.has(pad) == pads.has(pad) }) and every a in pads {
+    every b in pads { (@leader_of[a] == @leader_of[b]) == are_linked(passed, a, b) }
+  }
 }
 
 // Whether `gaps` has a record of just the groups that it should, and each record is right.
@@ -118,16 +125,54 @@ pub spec fn are_the_gaps(
   retests: [Retest],
   leader_of: Map<Pad, Pad>,
 ) -> Bool {
-  failed = swept + read_as(retests, :failed)
-  (every ends: Pair {
-    gaps.has(ends)
-      == any pair in failed + read_as(retests, :no_reading) { lies_across(pair, ends, leader_of) }
-  })
-    and every ends, gap in gaps {
-      gap.failed_retests == failed_retests_across(ends, retests, leader_of) and every pair: Pair {
-        gap.failed.has(pair) == (failed.has(pair) and lies_across(pair, ends, leader_of))
+  opaque
+
+  every ends: Pair { is_the_gap(gaps.get(ends), ends, swept, retests, leader_of) }
+}
+
+spec fn is_the_gap(
+  record: Gap?,
+  ends: Pair,
+  swept: [Pair],
+  retests: [Retest],
+  leader_of: Map<Pad, Pad>,
+) -> Bool {
+  gap = record
+    else return (every pair in swept { not lies_across(pair, ends, leader_of) })
+      and every retest in retests {
+        retest.reading == :passed or not lies_across(retest.pair, ends, leader_of)
       }
+
+  (any _, leader in leader_of { leader == ends.low })
+    and (any _, leader in leader_of { leader == ends.high })
+    and gap.failed_retests == failed_retests_across(ends, retests, leader_of)
+    and every pair: Pair {
+      gap.failed.has(pair)
+        == (lies_across(pair, ends, leader_of)
+          and (swept.has(pair) or retests.has(Retest { pair, reading: :failed })))
     }
+}
+
+// Whether `after` is what the retest makes of the gaps `before` it.
+pub spec fn is_noted(
+  retest: Retest,
+  before: Map<Pair, Gap>,
+  after: Map<Pair, Gap>,
+  leader_of: Map<Pad, Pad>,
+) -> Bool {
+  every ends: Pair {
+    if retest.reading == :passed or not lies_across(retest.pair, ends, leader_of) {
+      after.get(ends) == before.get(ends)
+    } else {
+      was = before.get(ends) else Gap {}
+      has_failed = retest.reading == :failed
+      after.get(ends) is some(gap)
+        and gap.failed_retests == was.failed_retests + Int(has_failed)
+        and every pair: Pair {
+          gap.failed.has(pair) == (was.failed.has(pair) or (has_failed and pair == retest.pair))
+        }
+    }
+  }
 }
 
 spec fn failed_retests_across(ends: Pair, retests: [Retest], leader_of: Map<Pad, Pad>) -> Int {
@@ -139,6 +184,16 @@ pub spec fn lies_across(pair: Pair, ends: Pair, leader_of: Map<Pad, Pad>) -> Boo
   (leader_of.get(pair.low) == ends.low and leader_of.get(pair.high) == ends.high)
     or (leader_of.get(pair.low) == ends.high and leader_of.get(pair.high) == ends.low)
 }
+
+// The leaders of the two groups that the pair joins, or none if it doesn't join two.
+pub spec fn Groups.ends_of(self, pair: Pair) -> Pair? {
+  claim every ends: Pair { (result == ends) == lies_across(pair, ends, @leader_of) }
+
+  (a, b) = (try @leader_of.get(pair.low), try @leader_of.get(pair.high))
+  if a == b { none } else { Pair(a, b) }
+}
+
+pub spec fn Groups.gap_across(self, pair: Pair) -> Gap? { @gaps.get(try @ends_of(pair)) }
 
 // Whether any pair has failed between the groups of this pair's pads.
 pub fn Groups.has_failure_across(self, pair: Pair) -> Bool {
@@ -157,6 +212,9 @@ pub fn Groups.are_unexplored(self, a: Pad, b: Pad) -> Bool {
 
 // Counts the failed retests that join two groups.
 pub fn Groups.count_standing_failures(self, retests: [Retest]) -> Size {
+  claim result
+    == retests.count(retest => retest.reading == :failed and @ends_of(retest.pair) is not none)
+
   retests.count(retest => retest.reading == :failed and gap_of(retest.pair, @leader_of) is not none)
 }
 
@@ -250,13 +308,17 @@ fn find_gaps(swept: [Pair], retests: [Retest], leader_of: Map<Pad, Pad>) -> Map<
   for at, retest in retests {
     invariant are_the_gaps(gaps, swept, retests[..at], leader_of)
 
+    spec before = gaps
     note(edit gaps, retest, leader_of)
+    proof noting_keeps_the_gaps(before, gaps, swept, retests[..at + 1], leader_of)
   }
 
   gaps
 }
 
 fn note(edit gaps: Map<Pair, Gap>, retest: Retest, leader_of: Map<Pad, Pad>) {
+  claim is_noted(retest, old gaps, gaps, leader_of)
+
   if retest.reading == :passed { return }
 
   ends = gap_of(retest.pair, leader_of) else return

@@ -106,7 +106,7 @@ pub fn Islands.new(suspect: Suspect, pads: [Pad]) -> Islands {
 // Gives two pads the same label exactly when they're linked. The label is their island's first pad.
 pub fn label_islands(pads: [Pad], connected: [Pair]) -> Map<Pad, Pad> {
   proved require every pair in connected { pads.has(pair.low) and pads.has(pair.high) }
-  claim every pad in pads { result.has(pad) }
+  claim every pad: Pad { result.has(pad) == pads.has(pad) }
   claim every a in pads {
     every b in pads { (result[a] == result[b]) == are_linked(connected, a, b) }
   }

@@ -28,6 +28,10 @@ pub fn choose(suspect: Suspect, unread: [Pair]) -> Pair fails Reason {
   if verdicts.has_different_pairs(suspect.failed) { fail Reason.no_spanning_pair }
 
   ends = pads.filter(pad => suspect.failed.any(pair => pad == pair.low or pad == pair.high))
+  prove every pair: Pair {
+    if suspect.is_untried(pair) { keeps_a_failed_pad(pair, suspect) == joins(pair, ends, pads) }
+  }
+
   best_untried(ends, pads, tried, troubles) else untried
 }
 
@@ -147,7 +151,11 @@ fn best_untried_with(pad: Pad, others: [Pad], tried: Set<Pair>, troubles: Troubl
   claim beats_all(result, [pad], others, tried, troubles)
 
   var repeat: Pair? = none
-  for other in others {
+  for at, other in others {
+    invariant if repeat is some(pair) { not tried.has(pair) and joins(pair, [pad], others[..at]) }
+    invariant beats_all(repeat, [pad], others[..at], tried, troubles)
+    invariant if repeat is some(pair) { troubles.has_gone_unread(pair) }
+
     if other == pad { continue }
 
     pair = Pair(pad, other)

@@ -1,8 +1,10 @@
 // Claims about the package as an importer calls it. Nothing imports this file.
 
-part proofs/chains, proofs/merges, proved_traces
+part proofs/chains, proofs/failures, proofs/merges, proved_traces
 
-import ./groups { are_on_net, failures, is_shown_apart, joins_two_groups, passes }
+import ./groups {
+  are_on_net, failed_retests_between, failures, is_shown_apart, joins_two_groups, passes,
+}
 import ./islands { are_linked, can_span, joins, spans, spans_a_failure }
 import ./pairing
 import ./retest { Finding, Mode, Pad, Pair, Queue, Reading, Retest, Suspect }

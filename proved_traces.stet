@@ -63,16 +63,42 @@ pub proof fn a_traced_break_is_never_missed(
   linked_pads_share_copper(passes(suspect, finding.retests), copper)
 }
 
-// A confirmed open has two different failed pairs, and one of them was a retest. They're between
-// the same two reported groups, unless the trace finished with two failed retests that join groups.
-pub proof fn a_traced_open_failed_twice(finding: Finding, suspect: Suspect, second_look: Bool) {
-  require tracing.is_sound(finding, suspect, second_look), suspect.has_no_stray_pad()
+// A confirmed open has two different failed pairs, and one of them was a retest.
+pub proof fn a_traced_open_failed_on_two_pairs(
+  finding: Finding,
+  suspect: Suspect,
+  second_look: Bool,
+) {
+  spec retests = finding.retests
+
+  require tracing.is_sound(finding, suspect, second_look)
+
   claim if finding.verdict == :confirmed_open {
-    any retested in read_as(finding.retests, :failed) {
-      any other in failures(suspect, finding.retests) { other != retested }
+    any retested in read_as(retests, :failed) {
+      any other in failures(suspect, retests) { other != retested }
     }
   }
 
+  if tracing.standing_failures(suspect, retests) >= 2 {
+    swept_pairs_get_one_second_look(finding, suspect, second_look)
+    prove retests.count(retest => retest.reading == :failed) >= 2
+    two_failures_have_places(retests)
+    prove every j in 0..retests.size {
+      every i in 0..j {
+        if retests[i].reading == :failed and retests[j].reading == :failed {
+          read_as(retests, :failed).has(retests[j].pair)
+            and failures(suspect, retests).has(retests[i].pair)
+            and retests[i].pair != retests[j].pair
+        }
+      }
+    }
+  }
+}
+
+// Two such pairs are between the same two reported groups, unless the trace finished with two
+// failed retests that join groups.
+pub proof fn a_traced_open_failed_twice(finding: Finding, suspect: Suspect, second_look: Bool) {
+  require tracing.is_sound(finding, suspect, second_look), suspect.has_no_stray_pad()
   claim if finding.verdict == :confirmed_open {
     (finding.trace is some(found)
         and found.is_finished
@@ -85,6 +111,7 @@ pub proof fn a_traced_open_failed_twice(finding: Finding, suspect: Suspect, seco
   }
 
   swept_pairs_get_one_second_look(finding, suspect, second_look)
+  reported_groups_show_what_stands(finding, suspect, second_look)
   passed = passes(suspect, finding.retests)
   prove every pair: Pair {
     if joins_two_groups(pair, suspect, finding.retests)
@@ -129,6 +156,18 @@ pub proof fn two_failed_retests_confirm_an_open(
   claim if failed_retests_between_groups(finding) >= 2 { finding.verdict == :confirmed_open }
   claim if second_look and finding.verdict == :confirmed_open {
     failed_retests_between_groups(finding) >= 2
+  }
+
+  reported_groups_show_what_stands(finding, suspect, second_look)
+  swept_pairs_get_one_second_look(finding, suspect, second_look)
+  prove every pair: Pair {
+    if second_look
+        and joins_two_groups(pair, suspect, finding.retests)
+        and is_shown_apart(pair, suspect, finding.retests) {
+      tracing.standing_failures(suspect, finding.retests) >= 2
+    }
+  } by {
+    second_looks_fail_twice(suspect, finding.retests, pair)
   }
 }
 
@@ -176,6 +215,7 @@ pub proof fn one_miss_is_never_the_last_word(
 
   require tracing.is_sound(finding, suspect, second_look),
     finding.trace is some(found) and found.is_finished
+  require suspect.has_no_stray_pad()
   require retests.count(retest => retest.reading == :failed) <= 1
 
   claim every pair: Pair {
@@ -183,6 +223,9 @@ pub proof fn one_miss_is_never_the_last_word(
   }
 
   claim if second_look { finding.verdict != :confirmed_open }
+
+  two_failed_retests_confirm_an_open(finding, suspect, second_look)
+  prove failed_retests_between_groups(finding) <= 1
 }
 
 // Repair isn't sent after a break that's not there. If every reading is true, the groups of a
@@ -203,6 +246,11 @@ pub proof fn a_finished_trace_finds_the_copper(
     }
   } by {
     prove not surveys.is_worth_measuring(pair, suspect, finding.retests, second_look)
+    prove not surveys.is_worth_a_first_look(pair, suspect, finding.retests)
+    prove failed_retests_between(pair, suspect, finding.retests) < 2
+      or any failure in failures(suspect, finding.retests) {
+        spans(pair, failure, passes(suspect, finding.retests))
+      }
   }
 
   linked_pads_share_copper(passes(suspect, finding.retests), copper)
@@ -286,5 +334,15 @@ pub proof fn every_traced_pair_has_its_turn(finding: Finding, suspect: Suspect, 
         }
       }
     }
+  } by {
+    prove surveys.is_well_chosen(retest.pair, suspect, retests[..at], second_look)
+    prove was_retested(retest.pair, retests[..at])
+      == read_as(retests[..at], :no_reading).has(retest.pair)
+    prove every other: Pair {
+      surveys.rank(other, suspect, retests[..at]).0
+        == read_as(retests[..at], :no_reading).has(other)
+    }
   }
+
+  swept_pairs_get_one_second_look(finding, suspect, second_look)
 }

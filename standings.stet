@@ -1,9 +1,13 @@
 // Keeps what a trace's measurements show, so that choosing a pair needn't go over them again.
-import ./groups { Groups, are_on_net, are_the_gaps, failures, gap_of, lies_across, passes }
+import ./groups {
+  Groups, are_on_net, are_the_gaps, failures, gap_of, gaps_end_at_leaders, unread_pairs_have_gaps,
+  noting_keeps_the_gaps, passes,
+}
+import ./islands { joins }
 import ./nets { Pad, Pair, Suspect }
 import ./pairing { best_untried }
-import ./troubles { Troubles }
-import ./verdicts { Retest, has_been_read, read_as }
+import ./troubles { Troubles, a_failure_counts_once }
+import ./verdicts { Reading, Retest, has_been_read, read_as }
 
 // Whether a pair has gone unread, how often its pads have, whether no pair has failed between its
 // groups, and how many failed pairs its pads were in. A lower rank is preferred.
@@ -15,6 +19,15 @@ pub type Standing {
   pads: List<Pad>,     // Each pad once, with the least troubled first. Groups keep this order.
   settled: Set<Pair>,  // The pairs whose retest gave a reading.
 }
+  claim @groups.are_indexed() and @groups.are_separate()
+  claim every ends, _ in @groups.gaps {
+    @groups.members.has(ends.low) and @groups.members.has(ends.high)
+  }
+  claim every _, group in @groups.members { @troubles.are_in_order(group) }
+  claim every pair: Pair {
+    not (@groups.are_unexplored(pair.low, pair.high) and @troubles.has_gone_unread(pair))
+  }
+  claim @troubles.are_in_order(@pads) and @pads.all_distinct(pad => pad)
 
 // Where a trace stands before its first retest.
 pub fn Standing.new(suspect: Suspect) -> Standing {
@@ -23,7 +36,9 @@ pub fn Standing.new(suspect: Suspect) -> Standing {
 
   troubles = Troubles(suspect.failed, [])
   pads = troubles.least_first(suspect.pads)
-  Standing { groups: Groups(suspect, [], pads), troubles, pads, settled: Set() }
+  groups = Groups(suspect, [], pads)
+  proof gaps_end_at_leaders(groups, suspect.failed, [])
+  Standing { groups, troubles, pads, settled: Set() }
 }
 
 // Takes in the last of these retests.
@@ -31,17 +46,32 @@ pub fn Standing.update(edit self, suspect: Suspect, retests: [Retest]) {
   proved require not retests.is_empty(), @describes(suspect, retests[..retests.size - 1])
   proved require are_on_net(retests, suspect)
   claim @describes(suspect, retests)
+  claim retests[retests.size - 1].reading == :passed
+    or @is_no_better_than(old self, retests[retests.size - 1].pair)
 
+  spec earlier = retests[..retests.size - 1]
   retest = retests[retests.size - 1]
+  prove every reading: Reading {
+    read_as(retests, reading)
+      == if retest.reading == reading {
+        read_as(earlier, reading) + [retest.pair]
+      } else {
+        read_as(earlier, reading)
+      }
+  }
+
   if retest.reading != :no_reading { @settled.add(retest.pair) }
 
   // This goes over all of the retests, but a net has fewer passes than pads.
   if retest.reading == :passed {
     @groups = Groups(suspect, retests, @pads)
+    proof gaps_end_at_leaders(@groups, suspect.failed, retests)
+    proof unread_pairs_have_gaps(@groups, suspect.failed, retests)
     return
   }
 
   if retest.reading == :failed {
+    proof a_failure_counts_once(failures(suspect, earlier), retest.pair)
     @troubles.add_failure(retest.pair)
   } else {
     @troubles.add_unread(retest.pair)
@@ -49,9 +79,19 @@ pub fn Standing.update(edit self, suspect: Suspect, retests: [Retest]) {
 
   @pads = @troubles.least_first(suspect.pads)
   @groups.add(retest, @pads)
+  proof noting_keeps_the_gaps(
+    (old @groups).gaps,
+    @groups.gaps,
+    suspect.failed,
+    retests,
+    @groups.leader_of,
+  )
+  proof gaps_end_at_leaders(@groups, suspect.failed, retests)
 }
 
 pub spec fn Standing.describes(self, suspect: Suspect, retests: [Retest]) -> Bool {
+  opaque
+
   suspect.has_no_stray_pad()
     and are_on_net(retests, suspect)
     and @groups.are_linked_by(passes(suspect, retests), suspect.pads)
@@ -61,7 +101,37 @@ pub spec fn Standing.describes(self, suspect: Suspect, retests: [Retest]) -> Boo
     and every pair: Pair { @settled.has(pair) == has_been_read(pair, retests) }
 }
 
+// Whether no pair has improved since `earlier`, apart from those between the groups of `retested`.
+pub spec fn Standing.is_no_better_than(self, earlier: Standing, retested: Pair) -> Bool {
+  identical(@groups.leader_of, earlier.groups.leader_of)
+    and (every pad: Pad { earlier.troubles.of_pad(pad) <= @troubles.of_pad(pad) })
+    and (every ends, _ in earlier.groups.gaps { @groups.gaps.has(ends) })
+    and every pair: Pair {
+      if @crosses_an_open_gap(pair) and @groups.ends_of(pair) != @groups.ends_of(retested) {
+        earlier.crosses_an_open_gap(pair) and earlier.exact_rank(pair) <= @exact_rank(pair)
+      }
+    }
+}
+
+// Whether the pair lies across an open gap, and hasn't failed.
+pub spec fn Standing.crosses_an_open_gap(self, pair: Pair) -> Bool {
+  @groups.gap_across(pair) is some(gap) and gap.is_open() and not @troubles.failed_pairs.has(pair)
+}
+
+// Whether the pair lies across an open gap, and no retest has read it.
+pub spec fn Standing.is_unsettled(self, pair: Pair) -> Bool {
+  @groups.gap_across(pair) is some(gap) and gap.is_open() and not @settled.has(pair)
+}
+
+pub spec fn Standing.exact_rank(self, pair: Pair) -> (Bool, Int, Bool, Int) {
+  (is_repeat, unread, failed) = @troubles.sum_for(pair)
+  has_failure = @groups.gap_across(pair) is some(gap) and not gap.failed.is_empty()
+  (is_repeat, unread, not has_failure, failed)
+}
+
 pub fn Standing.rank_of(self, pair: Pair) -> Rank {
+  claim result == @exact_rank(pair)
+
   (is_repeat, unread, failed) = @troubles.of_pair(pair)
   (is_repeat, unread, not @groups.has_failure_across(pair), failed)
 }
@@ -75,23 +145,68 @@ pub fn Standing.prefer(self, first: Pair?, second: Pair?) -> Pair? {
 
 // Returns the best pair across this gap that hasn't failed, if the gap is open.
 pub fn Standing.best_across(self, ends: Pair) -> Pair? {
+  claim if result is some(pair) { @crosses_an_open_gap(pair) and @groups.ends_of(pair) == ends }
+  claim every other: Pair {
+    if @crosses_an_open_gap(other) and @groups.ends_of(other) == ends {
+      result is some(pair) and @exact_rank(pair) <= @exact_rank(other)
+    }
+  }
+
   gap = try @groups.gaps.get(ends)
   if not gap.is_open() { return none }
 
   (left, right) = (@groups.members[ends.low], @groups.members[ends.high])
+  prove every pair: Pair { joins(pair, left, right) == (@groups.ends_of(pair) == ends) }
   best_untried(left, right, @troubles.failed_pairs, @troubles)
 }
 
 // Returns the least troubled pad of each group, in order.
 pub fn Standing.best_pads(self) -> List<Pad> {
+  claim @are_best_pads(result)
+
+  prove every pad, leader in @groups.leader_of {
+    @troubles.of_pad(@groups.members[leader][0]) <= @troubles.of_pad(pad)
+  }
+
   @groups.members.map((_, group) => group[0]).sorted_by(pad => @troubles.of_pad(pad))
+}
+
+pub spec fn Standing.are_best_pads(self, pads: [Pad]) -> Bool {
+  @troubles.are_in_order(pads) and every pad, leader in @groups.leader_of {
+    any best in pads {
+      @groups.leader_of.get(best) == leader and @troubles.of_pad(best) <= @troubles.of_pad(pad)
+    }
+  }
+}
+
+// Returns the least troubled pad in any group that has no gap with this pad's.
+pub fn Standing.best_partner(self, pad: Pad, best_pads: [Pad]) -> Pad? {
+  proved require @are_best_pads(best_pads)
+  claim if result is some(partner) { @groups.are_unexplored(pad, partner) }
+  claim every other: Pad {
+    if @groups.are_unexplored(pad, other) {
+      result is some(partner) and @troubles.of_pad(partner) <= @troubles.of_pad(other)
+    }
+  }
+
+  best_pads.first_where(other => @groups.are_unexplored(pad, other))
 }
 
 // Returns the least troubled of the sweep's failed pairs that no retest has read, across an open
 // gap. Each is itself a failure between its groups, so only trouble ranks them.
 pub fn Standing.best_second_look(self, failed: [Pair]) -> Pair? {
+  claim if result is some(pair) { failed.has(pair) and @is_unsettled(pair) }
+  claim every other in failed {
+    if @is_unsettled(other) { @troubles.is_no_worse(result, other) }
+  }
+
   var best: Pair? = none
-  for pair in failed {
+  for at, pair in failed {
+    invariant if best is some(found) { failed.has(found) and @is_unsettled(found) }
+    invariant every other in failed[..at] {
+      if @is_unsettled(other) { @troubles.is_no_worse(best, other) }
+    }
+
     ends = gap_of(pair, @groups.leader_of) else continue
     if @groups.gaps[ends].is_open() and not @settled.has(pair) {
       best = @troubles.better(best, pair)

@@ -1,7 +1,12 @@
 // Chooses the pair that a trace should measure next.
 
+part proofs/candidates
+
 import ./agendas { Agenda }
-import ./groups { failed_retests_between, failures, gap_of, has_failure_between, joins_two_groups }
+import ./groups {
+  are_on_net, failed_retests_between, failures, gap_of, has_failure_between, joins_two_groups,
+  leaders_stand_for_groups,
+}
 import ./nets { Pad, Pair, Suspect }
 import ./standings { Standing }
 import ./troubles { Trouble, Troubles, trouble_of }
@@ -62,7 +67,7 @@ pub spec fn is_well_chosen(
 }
 
 // A lower rank is preferred.
-spec fn rank(pair: Pair, suspect: Suspect, retests: [Retest]) -> (Bool, Int, Bool, Int) {
+pub spec fn rank(pair: Pair, suspect: Suspect, retests: [Retest]) -> (Bool, Int, Bool, Int) {
   (is_repeat, unread, failed) =
     trouble_of(pair, failures(suspect, retests), read_as(retests, :no_reading))
   (is_repeat, unread, not has_failure_between(pair, suspect, retests), failed)
@@ -76,17 +81,53 @@ pub type Survey {
   agenda: Agenda,
   partners: Map<Pad, Partners> = Map(),
 }
+  claim has_every_floor(@agenda, @standing)
+  claim are_partners_true(@partners, @standing)
 
 // What's left for a pad to pair with, in the groups that its own has no gap with.
 type Partners = none_left | no_better_than(Trouble)
 
+// Whether each pair across an open gap is no better than that gap's floor.
+spec fn has_every_floor(agenda: Agenda, standing: Standing) -> Bool {
+  opaque
+
+  every pair: Pair {
+    if standing.crosses_an_open_gap(pair) { has_a_floor(pair, agenda, standing) }
+  }
+}
+
+spec fn has_a_floor(pair: Pair, agenda: Agenda, standing: Standing) -> Bool {
+  standing.groups.ends_of(pair) is some(ends)
+    and agenda.floor_of(ends) is some(floor)
+    and floor <= standing.exact_rank(pair)
+}
+
+spec fn are_partners_true(partners: Map<Pad, Partners>, standing: Standing) -> Bool {
+  opaque
+
+  every pad, known in partners {
+    every other: Pad {
+      if standing.groups.are_unexplored(pad, other) {
+        known is :no_better_than(floor) and floor <= standing.troubles.of_pad(other)
+      }
+    }
+  }
+}
+
 pub fn Survey.new(suspect: Suspect) -> Survey {
+  proved require suspect.has_no_stray_pad()
+  claim result.standing.describes(suspect, [])
+
   standing = Standing(suspect)
   Survey { agenda: list_gaps(standing), standing }
 }
 
 // Takes in the last of these retests.
 pub fn Survey.update(edit self, suspect: Suspect, retests: [Retest]) {
+  proved require not retests.is_empty(), @standing.describes(suspect, retests[..retests.size - 1])
+  proved require are_on_net(retests, suspect)
+  claim @standing.describes(suspect, retests)
+
   @standing.update(suspect, retests)
 
   retest = retests[retests.size - 1]
@@ -98,8 +139,20 @@ pub fn Survey.update(edit self, suspect: Suspect, retests: [Retest]) {
   }
 }
 
-// Returns the best pair that's still worth measuring.
-pub fn Survey.next_pair(edit self, suspect: Suspect, second_look: Bool) -> Pair? {
+// Returns the best pair that's still worth measuring after these retests.
+pub fn Survey.next_pair(
+  edit self,
+  suspect: Suspect,
+  retests: ProofOnly<[Retest]>,
+  second_look: Bool,
+) -> Pair? {
+  proved require @standing.describes(suspect, retests)
+  claim identical(@standing, old @standing)
+  claim (result is none) == is_finished(suspect, retests, second_look)
+  claim if result is some(pair) { is_well_chosen(pair, suspect, retests, second_look) }
+  claim if result is some(pair) { suspect.pads.has(pair.low) and suspect.pads.has(pair.high) }
+
+  proof the_standing_knows_the_candidates(@standing, suspect, retests)
   across = best_across_a_gap(edit @agenda, @standing)
   elsewhere = best_elsewhere(edit @partners, @standing)
   first_look = @standing.prefer(across, elsewhere)
@@ -109,13 +162,34 @@ pub fn Survey.next_pair(edit self, suspect: Suspect, second_look: Bool) -> Pair?
 }
 
 fn list_gaps(standing: Standing) -> Agenda {
+  claim has_every_floor(result, standing)
+
   var agenda = Agenda()
-  for ends, _ in standing.groups.gaps { _ = refresh(edit agenda, ends, standing) }
+  for ends, _ in standing.groups.gaps {
+    invariant every pair: Pair {
+      if standing.crosses_an_open_gap(pair)
+          and standing.groups.ends_of(pair) is some(done)
+          and not _rest.has(done) {
+        has_a_floor(pair, agenda, standing)
+      }
+    }
+
+    _ = refresh(edit agenda, ends, standing)
+  }
+
   agenda
 }
 
 // Returns the best pair across this gap, and makes its rank the gap's floor.
 fn refresh(edit agenda: Agenda, ends: Pair, standing: Standing) -> Pair? {
+  claim if result is some(pair) { standing.crosses_an_open_gap(pair) }
+  claim every pair: Pair {
+    if standing.crosses_an_open_gap(pair)
+        and (standing.groups.ends_of(pair) == ends or has_a_floor(pair, old agenda, standing)) {
+      has_a_floor(pair, agenda, standing)
+    }
+  }
+
   best = standing.best_across(ends)
   if best is some(pair) { agenda.set(ends, standing.rank_of(pair)) } else { agenda.remove(ends) }
   best
@@ -124,7 +198,18 @@ fn refresh(edit agenda: Agenda, ends: Pair, standing: Standing) -> Pair? {
 // Returns the best pair that hasn't failed, across an open gap. A retest only dates the floors of
 // the gaps beside its two groups, so on average there are no more than those to refresh.
 fn best_across_a_gap(edit agenda: Agenda, standing: Standing) -> Pair? {
+  proved require has_every_floor(agenda, standing)
+  claim has_every_floor(agenda, standing)
+  claim if result is some(pair) { standing.crosses_an_open_gap(pair) }
+  claim every other: Pair {
+    if standing.crosses_an_open_gap(other) {
+      result is some(pair) and standing.exact_rank(pair) <= standing.exact_rank(other)
+    }
+  }
+
   loop {
+    invariant has_every_floor(agenda, standing)
+
     (ends, lowest) = try agenda.first()
     best = refresh(edit agenda, ends, standing) else continue
     if standing.rank_of(best) <= lowest { return best }
@@ -134,13 +219,32 @@ fn best_across_a_gap(edit agenda: Agenda, standing: Standing) -> Pair? {
 // Returns the least troubled pair between groups that have no gap. Any of their pads would do, so
 // only the best of each competes.
 fn best_elsewhere(edit partners: Map<Pad, Partners>, standing: Standing) -> Pair? {
+  proved require are_partners_true(partners, standing)
+  claim are_partners_true(partners, standing)
+  claim if result is some(pair) { standing.groups.are_unexplored(pair.low, pair.high) }
+  claim every other: Pair {
+    if standing.groups.are_unexplored(other.low, other.high) {
+      standing.troubles.is_no_worse(result, other)
+    }
+  }
+
   troubles = standing.troubles
   pads = standing.best_pads()
   var best: Pair? = none
-  for pad in pads {
+  for at, pad in pads {
+    invariant are_partners_true(partners, standing)
+    invariant if best is some(pair) { standing.groups.are_unexplored(pair.low, pair.high) }
+    invariant every done in pads[..at] {
+      every other: Pad {
+        if standing.groups.are_unexplored(done, other) {
+          troubles.is_no_worse(best, Pair(done, other))
+        }
+      }
+    }
+
     if partners.get(pad) is some(known) and not may_beat(best, pad, known, troubles) { continue }
 
-    partner = pads.first_where(other => standing.groups.are_unexplored(pad, other)) else {
+    partner = standing.best_partner(pad, pads) else {
       partners[pad] = :none_left
       continue
     }
@@ -148,6 +252,21 @@ fn best_elsewhere(edit partners: Map<Pad, Partners>, standing: Standing) -> Pair
     partners[pad] = :no_better_than(troubles.of_pad(partner))
     best = troubles.better(best, Pair(pad, partner))
     if partner == pads[0] { break }  // No later pad can do better.
+  }
+
+  prove every pad in pads {
+    every other: Pad {
+      if standing.groups.are_unexplored(pad, other) { troubles.is_no_worse(best, Pair(pad, other)) }
+    }
+  }
+
+  prove every other: Pair {
+    if standing.groups.are_unexplored(other.low, other.high) {
+      any pad in pads {
+        standing.groups.are_unexplored(pad, other.high)
+          and troubles.of_pad(pad) <= troubles.of_pad(other.low)
+      }
+    }
   }
 
   best

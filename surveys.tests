@@ -9,7 +9,7 @@ fn retest(a: Int, b: Int, reading: Reading) -> Retest { Retest { pair: Pair(a, b
 fn next_after(suspect: Suspect, retests: [Retest], second_look: Bool = false) -> Pair? {
   var survey = Survey(suspect)
   for count in 1..=retests.size { survey.update(suspect, retests[..count]) }
-  survey.next_pair(suspect, second_look)
+  survey.next_pair(suspect, proof_only(retests), second_look)
 }
 
 test "a pair across a failure comes before one whose pads have failed less" {

@@ -3,8 +3,8 @@
 part proofs/reports
 
 import ./groups {
-  Groups, are_in_rising_order, are_on_net, are_the_gaps, has_same_pads, is_shown_apart,
-  joins_two_groups, leaders_stand_for_groups, passes,
+  Groups, are_in_rising_order, are_on_net, are_the_gaps, gaps_end_at_leaders, has_same_pads,
+  is_shown_apart, joins_two_groups, leaders_stand_for_groups, passes,
 }
 import ./islands { are_linked }
 import ./nets { Pad, Pair, Suspect }
@@ -26,7 +26,7 @@ pub fn settle(suspect: Suspect, action: fn(Pair) -> Reading, second_look: Bool =
     invariant are_well_chosen(retests, suspect, second_look)
       and survey.standing.describes(suspect, retests)
 
-    next = survey.next_pair(suspect, second_look)
+    next = survey.next_pair(suspect, proof_only(retests), second_look)
     stop = verdicts.reason_to_stop(suspect, retests)
     if next is some(pair) and stop is none {
       retests.push(run_action(pair, action))
@@ -37,7 +37,7 @@ pub fn settle(suspect: Suspect, action: fn(Pair) -> Reading, second_look: Bool =
     is_finished = next is none
     groups = survey.standing.groups
     listed = groups.in_order()
-    proof the_listed_groups_are_linked(listed, groups, passes(suspect, retests), suspect.pads)
+    proof the_listed_groups_are_linked(listed, groups, suspect, retests)
     proof groups_settle_the_verdict(groups, suspect, retests)
     return Finding {
       net: suspect.net,
@@ -118,7 +118,7 @@ spec fn has_groups_apart(suspect: Suspect, retests: [Retest]) -> Bool {
 }
 
 // How many failed retests join two groups.
-spec fn standing_failures(suspect: Suspect, retests: [Retest]) -> Int {
+pub spec fn standing_failures(suspect: Suspect, retests: [Retest]) -> Int {
   opaque
 
   retests.count(

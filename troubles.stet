@@ -12,16 +12,19 @@ pub type Trouble = (Int, Int)
 pub spec fn trouble_of(pair: Pair, failures: [Pair], unread: [Pair]) -> (Bool, Int, Int) {
   opaque
 
-  failed = SpecSet.of(failures).keys()
   (
     unread.has(pair),
     times_in(unread, pair.low) + times_in(unread, pair.high),
-    times_in(failed, pair.low) + times_in(failed, pair.high),
+    times_failed(failures, pair.low) + times_failed(failures, pair.high),
   )
 }
 
 spec fn times_in(pairs: [Pair], pad: Pad) -> Int {
   pairs.count(pair => pair.low == pad or pair.high == pad)
+}
+
+spec fn times_failed(failures: [Pair], pad: Pad) -> Int {
+  times_in(SpecSet.of(failures).keys(), pad)
 }
 
 pub type Troubles {
@@ -33,10 +36,22 @@ pub type Troubles {
 
 pub fn Troubles.new(failures: [Pair], unread: [Pair]) -> Troubles {
   claim result.are_of(failures, unread)
+  claim every pair: Pair { result.sum_for(pair) == trouble_of(pair, failures, unread) }
 
   var troubles = Troubles {}
-  for pair in failures { troubles.add_failure(pair) }
-  for pair in unread { troubles.add_unread(pair) }
+  for at, pair in failures {
+    invariant troubles.are_of(failures[..at], [])
+
+    proof a_failure_counts_once(failures[..at], pair)
+    troubles.add_failure(pair)
+  }
+
+  for at, pair in unread {
+    invariant troubles.are_of(failures, unread[..at])
+
+    troubles.add_unread(pair)
+  }
+
   troubles
 }
 
@@ -45,7 +60,7 @@ pub spec fn Troubles.are_of(self, failures: [Pair], unread: [Pair]) -> Bool {
     @failed_pairs.has(pair) == failures.has(pair) and @has_gone_unread(pair) == unread.has(pair)
   })
     and every pad: Pad {
-      @of_pad(pad) == (times_in(unread, pad), times_in(SpecSet.of(failures).keys(), pad))
+      @of_pad(pad) == (times_in(unread, pad), times_failed(failures, pad))
     }
 }
 
@@ -107,6 +122,20 @@ pub fn Troubles.better(self, best: Pair?, other: Pair) -> Pair {
   claim if best is some(pair) { @sum_for(result) <= @sum_for(pair) }
 
   if best is some(pair) and @of_pair(pair) <= @of_pair(other) { pair } else { other }
+}
+
+pub proof fn a_failure_counts_once(failures: [Pair], pair: Pair) {
+  claim every pad: Pad {
+    times_failed(failures + [pair], pad)
+      == times_failed(failures, pad)
+        + Int(not failures.has(pair) and (pair.low == pad or pair.high == pad))
+  }
+
+  earlier = SpecSet.of(failures).keys()
+  same_members_same_times(
+    SpecSet.of(failures + [pair]).keys(),
+    if failures.has(pair) { earlier } else { earlier + [pair] },
+  )
 }
 
 proof fn same_members_same_times(a: [Pair], b: [Pair]) {

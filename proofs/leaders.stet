@@ -1,8 +1,31 @@
-// A lemma about `Groups`, which shows that comparing leaders is as good as following passes.
+// Lemmas about `Groups`, which show that its gaps say what the measurements do.
 
 part of groups
 
-pub proof fn leaders_stand_for_groups(groups: Groups, suspect: Suspect, retests: [Retest]) {
+pub proof fn noting_keeps_the_gaps(
+  before: Map<Pair, Gap>,
+  after: Map<Pair, Gap>,
+  swept: [Pair],
+  retests: [Retest],
+  leader_of: Map<Pad, Pad>,
+) {
+  require not retests.is_empty()
+  require are_the_gaps(before, swept, retests[..retests.size - 1], leader_of)
+  require is_noted(retests[retests.size - 1], before, after, leader_of)
+  claim are_the_gaps(after, swept, retests, leader_of)
+
+  prove every ends: Pair { is_the_gap(after.get(ends), ends, swept, retests, leader_of) } by {
+    prove is_the_gap(before.get(ends), ends, swept, retests[..retests.size - 1], leader_of)
+  }
+}
+
+// Comparing leaders is as good as following passes.
+pub proof fn leaders_stand_for_groups(
+  groups: Groups,
+  suspect: Suspect,
+  retests: [Retest],
+  pair: Pair,
+) {
   spec passed = passes(suspect, retests)
   spec failed = failures(suspect, retests)
 
@@ -10,28 +33,78 @@ pub proof fn leaders_stand_for_groups(groups: Groups, suspect: Suspect, retests:
   require groups.are_linked_by(passed, suspect.pads)
   require are_the_gaps(groups.gaps, suspect.failed, retests, groups.leader_of)
 
-  claim every ends, _ in groups.gaps {
-    groups.members.has(ends.low) and groups.members.has(ends.high)
+  claim joins_two_groups(pair, suspect, retests) == (groups.ends_of(pair) is not none)
+  claim if groups.gap_across(pair) is some(gap) {
+    has_failure_between(pair, suspect, retests) == (not gap.failed.is_empty())
+      and failed_retests_between(pair, suspect, retests) == gap.failed_retests
+      and is_shown_apart(pair, suspect, retests)
+        == (gap.failed_retests > 0 and any a in gap.failed {
+          any b in gap.failed { a != b }
+        })
+      and (not failed.has(pair) or not gap.failed.is_empty())
   }
 
-  claim every pair: Pair {
-    every ends: Pair {
-      if suspect.pads.has(pair.low)
-          and suspect.pads.has(pair.high)
-          and lies_across(pair, ends, groups.leader_of) {
-        gap = groups.gaps.get(ends) else Gap {}
-        has_failure_between(pair, suspect, retests) == not gap.failed.is_empty()
-          and failed_retests_between(pair, suspect, retests) == gap.failed_retests
-          and is_shown_apart(pair, suspect, retests) == gap.is_shown_apart()
-      }
-    }
-  } by {
+  claim if groups.are_unexplored(pair.low, pair.high) {
+    not has_failure_between(pair, suspect, retests)
+      and failed_retests_between(pair, suspect, retests) == 0
+      and not is_shown_apart(pair, suspect, retests)
+      and not failed.has(pair)
+      and not read_as(retests, :no_reading).has(pair)
+  }
+
+  if groups.ends_of(pair) is some(ends) {
+    prove is_the_gap(groups.gaps.get(ends), ends, suspect.failed, retests, groups.leader_of)
     prove every failure in failed {
       suspect.pads.has(failure.low) and suspect.pads.has(failure.high)
     }
 
     prove every failure in failed {
       spans(pair, failure, passed) == lies_across(failure, ends, groups.leader_of)
+    }
+
+    prove every retest in retests {
+      spans(pair, retest.pair, passed) == lies_across(retest.pair, ends, groups.leader_of)
+    }
+
+    prove failed_retests_between(pair, suspect, retests)
+      == failed_retests_across(ends, retests, groups.leader_of)
+    prove (failed_retests_across(ends, retests, groups.leader_of) > 0)
+      == any retested in read_as(retests, :failed) { lies_across(retested, ends, groups.leader_of) }
+    if groups.gaps.get(ends) is some(gap) {
+      prove every other: Pair {
+        gap.failed.has(other) == (failed.has(other) and lies_across(other, ends, groups.leader_of))
+      }
+
+      prove every other: Pair {
+        gap.failed.has(other) == (failed.has(other) and spans(pair, other, passed))
+      }
+
+      if not gap.failed.is_empty() {
+        prove gap.failed.has(gap.failed[0]) and has_failure_between(pair, suspect, retests)
+      }
+
+      prove (gap.failed_retests > 0)
+        == any retested in read_as(retests, :failed) { gap.failed.has(retested) }
+    }
+  }
+}
+
+pub proof fn gaps_end_at_leaders(groups: Groups, swept: [Pair], retests: [Retest]) {
+  require groups.are_indexed(), are_the_gaps(groups.gaps, swept, retests, groups.leader_of)
+  claim every ends, _ in groups.gaps {
+    groups.members.has(ends.low) and groups.members.has(ends.high)
+  } by {
+    prove is_the_gap(groups.gaps.get(ends), ends, swept, retests, groups.leader_of)
+  }
+}
+
+pub proof fn unread_pairs_have_gaps(groups: Groups, swept: [Pair], retests: [Retest]) {
+  require are_the_gaps(groups.gaps, swept, retests, groups.leader_of)
+  claim every pair in read_as(retests, :no_reading) {
+    not groups.are_unexplored(pair.low, pair.high)
+  } by {
+    if groups.ends_of(pair) is some(ends) {
+      prove is_the_gap(groups.gaps.get(ends), ends, swept, retests, groups.leader_of)
     }
   }
 }

@@ -5,9 +5,12 @@ part of tracing
 proof fn the_listed_groups_are_linked(
   listed: [List<Pad>],
   groups: Groups,
-  passed: [Pair],
-  pads: [Pad],
+  suspect: Suspect,
+  retests: [Retest],
 ) {
+  spec passed = passes(suspect, retests)
+  spec pads = suspect.pads
+
   require groups.are_linked_by(passed, pads)
   require every group in listed {
     any members in groups.members.values() { has_same_pads(group, members) }
@@ -26,6 +29,12 @@ proof fn the_listed_groups_are_linked(
     prove members.has(pad) and groups.members.values().has(members)
   }
 
+  prove every _, members in groups.members {
+    every a in members {
+      every b: Pad { members.has(b) == (pads.has(b) and are_linked(passed, a, b)) }
+    }
+  }
+
   prove every members in groups.members.values() {
     every a in members {
       every b: Pad { members.has(b) == (pads.has(b) and are_linked(passed, a, b)) }
@@ -34,14 +43,18 @@ proof fn the_listed_groups_are_linked(
 }
 
 proof fn groups_settle_the_verdict(groups: Groups, suspect: Suspect, retests: [Retest]) {
-  require not suspect.pads.is_empty(), suspect.has_no_stray_pad(), are_on_net(retests, suspect)
+  require not suspect.failed.is_empty(), suspect.has_no_stray_pad(), are_on_net(retests, suspect)
   require groups.are_linked_by(passes(suspect, retests), suspect.pads)
   require are_the_gaps(groups.gaps, suspect.failed, retests, groups.leader_of)
   claim (groups.members.size == 1) == is_one_group(suspect, retests)
   claim groups.gaps.any((_, gap) => gap.is_shown_apart()) == has_groups_apart(suspect, retests)
-  claim groups.count_standing_failures(retests) == standing_failures(suspect, retests)
+  claim retests.count(
+    retest => retest.reading == :failed and groups.ends_of(retest.pair) is not none
+  ) == standing_failures(suspect, retests)
 
-  leaders_stand_for_groups(groups, suspect, retests)
+  prove suspect.pads.has(suspect.failed[0].low)
+
+  gaps_end_at_leaders(groups, suspect.failed, retests)
   prove groups.members.has(groups.leader_of[suspect.pads[0]])
   prove every leader, _ in groups.members {
     suspect.pads.has(leader) and groups.leader_of[leader] == leader
@@ -55,6 +68,8 @@ proof fn groups_settle_the_verdict(groups: Groups, suspect: Suspect, retests: [R
   prove every ends, gap in groups.gaps {
     joins_two_groups(ends, suspect, retests)
       and is_shown_apart(ends, suspect, retests) == gap.is_shown_apart()
+  } by {
+    leaders_stand_for_groups(groups, suspect, retests, ends)
   }
 
   prove every pair: Pair {
@@ -62,6 +77,7 @@ proof fn groups_settle_the_verdict(groups: Groups, suspect: Suspect, retests: [R
       any _, gap in groups.gaps { gap.is_shown_apart() }
     }
   } by {
+    leaders_stand_for_groups(groups, suspect, retests, pair)
     ends = Pair(groups.leader_of[pair.low], groups.leader_of[pair.high])
     prove groups.gaps[ends].is_shown_apart()
   }

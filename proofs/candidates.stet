@@ -1,0 +1,40 @@
+// A lemma for `Survey.next_pair`, which shows that its searches cover just the pairs worth
+// measuring.
+
+part of surveys
+
+proof fn the_standing_knows_the_candidates(
+  standing: Standing,
+  suspect: Suspect,
+  retests: [Retest],
+) {
+  require standing.describes(suspect, retests)
+  claim every pair: Pair {
+    is_worth_a_first_look(pair, suspect, retests)
+      == (standing.crosses_an_open_gap(pair) or standing.groups.are_unexplored(pair.low, pair.high))
+  } by {
+    leaders_stand_for_groups(standing.groups, suspect, retests, pair)
+  }
+
+  claim every pair: Pair {
+    is_worth_a_second_look(pair, suspect, retests)
+      == (suspect.failed.has(pair) and standing.is_unsettled(pair))
+  } by {
+    leaders_stand_for_groups(standing.groups, suspect, retests, pair)
+  }
+
+  claim every pair: Pair {
+    if joins_two_groups(pair, suspect, retests) {
+      rank(pair, suspect, retests) == standing.exact_rank(pair)
+    }
+  } by {
+    leaders_stand_for_groups(standing.groups, suspect, retests, pair)
+  }
+
+  // So the pairs that are worth a second look tie on whether they have a failure between groups.
+  claim every pair in suspect.failed {
+    if standing.is_unsettled(pair) { not standing.exact_rank(pair).2 }
+  } by {
+    leaders_stand_for_groups(standing.groups, suspect, retests, pair)
+  }
+}
