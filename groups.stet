@@ -306,8 +306,6 @@ fn find_gaps(swept: [Pair], retests: [Retest], leader_of: Map<Pad, Pad>) -> Map<
   }
 
   for at, retest in retests {
-    invariant are_the_gaps(gaps, swept, retests[..at], leader_of)
-
     spec before = gaps
     note(edit gaps, retest, leader_of)
     proof noting_keeps_the_gaps(before, gaps, swept, retests[..at + 1], leader_of)

@@ -130,10 +130,7 @@ pub fn best_untried(left: [Pad], right: [Pad], tried: Set<Pair>, troubles: Troub
   claim beats_all(result, left, right, tried, troubles)
 
   var best: Pair? = none
-  for at, a in left {
-    invariant if best is some(pair) { not tried.has(pair) and joins(pair, left, right) }
-    invariant beats_all(best, left[..at], right, tried, troubles)
-
+  for a in left {
     pair = best_untried_with(a, right, tried, troubles) else continue
     best = troubles.better(best, pair)
 

@@ -83,15 +83,6 @@ pub proof fn a_traced_open_failed_on_two_pairs(
     swept_pairs_get_one_second_look(finding, suspect, second_look)
     prove retests.count(retest => retest.reading == :failed) >= 2
     two_failures_have_places(retests)
-    prove every j in 0..retests.size {
-      every i in 0..j {
-        if retests[i].reading == :failed and retests[j].reading == :failed {
-          read_as(retests, :failed).has(retests[j].pair)
-            and failures(suspect, retests).has(retests[i].pair)
-            and retests[i].pair != retests[j].pair
-        }
-      }
-    }
   }
 }
 
@@ -245,7 +236,6 @@ pub proof fn a_finished_trace_finds_the_copper(
       share_a_group(finding, pair.low, pair.high) == is_connected(pair, copper)
     }
   } by {
-    prove not surveys.is_worth_measuring(pair, suspect, finding.retests, second_look)
     prove not surveys.is_worth_a_first_look(pair, suspect, finding.retests)
     prove failed_retests_between(pair, suspect, finding.retests) < 2
       or any failure in failures(suspect, finding.retests) {
@@ -335,9 +325,6 @@ pub proof fn every_traced_pair_has_its_turn(finding: Finding, suspect: Suspect, 
       }
     }
   } by {
-    prove surveys.is_well_chosen(retest.pair, suspect, retests[..at], second_look)
-    prove was_retested(retest.pair, retests[..at])
-      == read_as(retests[..at], :no_reading).has(retest.pair)
     prove every other: Pair {
       surveys.rank(other, suspect, retests[..at]).0
         == read_as(retests[..at], :no_reading).has(other)

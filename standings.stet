@@ -3,7 +3,6 @@ import ./groups {
   Groups, are_on_net, are_the_gaps, failures, gap_of, gaps_end_at_leaders, unread_pairs_have_gaps,
   noting_keeps_the_gaps, passes,
 }
-import ./islands { joins }
 import ./nets { Pad, Pair, Suspect }
 import ./pairing { best_untried }
 import ./troubles { Troubles, a_failure_counts_once }
@@ -37,7 +36,6 @@ pub fn Standing.new(suspect: Suspect) -> Standing {
   troubles = Troubles(suspect.failed, [])
   pads = troubles.least_first(suspect.pads)
   groups = Groups(suspect, [], pads)
-  proof gaps_end_at_leaders(groups, suspect.failed, [])
   Standing { groups, troubles, pads, settled: Set() }
 }
 
@@ -156,7 +154,6 @@ pub fn Standing.best_across(self, ends: Pair) -> Pair? {
   if not gap.is_open() { return none }
 
   (left, right) = (@groups.members[ends.low], @groups.members[ends.high])
-  prove every pair: Pair { joins(pair, left, right) == (@groups.ends_of(pair) == ends) }
   best_untried(left, right, @troubles.failed_pairs, @troubles)
 }
 

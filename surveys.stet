@@ -208,8 +208,6 @@ fn best_across_a_gap(edit agenda: Agenda, standing: Standing) -> Pair? {
   }
 
   loop {
-    invariant has_every_floor(agenda, standing)
-
     (ends, lowest) = try agenda.first()
     best = refresh(edit agenda, ends, standing) else continue
     if standing.rank_of(best) <= lowest { return best }

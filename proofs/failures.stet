@@ -7,8 +7,6 @@ proof fn reported_groups_show_what_stands(finding: Finding, suspect: Suspect, se
   claim failed_retests_between_groups(finding)
     == tracing.standing_failures(suspect, finding.retests)
 
-  every_pad_is_accounted_for(finding, suspect, second_look)
-  swept_pairs_get_one_second_look(finding, suspect, second_look)
   prove every retest in finding.retests {
     joins_two_groups(retest.pair, suspect, finding.retests)
       == (not share_a_group(finding, retest.pair.low, retest.pair.high))
@@ -39,7 +37,8 @@ proof fn second_looks_fail_twice(suspect: Suspect, retests: [Retest], pair: Pair
     } else {
       a_pass_links_its_pads(passed, other)
       prove not surveys.is_worth_measuring(other, suspect, retests, second_look: true)
-      prove surveys.has_no_first_look_left(suspect, retests)
+
+      // It has had no second look, and only two failed retests between its groups can excuse that.
       prove failed_retests_between(other, suspect, retests) >= 2
       spanning_pairs_join_groups(suspect, retests, other)
     }
@@ -59,9 +58,6 @@ proof fn spanning_pairs_join_groups(suspect: Suspect, retests: [Retest], pair: P
     <= tracing.standing_failures(suspect, retests)
 
   labels_name_the_groups(passes(suspect, retests), suspect.pads)
-  prove every failure in failures(suspect, retests) {
-    suspect.pads.has(failure.low) and suspect.pads.has(failure.high)
-  }
 
   prove every retest in retests {
     if spans(pair, retest.pair, passes(suspect, retests)) {

@@ -13,10 +13,6 @@ pub proof fn noting_keeps_the_gaps(
   require are_the_gaps(before, swept, retests[..retests.size - 1], leader_of)
   require is_noted(retests[retests.size - 1], before, after, leader_of)
   claim are_the_gaps(after, swept, retests, leader_of)
-
-  prove every ends: Pair { is_the_gap(after.get(ends), ends, swept, retests, leader_of) } by {
-    prove is_the_gap(before.get(ends), ends, swept, retests[..retests.size - 1], leader_of)
-  }
 }
 
 // Comparing leaders is as good as following passes.
@@ -54,16 +50,9 @@ pub proof fn leaders_stand_for_groups(
 
   if groups.ends_of(pair) is some(ends) {
     prove is_the_gap(groups.gaps.get(ends), ends, suspect.failed, retests, groups.leader_of)
-    prove every failure in failed {
-      suspect.pads.has(failure.low) and suspect.pads.has(failure.high)
-    }
 
     prove every failure in failed {
       spans(pair, failure, passed) == lies_across(failure, ends, groups.leader_of)
-    }
-
-    prove every retest in retests {
-      spans(pair, retest.pair, passed) == lies_across(retest.pair, ends, groups.leader_of)
     }
 
     prove failed_retests_between(pair, suspect, retests)
@@ -82,9 +71,6 @@ pub proof fn leaders_stand_for_groups(
       if not gap.failed.is_empty() {
         prove gap.failed.has(gap.failed[0]) and has_failure_between(pair, suspect, retests)
       }
-
-      prove (gap.failed_retests > 0)
-        == any retested in read_as(retests, :failed) { gap.failed.has(retested) }
     }
   }
 }
@@ -93,8 +79,6 @@ pub proof fn gaps_end_at_leaders(groups: Groups, swept: [Pair], retests: [Retest
   require groups.are_indexed(), are_the_gaps(groups.gaps, swept, retests, groups.leader_of)
   claim every ends, _ in groups.gaps {
     groups.members.has(ends.low) and groups.members.has(ends.high)
-  } by {
-    prove is_the_gap(groups.gaps.get(ends), ends, swept, retests, groups.leader_of)
   }
 }
 
@@ -102,9 +86,5 @@ pub proof fn unread_pairs_have_gaps(groups: Groups, swept: [Pair], retests: [Ret
   require are_the_gaps(groups.gaps, swept, retests, groups.leader_of)
   claim every pair in read_as(retests, :no_reading) {
     not groups.are_unexplored(pair.low, pair.high)
-  } by {
-    if groups.ends_of(pair) is some(ends) {
-      prove is_the_gap(groups.gaps.get(ends), ends, swept, retests, groups.leader_of)
-    }
   }
 }

@@ -43,8 +43,6 @@ proof fn a_merge_leaves_one_group_fewer(passed: [Pair], pair: Pair, pads: [Pad])
   prove every pad in pads {
     (label(merged, pad) == pad) == (label(passed, pad) == pad and pad != lost)
   }
-
-  prove pads.has(kept) and label(merged, kept) == kept
 }
 
 proof fn each_pass_merges_two_groups(suspect: Suspect, retests: [Retest], pads: [Pad]) {
