@@ -132,7 +132,7 @@ A net's retests stop once 50 in a row have given no reading, whether it's ordina
 
 The rule has limits:
 - It only counts, and can't tell a cancel from a pad that's out of reach. A net can stop with a pair in reach still untried, and the 50 can't be changed.
-- Every net that's still queued gets up to 50 retests of its own. The runtime stops a job that's still trying to wait 5 s after its cancel, once it has tried 1,000 times. So a board with many large nets left, or a great many small ones, can still lose its findings. To shorten that, have the action answer `:no_reading` without waiting if `tasks.is_canceled()`.
+- Every net that's still queued gets up to 50 retests of its own. The runtime stops a job that's still trying to wait 5 s after its cancel, once it has tried 1,000 times. So a board with many large nets left, or a great many small ones, can still lose its findings. To avoid that, have the action answer `:no_reading` without waiting if `tasks.is_canceled()`.
 - It doesn't bound time. A head that times out on every move takes 50 times 10 s for each net, and one that gives a reading once in 50 can use the whole limit.
 
 ## Testing your program

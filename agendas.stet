@@ -3,7 +3,8 @@ import sorted { SortedMap }
 import ./nets { Pair }
 import ./standings { Rank }
 
-// Holds a floor for each gap, by its ends. Gaps whose floors tie are in the order they were added.
+// Holds each gap's floor, which is a rank that none of its pairs can beat. A gap is named by its
+// ends, and those whose floors tie are in the order that they were added.
 pub type Agenda {
   places: Map<Pair, Place> = Map(),
   in_order: SortedMap<Place, Pair> = SortedMap.new(),

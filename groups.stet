@@ -61,7 +61,7 @@ pub spec fn are_on_net(retests: [Retest], suspect: Suspect) -> Bool {
 pub data Groups {
   leader_of: Map<Pad, Pad>,
   members: Map<Pad, List<Pad>>,  // Each group's pads, by its leader.
-  gaps: Map<Pair, Gap>,          // The groups that have a failed or an unread pair between them.
+  gaps: Map<Pair, Gap>,          // For groups that have a failed or an unread pair between them.
 }
 
 // What has been measured between two groups.
@@ -314,6 +314,7 @@ fn find_gaps(swept: [Pair], retests: [Retest], leader_of: Map<Pad, Pad>) -> Map<
   gaps
 }
 
+// Records a retest in the gap that it lies across.
 fn note(edit gaps: Map<Pair, Gap>, retest: Retest, leader_of: Map<Pad, Pad>) {
   claim is_noted(retest, old gaps, gaps, leader_of)
 

@@ -1,7 +1,7 @@
 // Keeps what a trace's measurements show, so that choosing a pair needn't go over them again.
 import ./groups {
-  Groups, are_on_net, are_the_gaps, failures, gap_of, gaps_end_at_leaders, unread_pairs_have_gaps,
-  noting_keeps_the_gaps, passes,
+  Groups, are_on_net, are_the_gaps, failures, gap_of, gaps_end_at_leaders, noting_keeps_the_gaps,
+  passes, unread_pairs_have_gaps,
 }
 import ./nets { Pad, Pair, Suspect }
 import ./pairing { best_untried }
@@ -12,6 +12,7 @@ import ./verdicts { Reading, Retest, has_been_read, read_as }
 // groups, and how many failed pairs its pads were in. A lower rank is preferred.
 pub type Rank = (Bool, Int, Bool, Int)
 
+// Where a trace stands after its retests so far.
 pub type Standing {
   pub readonly groups: Groups,
   pub readonly troubles: Troubles,
@@ -87,6 +88,7 @@ pub fn Standing.update(edit self, suspect: Suspect, retests: [Retest]) {
   proof gaps_end_at_leaders(@groups, suspect.failed, retests)
 }
 
+// Whether it holds just what the sweep and these retests show.
 pub spec fn Standing.describes(self, suspect: Suspect, retests: [Retest]) -> Bool {
   opaque
 
@@ -121,6 +123,7 @@ pub spec fn Standing.is_unsettled(self, pair: Pair) -> Bool {
   @groups.gap_across(pair) is some(gap) and gap.is_open() and not @settled.has(pair)
 }
 
+// The pair's rank, with sums that can't overflow.
 pub spec fn Standing.exact_rank(self, pair: Pair) -> (Bool, Int, Bool, Int) {
   (is_repeat, unread, failed) = @troubles.sum_for(pair)
   has_failure = @groups.gap_across(pair) is some(gap) and not gap.failed.is_empty()
@@ -168,6 +171,7 @@ pub fn Standing.best_pads(self) -> List<Pad> {
   @groups.members.map((_, group) => group[0]).sorted_by(pad => @troubles.of_pad(pad))
 }
 
+// Whether these pads are in order, and each group has one here that's as good as any of its others.
 pub spec fn Standing.are_best_pads(self, pads: [Pad]) -> Bool {
   @troubles.are_in_order(pads) and every pad, leader in @groups.leader_of {
     any best in pads {

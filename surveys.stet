@@ -195,8 +195,8 @@ fn refresh(edit agenda: Agenda, ends: Pair, standing: Standing) -> Pair? {
   best
 }
 
-// Returns the best pair that hasn't failed, across an open gap. A retest only dates the floors of
-// the gaps beside its two groups, so on average there are no more than those to refresh.
+// Returns the best pair that hasn't failed, across an open gap. Each turn of the loop makes a floor
+// exact, and a retest can only make it too low for a gap that touches one of its two groups.
 fn best_across_a_gap(edit agenda: Agenda, standing: Standing) -> Pair? {
   proved require has_every_floor(agenda, standing)
   claim has_every_floor(agenda, standing)
