@@ -1,5 +1,5 @@
 // A probe can miss in a retest just as it can in the sweep.
-import retest { Pair, ProbeHead, Trace }
+import retest { Pair, ProbeHead, Suspect, Trace }
 import ./bench { chain, trace_one }
 
 with retest
@@ -34,4 +34,25 @@ test "if just one pair is untried across a break, the second retest has to be a 
 test "a second look clears a good net whose only untried pair missed" {
   miss_once()
   expect "{trace_one(chain(3, [2]), second_look: true)}" == "N: clean (1-3 failed) (2-3 passed)"
+}
+
+// Pads 1 and 2 are each cut off from all the others, and each failed against pads 3, 4 and 5.
+fn cut_off_two_pads() -> Suspect {
+  for pad in [1, 2] { ProbeHead.cut([pad]) }
+  failed = [1, 2].flat_map(low => [3, 4, 5].map(high => Pair(low, high)))
+  Suspect { net: "N", pads: [1, 2, 3, 4, 5], failed, passed: [], limit: 9 }
+}
+
+test "a miss that ends up inside a group doesn't help to confirm an open" {
+  miss_once()
+  expect "{trace_one(cut_off_two_pads())}"
+    == "N: unresolved(no_spanning_pair) (3-4 failed) (3-5 passed) (4-5 passed) (1-2 failed)"
+      + " groups: 1 | 2 | 3 4 5"
+}
+
+test "second looks confirm the open that such a miss leaves unresolved" {
+  miss_once()
+  finding = trace_one(cut_off_two_pads(), second_look: true)
+  expect finding.verdict == :confirmed_open and finding.retests.size == 8
+  expect finding.trace == Trace { groups: [[1], [2], [3, 4, 5]], is_finished: true }
 }

@@ -1,5 +1,5 @@
 // Retests that give no reading, because the head is broken, blocked or out of time.
-import retest { Mode, Pair, Suspect }
+import retest { Mode, Pair, Reading, Suspect, Verdict }
 import ./bench { chain, scripted }
 
 test "a net that gives no reading has 50 retests, whatever its limit" {
@@ -41,4 +41,12 @@ test "each net has its own count" {
   })
 
   expect findings.map(finding => finding.retests.size) == [50, 50, 1]
+}
+
+test "a reading on the 50th retest still settles an ordinary net" {
+  (last, verdict) = each((Reading.passed, Verdict.clean), (Reading.failed, Verdict.confirmed_open))
+  suspect = chain(4, [2], limit: 60)
+  finding = scripted(suspect, :ordinary, false, at => if at < 49 { :no_reading } else { last })
+  expect finding.verdict == verdict and finding.retests.size == 50
+  expect finding.retests[49].pair == Pair(2, 4)
 }

@@ -1,6 +1,6 @@
 // Nets with pads that the head can't reach.
 import random
-import retest { Finding, Mode, Pad, Pair, ProbeHead, Suspect }
+import retest { Finding, Mode, Pad, Pair, ProbeHead, Retest, Suspect }
 import ./bench { chain, probe }
 
 with retest
@@ -55,4 +55,24 @@ test "a good net is cleared if any untried pair across its false open is in reac
   can_clear =
     in_reach.any(a => in_reach.any(b => a <= low < b and Pair(a, b) != Pair(low, low + 1)))
   expect (blocking(blocked, suspect, each(Mode.all)).verdict == :clean) == can_clear
+}
+
+test "an ordinary net keeps to the pads of its one failure, though they never give a reading" {
+  suspect = Suspect { ..chain(4, [3], limit: 60), passed: [] }
+  finding = blocking([3, 4], suspect, :ordinary)
+  pairs = pairs_of(finding)
+  expect finding.verdict == :unresolved(:no_readings) and pairs.size == 50
+  expect pairs[..4] == [Pair(1, 3), Pair(2, 4), Pair(2, 3), Pair(1, 4)]
+  expect not pairs.has(Pair(1, 2))
+}
+
+test "a pad out of reach can stop a trace before its second looks" {
+  failed = [Pair(1, 2), Pair(1, 3), Pair(1, 4)].list()
+  suspect = Suspect { net: "N", pads: [1, 2, 3, 4], failed, passed: [], limit: 60 }
+  finding = blocking([4], suspect, :traced, second_look: true)
+  expect finding.retests.size == 51
+  expect finding.retests[0] == Retest { pair: Pair(2, 3), reading: :passed }
+  expect finding.retests[1..].all(done => done.reading == :no_reading and done.pair.low != 1)
+  expect finding.verdict == :unresolved(:no_readings)
+  expect "{finding}".ends_with(" groups so far: 1 | 2 3 | 4")
 }

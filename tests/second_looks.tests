@@ -91,3 +91,8 @@ test "a program that's canceled before its second looks neither condemns a net n
 
   expect verdicts == (:unresolved(:no_untried_pair), :unresolved(:no_untried_pair))
 }
+
+test "a net that was swept on every pair has no untried pair, even if its limit stopped it" {
+  suspect = Suspect { ..swept(3, [Pair(1, 2), Pair(1, 3), Pair(2, 3)]), limit: 1 }
+  expect "{traced(suspect)}" == "N: unresolved(no_untried_pair) (1-2 passed) groups so far: 1 2 | 3"
+}

@@ -1,7 +1,7 @@
 // Traces nets on the fake probe head.
 import retest { Pair, ProbeHead, Refused, Suspect, Trace }
 import tasks
-import ./bench { chain, probe, retest_one, trace_one }
+import ./bench { chain, probe, retest_one, scripted, trace_one }
 
 with retest
 
@@ -108,4 +108,17 @@ test "a program that's canceled after its sweep neither condemns a traced net no
 
   expect finding.verdict == :unresolved(:limit_reached)
   expect finding.trace == Trace { groups: [[1], [2, 3], [4]], is_finished: false }
+}
+
+test "a net that the sweep's passes link can be confirmed open only if it's ordinary" {
+  suspect = four_pads([Pair(1, 3)], [Pair(1, 2), Pair(2, 3), Pair(3, 4)])
+  expect "{scripted(suspect, :ordinary, false, _ => :failed)}" == "N: confirmed_open (2-4 failed)"
+  expect "{scripted(suspect, :traced, false, _ => :failed)}" == "N: clean"
+}
+
+test "pads may be negative, and listed in any order" {
+  ProbeHead.cut([0])
+  (failed, passed) = ([Pair(-2, 0)].list(), [Pair(-7, -2)].list())
+  suspect = Suspect { net: "N", pads: [0, -7, -2], failed, passed, limit: 9 }
+  expect "{trace_one(suspect)}" == "N: confirmed_open (-7-0 failed) groups: -7 -2 | 0"
 }
