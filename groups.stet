@@ -74,8 +74,8 @@ pub fn Gap.is_shown_apart(self) -> Bool {
   @failed_retests > 0 and verdicts.has_different_pairs(@failed)
 }
 
-// Whether its pairs may still be measured. One failed retest may be no more than a missed probe.
-pub fn Gap.is_open(self) -> Bool { @failed_retests < 2 }
+// One failed retest may be no more than a missed probe, so it takes two to end the measuring.
+pub fn Gap.is_worth_measuring(self) -> Bool { @failed_retests < 2 }
 
 // `pads` has each of the net's pads once, in the order that each group is to list them.
 pub fn Groups.new(suspect: Suspect, retests: [Retest], pads: [Pad]) -> Groups {
@@ -93,7 +93,7 @@ pub fn Groups.new(suspect: Suspect, retests: [Retest], pads: [Pad]) -> Groups {
 }
 
 // Takes in a retest that didn't pass, and lists each group's pads in this new order.
-pub fn Groups.add(edit self, retest: Retest, pads: [Pad]) {
+pub fn Groups.note_retest(edit self, retest: Retest, pads: [Pad]) {
   proved require @are_indexed(), pads.all_distinct(pad => pad)
   proved require every pad: Pad { pads.has(pad) == @leader_of.has(pad) }
   claim @are_indexed() and @are_separate() and identical(@leader_of, old @leader_of)
@@ -127,28 +127,30 @@ pub spec fn are_the_gaps(
 ) -> Bool {
   opaque
 
-  every ends: Pair { is_the_gap(gaps.get(ends), ends, swept, retests, leader_of) }
+  every leaders: Pair {
+    is_the_gap(gaps.get(leaders), leaders, swept, retests, leader_of)
+  }
 }
 
 spec fn is_the_gap(
   record: Gap?,
-  ends: Pair,
+  leaders: Pair,
   swept: [Pair],
   retests: [Retest],
   leader_of: Map<Pad, Pad>,
 ) -> Bool {
   gap = record
-    else return (every pair in swept { not lies_across(pair, ends, leader_of) })
+    else return (every pair in swept { not lies_across(pair, leaders, leader_of) })
       and every retest in retests {
-        retest.reading == :passed or not lies_across(retest.pair, ends, leader_of)
+        retest.reading == :passed or not lies_across(retest.pair, leaders, leader_of)
       }
 
-  (any _, leader in leader_of { leader == ends.low })
-    and (any _, leader in leader_of { leader == ends.high })
-    and gap.failed_retests == failed_retests_across(ends, retests, leader_of)
+  (any _, leader in leader_of { leader == leaders.low })
+    and (any _, leader in leader_of { leader == leaders.high })
+    and gap.failed_retests == failed_retests_across(leaders, retests, leader_of)
     and every pair: Pair {
       gap.failed.has(pair)
-        == (lies_across(pair, ends, leader_of)
+        == (lies_across(pair, leaders, leader_of)
           and (swept.has(pair) or retests.has(Retest { pair, reading: :failed })))
     }
 }
@@ -160,13 +162,13 @@ pub spec fn is_noted(
   after: Map<Pair, Gap>,
   leader_of: Map<Pad, Pad>,
 ) -> Bool {
-  every ends: Pair {
-    if retest.reading == :passed or not lies_across(retest.pair, ends, leader_of) {
-      after.get(ends) == before.get(ends)
+  every leaders: Pair {
+    if retest.reading == :passed or not lies_across(retest.pair, leaders, leader_of) {
+      after.get(leaders) == before.get(leaders)
     } else {
-      was = before.get(ends) else Gap {}
+      was = before.get(leaders) else Gap {}
       has_failed = retest.reading == :failed
-      after.get(ends) is some(gap)
+      after.get(leaders) is some(gap)
         and gap.failed_retests == was.failed_retests + Int(has_failed)
         and every pair: Pair {
           gap.failed.has(pair) == (was.failed.has(pair) or (has_failed and pair == retest.pair))
@@ -175,30 +177,34 @@ pub spec fn is_noted(
   }
 }
 
-spec fn failed_retests_across(ends: Pair, retests: [Retest], leader_of: Map<Pad, Pad>) -> Int {
-  retests.count(retest => retest.reading == :failed and lies_across(retest.pair, ends, leader_of))
+spec fn failed_retests_across(leaders: Pair, retests: [Retest], leader_of: Map<Pad, Pad>) -> Int {
+  retests.count(
+    retest => retest.reading == :failed and lies_across(retest.pair, leaders, leader_of)
+  )
 }
 
-// Whether `ends` has the leaders of the pair's pads.
-pub spec fn lies_across(pair: Pair, ends: Pair, leader_of: Map<Pad, Pad>) -> Bool {
-  (leader_of.get(pair.low) == ends.low and leader_of.get(pair.high) == ends.high)
-    or (leader_of.get(pair.low) == ends.high and leader_of.get(pair.high) == ends.low)
+// Whether these are the leaders of the pair's pads.
+pub spec fn lies_across(pair: Pair, leaders: Pair, leader_of: Map<Pad, Pad>) -> Bool {
+  (leader_of.get(pair.low) == leaders.low and leader_of.get(pair.high) == leaders.high)
+    or (leader_of.get(pair.low) == leaders.high and leader_of.get(pair.high) == leaders.low)
 }
 
 // The leaders of the two groups that the pair joins, or none if it doesn't join two.
-pub spec fn Groups.ends_of(self, pair: Pair) -> Pair? {
-  claim every ends: Pair { (result == ends) == lies_across(pair, ends, @leader_of) }
+pub spec fn Groups.leaders_of(self, pair: Pair) -> Pair? {
+  claim every leaders: Pair {
+    (result == leaders) == lies_across(pair, leaders, @leader_of)
+  }
 
   (a, b) = (try @leader_of.get(pair.low), try @leader_of.get(pair.high))
   if a == b { none } else { Pair(a, b) }
 }
 
-pub spec fn Groups.gap_across(self, pair: Pair) -> Gap? { @gaps.get(try @ends_of(pair)) }
+pub spec fn Groups.gap_across(self, pair: Pair) -> Gap? { @gaps.get(try @leaders_of(pair)) }
 
 // Whether any pair has failed between the groups of this pair's pads.
 pub fn Groups.has_failure_across(self, pair: Pair) -> Bool {
-  gap_of(pair, @leader_of) is some(ends)
-    and @gaps.get(ends) is some(gap)
+  leaders_joined_by(pair, @leader_of) is some(leaders)
+    and @gaps.get(leaders) is some(gap)
     and not gap.failed.is_empty()
 }
 
@@ -211,11 +217,13 @@ pub fn Groups.are_unexplored(self, a: Pad, b: Pad) -> Bool {
 }
 
 // Counts the failed retests that join two groups.
-pub fn Groups.count_standing_failures(self, retests: [Retest]) -> Size {
+pub fn Groups.count_joining_failures(self, retests: [Retest]) -> Size {
   claim result
-    == retests.count(retest => retest.reading == :failed and @ends_of(retest.pair) is not none)
+    == retests.count(retest => retest.reading == :failed and @leaders_of(retest.pair) is not none)
 
-  retests.count(retest => retest.reading == :failed and gap_of(retest.pair, @leader_of) is not none)
+  retests.count(
+    retest => retest.reading == :failed and leaders_joined_by(retest.pair, @leader_of) is not none
+  )
 }
 
 // Returns each group's pads in rising order, with the groups in order of their lowest pads.
@@ -301,8 +309,8 @@ fn find_gaps(swept: [Pair], retests: [Retest], leader_of: Map<Pad, Pad>) -> Map<
   for at, pair in swept {
     invariant are_the_gaps(gaps, swept[..at], [], leader_of)
 
-    ends = gap_of(pair, leader_of) else continue
-    gaps.get_or_insert(ends, Gap {}).failed.push(pair)
+    leaders = leaders_joined_by(pair, leader_of) else continue
+    gaps.get_or_insert(leaders, Gap {}).failed.push(pair)
   }
 
   for at, retest in retests {
@@ -320,8 +328,8 @@ fn note(edit gaps: Map<Pair, Gap>, retest: Retest, leader_of: Map<Pad, Pad>) {
 
   if retest.reading == :passed { return }
 
-  ends = gap_of(retest.pair, leader_of) else return
-  edit gap = gaps.get_or_insert(ends, Gap {})
+  leaders = leaders_joined_by(retest.pair, leader_of) else return
+  edit gap = gaps.get_or_insert(leaders, Gap {})
   if retest.reading == :failed {
     gap.failed.push(retest.pair)
     gap.failed_retests += 1
@@ -329,7 +337,7 @@ fn note(edit gaps: Map<Pair, Gap>, retest: Retest, leader_of: Map<Pad, Pad>) {
 }
 
 // Returns the leaders of the two groups that the pair joins, or none if it's inside one group.
-pub fn gap_of(pair: Pair, leader_of: Map<Pad, Pad>) -> Pair? {
+pub fn leaders_joined_by(pair: Pair, leader_of: Map<Pad, Pad>) -> Pair? {
   (a, b) = (leader_of[pair.low], leader_of[pair.high])
   if a == b { none } else { Pair(a, b) }
 }

@@ -7,7 +7,9 @@ fn groups_after(take failed: List<Pair>, take passed: List<Pair>, retests: [Rete
 
 fn retest(a: Int, b: Int, reading: Reading) -> Retest { Retest { pair: Pair(a, b), reading } }
 
-fn Groups.apart(self) -> List<Pair> { @gaps.keys().filter(ends => @gaps[ends].is_shown_apart()) }
+fn Groups.apart(self) -> List<Pair> {
+  @gaps.keys().filter(leaders => @gaps[leaders].is_shown_apart())
+}
 
 test "passes from the sweep and from retests both link pads, and no other reading does" {
   retests = [retest(1, 3, :passed), retest(1, 4, each(:failed, :no_reading))]
@@ -52,9 +54,10 @@ test "failures still count after their groups grow" {
   expect groups_after([Pair(1, 2)], [], retests).apart() == [Pair(1, 2)]
 }
 
-test "a gap closes when two retests across it have failed, even before its groups grew" {
+test "a gap is worth measuring until two retests across it have failed, even before it grew" {
   retests = [retest(2, 3, :failed), retest(2, 4, :failed), retest(3, 4, :passed)]
   failed = [Pair(1, 3), Pair(1, 4)].list()
-  expect groups_after(failed, [Pair(1, 2)], retests[..2]).gaps.all((_, gap) => gap.is_open())
-  expect not groups_after(failed, [Pair(1, 2)], retests).gaps[Pair(1, 3)].is_open()
+  expect groups_after(failed, [Pair(1, 2)], retests[..2]).gaps
+    .all((_, gap) => gap.is_worth_measuring())
+  expect not groups_after(failed, [Pair(1, 2)], retests).gaps[Pair(1, 3)].is_worth_measuring()
 }

@@ -79,7 +79,7 @@ pub proof fn a_traced_open_failed_on_two_pairs(
     }
   }
 
-  if tracing.standing_failures(suspect, retests) >= 2 {
+  if tracing.failed_retests_joining_groups(suspect, retests) >= 2 {
     swept_pairs_get_one_second_look(finding, suspect, second_look)
     prove retests.count(retest => retest.reading == :failed) >= 2
     two_failures_have_places(retests)
@@ -102,7 +102,7 @@ pub proof fn a_traced_open_failed_twice(finding: Finding, suspect: Suspect, seco
   }
 
   swept_pairs_get_one_second_look(finding, suspect, second_look)
-  reported_groups_show_what_stands(finding, suspect, second_look)
+  reported_groups_give_the_same_count(finding, suspect, second_look)
   passed = passes(suspect, finding.retests)
   prove every pair: Pair {
     if joins_two_groups(pair, suspect, finding.retests)
@@ -149,13 +149,13 @@ pub proof fn two_failed_retests_confirm_an_open(
     failed_retests_between_groups(finding) >= 2
   }
 
-  reported_groups_show_what_stands(finding, suspect, second_look)
+  reported_groups_give_the_same_count(finding, suspect, second_look)
   swept_pairs_get_one_second_look(finding, suspect, second_look)
   prove every pair: Pair {
     if second_look
         and joins_two_groups(pair, suspect, finding.retests)
         and is_shown_apart(pair, suspect, finding.retests) {
-      tracing.standing_failures(suspect, finding.retests) >= 2
+      tracing.failed_retests_joining_groups(suspect, finding.retests) >= 2
     }
   } by {
     second_looks_fail_twice(suspect, finding.retests, pair)

@@ -1,7 +1,7 @@
 // Keeps what a trace's measurements show, so that choosing a pair needn't go over them again.
 import ./groups {
-  Groups, are_on_net, are_the_gaps, failures, gap_of, gaps_end_at_leaders, noting_keeps_the_gaps,
-  passes, unread_pairs_have_gaps,
+  Groups, are_on_net, are_the_gaps, failures, leaders_joined_by, gaps_end_at_leaders,
+  noting_keeps_the_gaps, passes, unread_pairs_have_gaps,
 }
 import ./nets { Pad, Pair, Suspect }
 import ./pairing { best_untried }
@@ -16,12 +16,12 @@ pub type Rank = (Bool, Int, Bool, Int)
 pub type Standing {
   pub readonly groups: Groups,
   pub readonly troubles: Troubles,
-  pads: List<Pad>,     // Each pad once, with the least troubled first. Groups keep this order.
-  settled: Set<Pair>,  // The pairs whose retest gave a reading.
+  pads: List<Pad>,        // Each pad once, with the least troubled first. Groups keep this order.
+  read_pairs: Set<Pair>,  // The pairs whose retest gave a reading.
 }
   claim @groups.are_indexed() and @groups.are_separate()
-  claim every ends, _ in @groups.gaps {
-    @groups.members.has(ends.low) and @groups.members.has(ends.high)
+  claim every leaders, _ in @groups.gaps {
+    @groups.members.has(leaders.low) and @groups.members.has(leaders.high)
   }
   claim every _, group in @groups.members { @troubles.are_in_order(group) }
   claim every pair: Pair {
@@ -37,7 +37,7 @@ pub fn Standing.new(suspect: Suspect) -> Standing {
   troubles = Troubles(suspect.failed, [])
   pads = troubles.least_first(suspect.pads)
   groups = Groups(suspect, [], pads)
-  Standing { groups, troubles, pads, settled: Set() }
+  Standing { groups, troubles, pads, read_pairs: Set() }
 }
 
 // Takes in the last of these retests.
@@ -59,7 +59,7 @@ pub fn Standing.update(edit self, suspect: Suspect, retests: [Retest]) {
       }
   }
 
-  if retest.reading != :no_reading { @settled.add(retest.pair) }
+  if retest.reading != :no_reading { @read_pairs.add(retest.pair) }
 
   // This goes over all of the retests, but a net has fewer passes than pads.
   if retest.reading == :passed {
@@ -77,7 +77,7 @@ pub fn Standing.update(edit self, suspect: Suspect, retests: [Retest]) {
   }
 
   @pads = @troubles.least_first(suspect.pads)
-  @groups.add(retest, @pads)
+  @groups.note_retest(retest, @pads)
   proof noting_keeps_the_gaps(
     (old @groups).gaps,
     @groups.gaps,
@@ -98,29 +98,31 @@ pub spec fn Standing.describes(self, suspect: Suspect, retests: [Retest]) -> Boo
     and are_the_gaps(@groups.gaps, suspect.failed, retests, @groups.leader_of)
     and @troubles.are_of(failures(suspect, retests), read_as(retests, :no_reading))
     and (every pad: Pad { @pads.has(pad) == suspect.pads.has(pad) })
-    and every pair: Pair { @settled.has(pair) == has_been_read(pair, retests) }
+    and every pair: Pair { @read_pairs.has(pair) == has_been_read(pair, retests) }
 }
 
 // Whether no pair has improved since `earlier`, apart from those between the groups of `retested`.
 pub spec fn Standing.is_no_better_than(self, earlier: Standing, retested: Pair) -> Bool {
   identical(@groups.leader_of, earlier.groups.leader_of)
     and (every pad: Pad { earlier.troubles.of_pad(pad) <= @troubles.of_pad(pad) })
-    and (every ends, _ in earlier.groups.gaps { @groups.gaps.has(ends) })
+    and (every leaders, _ in earlier.groups.gaps { @groups.gaps.has(leaders) })
     and every pair: Pair {
-      if @crosses_an_open_gap(pair) and @groups.ends_of(pair) != @groups.ends_of(retested) {
-        earlier.crosses_an_open_gap(pair) and earlier.exact_rank(pair) <= @exact_rank(pair)
+      if @is_gap_candidate(pair) and @groups.leaders_of(pair) != @groups.leaders_of(retested) {
+        earlier.is_gap_candidate(pair) and earlier.exact_rank(pair) <= @exact_rank(pair)
       }
     }
 }
 
-// Whether the pair lies across an open gap, and hasn't failed.
-pub spec fn Standing.crosses_an_open_gap(self, pair: Pair) -> Bool {
-  @groups.gap_across(pair) is some(gap) and gap.is_open() and not @troubles.failed_pairs.has(pair)
+// Whether the pair lies across a gap that's worth measuring, and hasn't failed.
+pub spec fn Standing.is_gap_candidate(self, pair: Pair) -> Bool {
+  @groups.gap_across(pair) is some(gap)
+    and gap.is_worth_measuring()
+    and not @troubles.failed_pairs.has(pair)
 }
 
-// Whether the pair lies across an open gap, and no retest has read it.
-pub spec fn Standing.is_unsettled(self, pair: Pair) -> Bool {
-  @groups.gap_across(pair) is some(gap) and gap.is_open() and not @settled.has(pair)
+// Whether the pair lies across a gap that's worth measuring, and no retest has read it.
+pub spec fn Standing.is_second_look_candidate(self, pair: Pair) -> Bool {
+  @groups.gap_across(pair) is some(gap) and gap.is_worth_measuring() and not @read_pairs.has(pair)
 }
 
 // The pair's rank, with sums that can't overflow.
@@ -144,19 +146,22 @@ pub fn Standing.prefer(self, first: Pair?, second: Pair?) -> Pair? {
   if @rank_of(a) <= @rank_of(b) { a } else { b }
 }
 
-// Returns the best pair across this gap that hasn't failed, if the gap is open.
-pub fn Standing.best_across(self, ends: Pair) -> Pair? {
-  claim if result is some(pair) { @crosses_an_open_gap(pair) and @groups.ends_of(pair) == ends }
+// Returns the best pair across this gap that hasn't failed, if the gap is worth measuring.
+pub fn Standing.best_across(self, leaders: Pair) -> Pair? {
+  claim if result is some(pair) {
+    @is_gap_candidate(pair) and @groups.leaders_of(pair) == leaders
+  }
+
   claim every other: Pair {
-    if @crosses_an_open_gap(other) and @groups.ends_of(other) == ends {
+    if @is_gap_candidate(other) and @groups.leaders_of(other) == leaders {
       result is some(pair) and @exact_rank(pair) <= @exact_rank(other)
     }
   }
 
-  gap = try @groups.gaps.get(ends)
-  if not gap.is_open() { return none }
+  gap = try @groups.gaps.get(leaders)
+  if not gap.is_worth_measuring() { return none }
 
-  (left, right) = (@groups.members[ends.low], @groups.members[ends.high])
+  (left, right) = (@groups.members[leaders.low], @groups.members[leaders.high])
   best_untried(left, right, @troubles.failed_pairs, @troubles)
 }
 
@@ -193,23 +198,23 @@ pub fn Standing.best_partner(self, pad: Pad, best_pads: [Pad]) -> Pad? {
   best_pads.first_where(other => @groups.are_unexplored(pad, other))
 }
 
-// Returns the least troubled of the sweep's failed pairs that no retest has read, across an open
-// gap. Each is itself a failure between its groups, so only trouble ranks them.
+// Returns the least troubled of the sweep's failed pairs that's a candidate for a second look. Each
+// is itself a failure between its groups, so only trouble ranks them.
 pub fn Standing.best_second_look(self, failed: [Pair]) -> Pair? {
-  claim if result is some(pair) { failed.has(pair) and @is_unsettled(pair) }
+  claim if result is some(pair) { failed.has(pair) and @is_second_look_candidate(pair) }
   claim every other in failed {
-    if @is_unsettled(other) { @troubles.is_no_worse(result, other) }
+    if @is_second_look_candidate(other) { @troubles.is_no_worse(result, other) }
   }
 
   var best: Pair? = none
   for at, pair in failed {
-    invariant if best is some(found) { failed.has(found) and @is_unsettled(found) }
+    invariant if best is some(found) { failed.has(found) and @is_second_look_candidate(found) }
     invariant every other in failed[..at] {
-      if @is_unsettled(other) { @troubles.is_no_worse(best, other) }
+      if @is_second_look_candidate(other) { @troubles.is_no_worse(best, other) }
     }
 
-    ends = gap_of(pair, @groups.leader_of) else continue
-    if @groups.gaps[ends].is_open() and not @settled.has(pair) {
+    leaders = leaders_joined_by(pair, @groups.leader_of) else continue
+    if @groups.gaps[leaders].is_worth_measuring() and not @read_pairs.has(pair) {
       best = @troubles.better(best, pair)
     }
   }

@@ -4,8 +4,8 @@ part proofs/candidates
 
 import ./agendas { Agenda }
 import ./groups {
-  are_on_net, failed_retests_between, failures, gap_of, has_failure_between, joins_two_groups,
-  leaders_stand_for_groups,
+  are_on_net, failed_retests_between, failures, leaders_joined_by, has_failure_between,
+  joins_two_groups, leaders_stand_for_groups,
 }
 import ./nets { Pad, Pair, Suspect }
 import ./standings { Standing }
@@ -87,18 +87,18 @@ pub type Survey {
 // What's left for a pad to pair with, in the groups that its own has no gap with.
 type Partners = none_left | no_better_than(Trouble)
 
-// Whether each pair across an open gap is no better than that gap's floor.
+// Whether each candidate across a gap is no better than that gap's floor.
 spec fn has_every_floor(agenda: Agenda, standing: Standing) -> Bool {
   opaque
 
   every pair: Pair {
-    if standing.crosses_an_open_gap(pair) { has_a_floor(pair, agenda, standing) }
+    if standing.is_gap_candidate(pair) { has_a_floor(pair, agenda, standing) }
   }
 }
 
 spec fn has_a_floor(pair: Pair, agenda: Agenda, standing: Standing) -> Bool {
-  standing.groups.ends_of(pair) is some(ends)
-    and agenda.floor_of(ends) is some(floor)
+  standing.groups.leaders_of(pair) is some(leaders)
+    and agenda.floor_of(leaders) is some(floor)
     and floor <= standing.exact_rank(pair)
 }
 
@@ -134,8 +134,8 @@ pub fn Survey.update(edit self, suspect: Suspect, retests: [Retest]) {
   if retest.reading == :passed {
     @agenda = list_gaps(@standing)
     @partners.clear()
-  } else if gap_of(retest.pair, @standing.groups.leader_of) is some(ends) {
-    _ = refresh(edit @agenda, ends, @standing)
+  } else if leaders_joined_by(retest.pair, @standing.groups.leader_of) is some(leaders) {
+    _ = refresh(edit @agenda, leaders, @standing)
   }
 }
 
@@ -165,51 +165,57 @@ fn list_gaps(standing: Standing) -> Agenda {
   claim has_every_floor(result, standing)
 
   var agenda = Agenda()
-  for ends, _ in standing.groups.gaps {
+  for leaders, _ in standing.groups.gaps {
     invariant every pair: Pair {
-      if standing.crosses_an_open_gap(pair)
-          and standing.groups.ends_of(pair) is some(done)
+      if standing.is_gap_candidate(pair)
+          and standing.groups.leaders_of(pair) is some(done)
           and not _rest.has(done) {
         has_a_floor(pair, agenda, standing)
       }
     }
 
-    _ = refresh(edit agenda, ends, standing)
+    _ = refresh(edit agenda, leaders, standing)
   }
 
   agenda
 }
 
 // Returns the best pair across this gap, and makes its rank the gap's floor.
-fn refresh(edit agenda: Agenda, ends: Pair, standing: Standing) -> Pair? {
-  claim if result is some(pair) { standing.crosses_an_open_gap(pair) }
+fn refresh(edit agenda: Agenda, leaders: Pair, standing: Standing) -> Pair? {
+  claim if result is some(pair) { standing.is_gap_candidate(pair) }
   claim every pair: Pair {
-    if standing.crosses_an_open_gap(pair)
-        and (standing.groups.ends_of(pair) == ends or has_a_floor(pair, old agenda, standing)) {
+    if standing.is_gap_candidate(pair)
+        and (standing.groups.leaders_of(pair) == leaders
+          or has_a_floor(pair, old agenda, standing)) {
       has_a_floor(pair, agenda, standing)
     }
   }
 
-  best = standing.best_across(ends)
-  if best is some(pair) { agenda.set(ends, standing.rank_of(pair)) } else { agenda.remove(ends) }
+  best = standing.best_across(leaders)
+  if best is some(pair) {
+    agenda.set(leaders, standing.rank_of(pair))
+  } else {
+    agenda.remove(leaders)
+  }
+
   best
 }
 
-// Returns the best pair that hasn't failed, across an open gap. Each turn of the loop makes a floor
-// exact, and a retest can only make it too low for a gap that touches one of its two groups.
+// Returns the best candidate across any gap. Each turn of the loop makes a floor exact, and a
+// retest can only make it too low for a gap that touches one of its two groups.
 fn best_across_a_gap(edit agenda: Agenda, standing: Standing) -> Pair? {
   proved require has_every_floor(agenda, standing)
   claim has_every_floor(agenda, standing)
-  claim if result is some(pair) { standing.crosses_an_open_gap(pair) }
+  claim if result is some(pair) { standing.is_gap_candidate(pair) }
   claim every other: Pair {
-    if standing.crosses_an_open_gap(other) {
+    if standing.is_gap_candidate(other) {
       result is some(pair) and standing.exact_rank(pair) <= standing.exact_rank(other)
     }
   }
 
   loop {
-    (ends, lowest) = try agenda.first()
-    best = refresh(edit agenda, ends, standing) else continue
+    (leaders, lowest) = try agenda.first()
+    best = refresh(edit agenda, leaders, standing) else continue
     if standing.rank_of(best) <= lowest { return best }
   }
 }

@@ -38,7 +38,7 @@ pub fn settle(suspect: Suspect, action: fn(Pair) -> Reading, second_look: Bool =
     groups = survey.standing.groups
     listed = groups.in_order()
     proof the_listed_groups_are_linked(listed, groups, suspect, retests)
-    proof groups_settle_the_verdict(groups, suspect, retests)
+    proof groups_decide_the_verdict(groups, suspect, retests)
     return Finding {
       net: suspect.net,
       verdict: judge(suspect, retests, groups, if is_finished { none } else { stop }),
@@ -55,7 +55,7 @@ fn judge(suspect: Suspect, retests: [Retest], groups: Groups, stop: Reason?) -> 
 
   // Only one pair joins two lone pads, so they're never shown apart. Until the trace is finished,
   // though, passes may yet link the ends of its failures.
-  if stop is none and groups.count_standing_failures(retests) >= 2 { return :confirmed_open }
+  if stop is none and groups.count_joining_failures(retests) >= 2 { return :confirmed_open }
   if not suspect.has_untried_pair() { return :unresolved(:no_untried_pair) }
 
   :unresolved(stop else :no_spanning_pair)
@@ -88,7 +88,7 @@ spec fn verdict_for(suspect: Suspect, retests: [Retest], second_look: Bool) -> V
   if is_one_group(suspect, retests) {
     :clean
   } else if has_groups_apart(suspect, retests)
-      or (is_finished and standing_failures(suspect, retests) >= 2) {
+      or (is_finished and failed_retests_joining_groups(suspect, retests) >= 2) {
     :confirmed_open
   } else if suspect.has_tried_all() {
     :unresolved(:no_untried_pair)
@@ -118,7 +118,7 @@ spec fn has_groups_apart(suspect: Suspect, retests: [Retest]) -> Bool {
 }
 
 // How many failed retests join two groups.
-pub spec fn standing_failures(suspect: Suspect, retests: [Retest]) -> Int {
+pub spec fn failed_retests_joining_groups(suspect: Suspect, retests: [Retest]) -> Int {
   opaque
 
   retests.count(

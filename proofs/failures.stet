@@ -2,10 +2,14 @@
 
 part of proved
 
-proof fn reported_groups_show_what_stands(finding: Finding, suspect: Suspect, second_look: Bool) {
+proof fn reported_groups_give_the_same_count(
+  finding: Finding,
+  suspect: Suspect,
+  second_look: Bool,
+) {
   require tracing.is_sound(finding, suspect, second_look)
   claim failed_retests_between_groups(finding)
-    == tracing.standing_failures(suspect, finding.retests)
+    == tracing.failed_retests_joining_groups(suspect, finding.retests)
 
   prove every retest in finding.retests {
     joins_two_groups(retest.pair, suspect, finding.retests)
@@ -22,12 +26,12 @@ proof fn second_looks_fail_twice(suspect: Suspect, retests: [Retest], pair: Pair
   require surveys.is_finished(suspect, retests, second_look: true)
   require joins_two_groups(pair, suspect, retests), is_shown_apart(pair, suspect, retests)
 
-  claim tracing.standing_failures(suspect, retests) >= 2
+  claim tracing.failed_retests_joining_groups(suspect, retests) >= 2
 
   prove every retested in read_as(retests, :failed) {
     every other in failures(suspect, retests) {
       if other != retested and spans(pair, retested, passed) and spans(pair, other, passed) {
-        tracing.standing_failures(suspect, retests) >= 2
+        tracing.failed_retests_joining_groups(suspect, retests) >= 2
       }
     }
   } by {
@@ -55,7 +59,7 @@ proof fn spanning_pairs_join_groups(suspect: Suspect, retests: [Retest], pair: P
   }
 
   claim failed_retests_between(pair, suspect, retests)
-    <= tracing.standing_failures(suspect, retests)
+    <= tracing.failed_retests_joining_groups(suspect, retests)
 
   labels_name_the_groups(passes(suspect, retests), suspect.pads)
 
@@ -69,7 +73,7 @@ proof fn spanning_pairs_join_groups(suspect: Suspect, retests: [Retest], pair: P
 proof fn two_failures_count_twice(suspect: Suspect, retests: [Retest], a: Pair, b: Pair) {
   require a != b, read_as(retests, :failed).has(a), read_as(retests, :failed).has(b)
   require joins_two_groups(a, suspect, retests), joins_two_groups(b, suspect, retests)
-  claim tracing.standing_failures(suspect, retests) >= 2
+  claim tracing.failed_retests_joining_groups(suspect, retests) >= 2
 }
 
 proof fn two_failures_have_places(retests: [Retest]) {

@@ -29,7 +29,7 @@ pub proof fn leaders_stand_for_groups(
   require groups.are_linked_by(passed, suspect.pads)
   require are_the_gaps(groups.gaps, suspect.failed, retests, groups.leader_of)
 
-  claim joins_two_groups(pair, suspect, retests) == (groups.ends_of(pair) is not none)
+  claim joins_two_groups(pair, suspect, retests) == (groups.leaders_of(pair) is not none)
   claim if groups.gap_across(pair) is some(gap) {
     has_failure_between(pair, suspect, retests) == (not gap.failed.is_empty())
       and failed_retests_between(pair, suspect, retests) == gap.failed_retests
@@ -48,20 +48,24 @@ pub proof fn leaders_stand_for_groups(
       and not read_as(retests, :no_reading).has(pair)
   }
 
-  if groups.ends_of(pair) is some(ends) {
-    prove is_the_gap(groups.gaps.get(ends), ends, suspect.failed, retests, groups.leader_of)
+  if groups.leaders_of(pair) is some(leaders) {
+    prove is_the_gap(groups.gaps.get(leaders), leaders, suspect.failed, retests, groups.leader_of)
 
     prove every failure in failed {
-      spans(pair, failure, passed) == lies_across(failure, ends, groups.leader_of)
+      spans(pair, failure, passed) == lies_across(failure, leaders, groups.leader_of)
     }
 
     prove failed_retests_between(pair, suspect, retests)
-      == failed_retests_across(ends, retests, groups.leader_of)
-    prove (failed_retests_across(ends, retests, groups.leader_of) > 0)
-      == any retested in read_as(retests, :failed) { lies_across(retested, ends, groups.leader_of) }
-    if groups.gaps.get(ends) is some(gap) {
+      == failed_retests_across(leaders, retests, groups.leader_of)
+    prove (failed_retests_across(leaders, retests, groups.leader_of) > 0)
+      == any retested in read_as(retests, :failed) {
+        lies_across(retested, leaders, groups.leader_of)
+      }
+
+    if groups.gaps.get(leaders) is some(gap) {
       prove every other: Pair {
-        gap.failed.has(other) == (failed.has(other) and lies_across(other, ends, groups.leader_of))
+        gap.failed.has(other)
+          == (failed.has(other) and lies_across(other, leaders, groups.leader_of))
       }
 
       prove every other: Pair {
@@ -77,8 +81,8 @@ pub proof fn leaders_stand_for_groups(
 
 pub proof fn gaps_end_at_leaders(groups: Groups, swept: [Pair], retests: [Retest]) {
   require groups.are_indexed(), are_the_gaps(groups.gaps, swept, retests, groups.leader_of)
-  claim every ends, _ in groups.gaps {
-    groups.members.has(ends.low) and groups.members.has(ends.high)
+  claim every leaders, _ in groups.gaps {
+    groups.members.has(leaders.low) and groups.members.has(leaders.high)
   }
 }
 

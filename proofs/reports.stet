@@ -42,15 +42,15 @@ proof fn the_listed_groups_are_linked(
   }
 }
 
-proof fn groups_settle_the_verdict(groups: Groups, suspect: Suspect, retests: [Retest]) {
+proof fn groups_decide_the_verdict(groups: Groups, suspect: Suspect, retests: [Retest]) {
   require not suspect.failed.is_empty(), suspect.has_no_stray_pad(), are_on_net(retests, suspect)
   require groups.are_linked_by(passes(suspect, retests), suspect.pads)
   require are_the_gaps(groups.gaps, suspect.failed, retests, groups.leader_of)
   claim (groups.members.size == 1) == is_one_group(suspect, retests)
   claim groups.gaps.any((_, gap) => gap.is_shown_apart()) == has_groups_apart(suspect, retests)
   claim retests.count(
-    retest => retest.reading == :failed and groups.ends_of(retest.pair) is not none
-  ) == standing_failures(suspect, retests)
+    retest => retest.reading == :failed and groups.leaders_of(retest.pair) is not none
+  ) == failed_retests_joining_groups(suspect, retests)
 
   prove suspect.pads.has(suspect.failed[0].low)
 
@@ -65,11 +65,11 @@ proof fn groups_settle_the_verdict(groups: Groups, suspect: Suspect, retests: [R
     prove not are_linked(passes(suspect, retests), a, b)
   }
 
-  prove every ends, gap in groups.gaps {
-    joins_two_groups(ends, suspect, retests)
-      and is_shown_apart(ends, suspect, retests) == gap.is_shown_apart()
+  prove every leaders, gap in groups.gaps {
+    joins_two_groups(leaders, suspect, retests)
+      and is_shown_apart(leaders, suspect, retests) == gap.is_shown_apart()
   } by {
-    leaders_stand_for_groups(groups, suspect, retests, ends)
+    leaders_stand_for_groups(groups, suspect, retests, leaders)
   }
 
   prove every pair: Pair {
@@ -78,7 +78,7 @@ proof fn groups_settle_the_verdict(groups: Groups, suspect: Suspect, retests: [R
     }
   } by {
     leaders_stand_for_groups(groups, suspect, retests, pair)
-    ends = Pair(groups.leader_of[pair.low], groups.leader_of[pair.high])
-    prove groups.gaps[ends].is_shown_apart()
+    leaders = Pair(groups.leader_of[pair.low], groups.leader_of[pair.high])
+    prove groups.gaps[leaders].is_shown_apart()
   }
 }

@@ -78,8 +78,8 @@ fn Model.verdict(self) -> Verdict {
   if @joining_pairs().is_empty() { return :clean }
   if @joining_pairs().any(pair => @is_shown_apart(pair)) { return :confirmed_open }
 
-  standing = @retested(:failed).count(pair => @joining_pairs().has(pair))
-  if @worth_measuring().is_empty() and standing >= 2 { return :confirmed_open }
+  joining_failures = @retested(:failed).count(pair => @joining_pairs().has(pair))
+  if @worth_measuring().is_empty() and joining_failures >= 2 { return :confirmed_open }
   if all_pairs(@suspect.pads).all(pair => swept.has(pair)) { return :unresolved(:no_untried_pair) }
   if @worth_measuring().is_empty() { return :unresolved(:no_spanning_pair) }
   if @retests.size == @suspect.limit { return :unresolved(:limit_reached) }
