@@ -2,14 +2,14 @@
 
 part proofs/chains, proofs/failures, proofs/merges, proved_traces
 
-import ./groups {
-  are_on_net, failed_retests_between, failures, is_shown_apart, joins_two_groups, passes,
-}
 import ./islands { are_linked, can_span, joins, spans, spans_a_failure }
 import ./pairing
 import ./retest { Finding, Mode, Pad, Pair, Queue, Reading, Retest, Suspect }
 import ./retesting { gets_a_second_look, is_sound }
 import ./surveys
+import ./terms {
+  are_on_net, failed_retests_between, failures, is_shown_apart, joins_two_groups, passes,
+}
 import ./tracing
 import ./verdicts { failed_on_two_pairs, has_been_read, read_as }
 

@@ -1,12 +1,14 @@
 // Keeps what a trace's measurements show, so that choosing a pair needn't go over them again.
-import ./groups {
-  Groups, are_on_net, are_the_gaps, failures, leaders_joined_by, gaps_end_at_leaders,
-  noting_keeps_the_gaps, passes, unread_pairs_have_gaps,
+import ./gaps {
+  Gaps, are_the_gaps, find_gaps, gap_across, gaps_end_at_leaders, has_failure_across,
+  noting_keeps_the_gaps, unread_pairs_have_gaps,
 }
+import ./groups { Groups, leaders_joined_by }
 import ./nets { Pad, Pair, Suspect }
 import ./pairing { best_untried }
+import ./terms { are_on_net, failures, passes }
 import ./troubles { Troubles, a_failure_counts_once }
-import ./verdicts { Reading, Retest, has_been_read, read_as }
+import ./verdicts { Reading, Retest, has_been_read, pairs_with, read_as }
 
 // Whether a pair has gone unread, how often its pads have, whether no pair has failed between its
 // groups, and how many failed pairs its pads were in. A lower rank is preferred.
@@ -15,17 +17,19 @@ pub type Rank = (Bool, Int, Bool, Int)
 // Where a trace stands after its retests so far.
 pub type Standing {
   pub readonly groups: Groups,
+  pub readonly gaps: Gaps,
   pub readonly troubles: Troubles,
   pads: List<Pad>,        // Each pad once, with the least troubled first. Groups keep this order.
   read_pairs: Set<Pair>,  // The pairs whose retest gave a reading.
 }
   claim @groups.are_indexed() and @groups.are_separate()
-  claim every leaders, _ in @groups.gaps {
+  claim every leaders, _ in @gaps {
     @groups.members.has(leaders.low) and @groups.members.has(leaders.high)
   }
   claim every _, group in @groups.members { @troubles.are_in_order(group) }
   claim every pair: Pair {
-    not (@groups.are_unexplored(pair.low, pair.high) and @troubles.has_gone_unread(pair))
+    not (gaps.are_unexplored(pair.low, pair.high, @groups, @gaps)
+      and @troubles.has_gone_unread(pair))
   }
   claim @troubles.are_in_order(@pads) and @pads.all_distinct(pad => pad)
 
@@ -36,8 +40,9 @@ pub fn Standing.new(suspect: Suspect) -> Standing {
 
   troubles = Troubles(suspect.failed, [])
   pads = troubles.least_first(suspect.pads)
-  groups = Groups(suspect, [], pads)
-  Standing { groups, troubles, pads, read_pairs: Set() }
+  groups = Groups(pads, suspect.passed)
+  gaps = find_gaps(suspect.failed, [], groups.leader_of)
+  Standing { groups, gaps, troubles, pads, read_pairs: Set() }
 }
 
 // Takes in the last of these retests.
@@ -63,9 +68,10 @@ pub fn Standing.update(edit self, suspect: Suspect, retests: [Retest]) {
 
   // This goes over all of the retests, but a net has fewer passes than pads.
   if retest.reading == :passed {
-    @groups = Groups(suspect, retests, @pads)
-    proof gaps_end_at_leaders(@groups, suspect.failed, retests)
-    proof unread_pairs_have_gaps(@groups, suspect.failed, retests)
+    @groups = Groups(@pads, suspect.passed + pairs_with(retests, :passed))
+    @gaps = find_gaps(suspect.failed, retests, @groups.leader_of)
+    proof gaps_end_at_leaders(@groups, @gaps, suspect.failed, retests)
+    proof unread_pairs_have_gaps(@groups, @gaps, suspect.failed, retests)
     return
   }
 
@@ -77,15 +83,10 @@ pub fn Standing.update(edit self, suspect: Suspect, retests: [Retest]) {
   }
 
   @pads = @troubles.least_first(suspect.pads)
-  @groups.note_retest(retest, @pads)
-  proof noting_keeps_the_gaps(
-    (old @groups).gaps,
-    @groups.gaps,
-    suspect.failed,
-    retests,
-    @groups.leader_of,
-  )
-  proof gaps_end_at_leaders(@groups, suspect.failed, retests)
+  @groups.reorder(@pads)
+  gaps.note(edit @gaps, retest, @groups.leader_of)
+  proof noting_keeps_the_gaps(old @gaps, @gaps, suspect.failed, retests, @groups.leader_of)
+  proof gaps_end_at_leaders(@groups, @gaps, suspect.failed, retests)
 }
 
 // Whether it holds just what the sweep and these retests show.
@@ -95,7 +96,7 @@ pub spec fn Standing.describes(self, suspect: Suspect, retests: [Retest]) -> Boo
   suspect.has_no_stray_pad()
     and are_on_net(retests, suspect)
     and @groups.are_linked_by(passes(suspect, retests), suspect.pads)
-    and are_the_gaps(@groups.gaps, suspect.failed, retests, @groups.leader_of)
+    and are_the_gaps(@gaps, suspect.failed, retests, @groups.leader_of)
     and @troubles.are_of(failures(suspect, retests), read_as(retests, :no_reading))
     and (every pad: Pad { @pads.has(pad) == suspect.pads.has(pad) })
     and every pair: Pair { @read_pairs.has(pair) == has_been_read(pair, retests) }
@@ -105,7 +106,7 @@ pub spec fn Standing.describes(self, suspect: Suspect, retests: [Retest]) -> Boo
 pub spec fn Standing.is_no_better_than(self, earlier: Standing, retested: Pair) -> Bool {
   identical(@groups.leader_of, earlier.groups.leader_of)
     and (every pad: Pad { earlier.troubles.of_pad(pad) <= @troubles.of_pad(pad) })
-    and (every leaders, _ in earlier.groups.gaps { @groups.gaps.has(leaders) })
+    and (every leaders, _ in earlier.gaps { @gaps.has(leaders) })
     and every pair: Pair {
       if @is_gap_candidate(pair) and @groups.leaders_of(pair) != @groups.leaders_of(retested) {
         earlier.is_gap_candidate(pair) and earlier.exact_rank(pair) <= @exact_rank(pair)
@@ -115,20 +116,27 @@ pub spec fn Standing.is_no_better_than(self, earlier: Standing, retested: Pair) 
 
 // Whether the pair lies across a gap that's worth measuring, and hasn't failed.
 pub spec fn Standing.is_gap_candidate(self, pair: Pair) -> Bool {
-  @groups.gap_across(pair) is some(gap)
+  gap_across(pair, @groups, @gaps) is some(gap)
     and gap.is_worth_measuring()
     and not @troubles.failed_pairs.has(pair)
 }
 
 // Whether the pair lies across a gap that's worth measuring, and no retest has read it.
 pub spec fn Standing.is_second_look_candidate(self, pair: Pair) -> Bool {
-  @groups.gap_across(pair) is some(gap) and gap.is_worth_measuring() and not @read_pairs.has(pair)
+  gap_across(pair, @groups, @gaps) is some(gap)
+    and gap.is_worth_measuring()
+    and not @read_pairs.has(pair)
+}
+
+// Whether these pads are in different groups, with no gap between them.
+pub fn Standing.are_unexplored(self, a: Pad, b: Pad) -> Bool {
+  gaps.are_unexplored(a, b, @groups, @gaps)
 }
 
 // The pair's rank, with sums that can't overflow.
 pub spec fn Standing.exact_rank(self, pair: Pair) -> (Bool, Int, Bool, Int) {
   (is_repeat, unread, failed) = @troubles.sum_for(pair)
-  has_failure = @groups.gap_across(pair) is some(gap) and not gap.failed.is_empty()
+  has_failure = gap_across(pair, @groups, @gaps) is some(gap) and not gap.failed.is_empty()
   (is_repeat, unread, not has_failure, failed)
 }
 
@@ -136,7 +144,7 @@ pub fn Standing.rank_of(self, pair: Pair) -> Rank {
   claim result == @exact_rank(pair)
 
   (is_repeat, unread, failed) = @troubles.of_pair(pair)
-  (is_repeat, unread, not @groups.has_failure_across(pair), failed)
+  (is_repeat, unread, not has_failure_across(pair, @groups, @gaps), failed)
 }
 
 // Returns the pair of lower rank, or the first if they tie.
@@ -158,7 +166,7 @@ pub fn Standing.best_across(self, leaders: Pair) -> Pair? {
     }
   }
 
-  gap = try @groups.gaps.get(leaders)
+  gap = try @gaps.get(leaders)
   if not gap.is_worth_measuring() { return none }
 
   (left, right) = (@groups.members[leaders.low], @groups.members[leaders.high])
@@ -188,14 +196,14 @@ pub spec fn Standing.are_best_pads(self, pads: [Pad]) -> Bool {
 // Returns the least troubled pad in any group that has no gap with this pad's.
 pub fn Standing.best_partner(self, pad: Pad, best_pads: [Pad]) -> Pad? {
   proved require @are_best_pads(best_pads)
-  claim if result is some(partner) { @groups.are_unexplored(pad, partner) }
+  claim if result is some(partner) { @are_unexplored(pad, partner) }
   claim every other: Pad {
-    if @groups.are_unexplored(pad, other) {
+    if @are_unexplored(pad, other) {
       result is some(partner) and @troubles.of_pad(partner) <= @troubles.of_pad(other)
     }
   }
 
-  best_pads.first_where(other => @groups.are_unexplored(pad, other))
+  best_pads.first_where(other => @are_unexplored(pad, other))
 }
 
 // Returns the least troubled of the sweep's failed pairs that's a candidate for a second look. Each
@@ -214,7 +222,7 @@ pub fn Standing.best_second_look(self, failed: [Pair]) -> Pair? {
     }
 
     leaders = leaders_joined_by(pair, @groups.leader_of) else continue
-    if @groups.gaps[leaders].is_worth_measuring() and not @read_pairs.has(pair) {
+    if @gaps[leaders].is_worth_measuring() and not @read_pairs.has(pair) {
       best = @troubles.better(best, pair)
     }
   }

@@ -3,12 +3,13 @@
 part proofs/candidates
 
 import ./agendas { Agenda }
-import ./groups {
-  are_on_net, failed_retests_between, failures, leaders_joined_by, has_failure_between,
-  joins_two_groups, leaders_stand_for_groups,
-}
+import ./gaps { leaders_stand_for_groups }
+import ./groups { leaders_joined_by }
 import ./nets { Pad, Pair, Suspect }
 import ./standings { Standing }
+import ./terms {
+  are_on_net, failed_retests_between, failures, has_failure_between, joins_two_groups,
+}
 import ./troubles { Trouble, Troubles, trouble_of }
 import ./verdicts { Retest, has_been_read, read_as }
 
@@ -107,7 +108,7 @@ spec fn are_partners_true(partners: Map<Pad, Partners>, standing: Standing) -> B
 
   every pad, known in partners {
     every other: Pad {
-      if standing.groups.are_unexplored(pad, other) {
+      if standing.are_unexplored(pad, other) {
         known is :no_better_than(floor) and floor <= standing.troubles.of_pad(other)
       }
     }
@@ -165,7 +166,7 @@ fn list_gaps(standing: Standing) -> Agenda {
   claim has_every_floor(result, standing)
 
   var agenda = Agenda()
-  for leaders, _ in standing.groups.gaps {
+  for leaders, _ in standing.gaps {
     invariant every pair: Pair {
       if standing.is_gap_candidate(pair)
           and standing.groups.leaders_of(pair) is some(done)
@@ -225,9 +226,9 @@ fn best_across_a_gap(edit agenda: Agenda, standing: Standing) -> Pair? {
 fn best_elsewhere(edit partners: Map<Pad, Partners>, standing: Standing) -> Pair? {
   proved require are_partners_true(partners, standing)
   claim are_partners_true(partners, standing)
-  claim if result is some(pair) { standing.groups.are_unexplored(pair.low, pair.high) }
+  claim if result is some(pair) { standing.are_unexplored(pair.low, pair.high) }
   claim every other: Pair {
-    if standing.groups.are_unexplored(other.low, other.high) {
+    if standing.are_unexplored(other.low, other.high) {
       standing.troubles.is_no_worse(result, other)
     }
   }
@@ -237,12 +238,10 @@ fn best_elsewhere(edit partners: Map<Pad, Partners>, standing: Standing) -> Pair
   var best: Pair? = none
   for at, pad in pads {
     invariant are_partners_true(partners, standing)
-    invariant if best is some(pair) { standing.groups.are_unexplored(pair.low, pair.high) }
+    invariant if best is some(pair) { standing.are_unexplored(pair.low, pair.high) }
     invariant every done in pads[..at] {
       every other: Pad {
-        if standing.groups.are_unexplored(done, other) {
-          troubles.is_no_worse(best, Pair(done, other))
-        }
+        if standing.are_unexplored(done, other) { troubles.is_no_worse(best, Pair(done, other)) }
       }
     }
 
@@ -260,14 +259,14 @@ fn best_elsewhere(edit partners: Map<Pad, Partners>, standing: Standing) -> Pair
 
   prove every pad in pads {
     every other: Pad {
-      if standing.groups.are_unexplored(pad, other) { troubles.is_no_worse(best, Pair(pad, other)) }
+      if standing.are_unexplored(pad, other) { troubles.is_no_worse(best, Pair(pad, other)) }
     }
   }
 
   prove every other: Pair {
-    if standing.groups.are_unexplored(other.low, other.high) {
+    if standing.are_unexplored(other.low, other.high) {
       any pad in pads {
-        standing.groups.are_unexplored(pad, other.high)
+        standing.are_unexplored(pad, other.high)
           and troubles.of_pad(pad) <= troubles.of_pad(other.low)
       }
     }

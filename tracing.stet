@@ -2,14 +2,14 @@
 
 part proofs/reports
 
-import ./groups {
-  Groups, are_in_rising_order, are_on_net, are_the_gaps, gaps_end_at_leaders, has_same_pads,
-  is_shown_apart, joins_two_groups, leaders_stand_for_groups, passes,
-}
+import ./gaps { Gaps, are_the_gaps, gaps_end_at_leaders, leaders_stand_for_groups }
+import ./groups { Groups, leaders_joined_by }
 import ./islands { are_linked }
+import ./listings { are_in_rising_order, has_same_pads, list_groups }
 import ./nets { Pad, Pair, Suspect }
 import ./retesting { Finding, Trace, run_action }
 import ./surveys { Survey }
+import ./terms { are_on_net, is_shown_apart, joins_two_groups, passes }
 import ./verdicts { Reading, Reason, Retest, Verdict }
 
 pub fn settle(suspect: Suspect, action: fn(Pair) -> Reading, second_look: Bool = false) -> Finding {
@@ -36,12 +36,13 @@ pub fn settle(suspect: Suspect, action: fn(Pair) -> Reading, second_look: Bool =
 
     is_finished = next is none
     groups = survey.standing.groups
-    listed = groups.in_order()
+    gaps = survey.standing.gaps
+    listed = list_groups(groups)
     proof the_listed_groups_are_linked(listed, groups, suspect, retests)
-    proof groups_decide_the_verdict(groups, suspect, retests)
+    proof groups_decide_the_verdict(groups, gaps, suspect, retests)
     return Finding {
       net: suspect.net,
-      verdict: judge(suspect, retests, groups, if is_finished { none } else { stop }),
+      verdict: judge(suspect, retests, groups, gaps, if is_finished { none } else { stop }),
       retests,
       trace: Trace { groups: listed, is_finished },
     }
@@ -49,16 +50,34 @@ pub fn settle(suspect: Suspect, action: fn(Pair) -> Reading, second_look: Bool =
 }
 
 // `stop` says what cut the trace short, and is none if it finished.
-fn judge(suspect: Suspect, retests: [Retest], groups: Groups, stop: Reason?) -> Verdict {
+fn judge(
+  suspect: Suspect,
+  retests: [Retest],
+  groups: Groups,
+  gaps: Gaps,
+  stop: Reason?,
+) -> Verdict {
   if groups.members.size == 1 { return :clean }
-  if groups.gaps.any((_, gap) => gap.is_shown_apart()) { return :confirmed_open }
+  if gaps.any((_, gap) => gap.is_shown_apart()) { return :confirmed_open }
 
   // Only one pair joins two lone pads, so they're never shown apart. Until the trace is finished,
   // though, passes may yet link the ends of its failures.
-  if stop is none and groups.count_joining_failures(retests) >= 2 { return :confirmed_open }
+  if stop is none and count_joining_failures(retests, groups) >= 2 { return :confirmed_open }
   if not suspect.has_untried_pair() { return :unresolved(:no_untried_pair) }
 
   :unresolved(stop else :no_spanning_pair)
+}
+
+// Counts the failed retests that join two groups.
+fn count_joining_failures(retests: [Retest], groups: Groups) -> Size {
+  claim result == retests.count(
+    retest => retest.reading == :failed and groups.leaders_of(retest.pair) is not none
+  )
+
+  retests.count(
+    retest => retest.reading == :failed
+      and leaders_joined_by(retest.pair, groups.leader_of) is not none
+  )
 }
 
 // The rules that the finding of a traced net keeps.

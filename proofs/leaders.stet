@@ -1,10 +1,10 @@
-// Lemmas about `Groups`, which show that its gaps say what the measurements do.
+// Lemmas which show that the gaps say what the measurements do.
 
-part of groups
+part of gaps
 
 pub proof fn noting_keeps_the_gaps(
-  before: Map<Pair, Gap>,
-  after: Map<Pair, Gap>,
+  before: Gaps,
+  after: Gaps,
   swept: [Pair],
   retests: [Retest],
   leader_of: Map<Pad, Pad>,
@@ -18,6 +18,7 @@ pub proof fn noting_keeps_the_gaps(
 // Comparing leaders is as good as following passes.
 pub proof fn leaders_stand_for_groups(
   groups: Groups,
+  gaps: Gaps,
   suspect: Suspect,
   retests: [Retest],
   pair: Pair,
@@ -27,10 +28,10 @@ pub proof fn leaders_stand_for_groups(
 
   require suspect.has_no_stray_pad(), are_on_net(retests, suspect)
   require groups.are_linked_by(passed, suspect.pads)
-  require are_the_gaps(groups.gaps, suspect.failed, retests, groups.leader_of)
+  require are_the_gaps(gaps, suspect.failed, retests, groups.leader_of)
 
   claim joins_two_groups(pair, suspect, retests) == (groups.leaders_of(pair) is not none)
-  claim if groups.gap_across(pair) is some(gap) {
+  claim if gap_across(pair, groups, gaps) is some(gap) {
     has_failure_between(pair, suspect, retests) == (not gap.failed.is_empty())
       and failed_retests_between(pair, suspect, retests) == gap.failed_retests
       and is_shown_apart(pair, suspect, retests)
@@ -40,7 +41,7 @@ pub proof fn leaders_stand_for_groups(
       and (not failed.has(pair) or not gap.failed.is_empty())
   }
 
-  claim if groups.are_unexplored(pair.low, pair.high) {
+  claim if are_unexplored(pair.low, pair.high, groups, gaps) {
     not has_failure_between(pair, suspect, retests)
       and failed_retests_between(pair, suspect, retests) == 0
       and not is_shown_apart(pair, suspect, retests)
@@ -49,7 +50,7 @@ pub proof fn leaders_stand_for_groups(
   }
 
   if groups.leaders_of(pair) is some(leaders) {
-    prove is_the_gap(groups.gaps.get(leaders), leaders, suspect.failed, retests, groups.leader_of)
+    prove is_the_gap(gaps.get(leaders), leaders, suspect.failed, retests, groups.leader_of)
 
     prove every failure in failed {
       spans(pair, failure, passed) == lies_across(failure, leaders, groups.leader_of)
@@ -62,7 +63,7 @@ pub proof fn leaders_stand_for_groups(
         lies_across(retested, leaders, groups.leader_of)
       }
 
-    if groups.gaps.get(leaders) is some(gap) {
+    if gaps.get(leaders) is some(gap) {
       prove every other: Pair {
         gap.failed.has(other)
           == (failed.has(other) and lies_across(other, leaders, groups.leader_of))
@@ -79,16 +80,16 @@ pub proof fn leaders_stand_for_groups(
   }
 }
 
-pub proof fn gaps_end_at_leaders(groups: Groups, swept: [Pair], retests: [Retest]) {
-  require groups.are_indexed(), are_the_gaps(groups.gaps, swept, retests, groups.leader_of)
-  claim every leaders, _ in groups.gaps {
+pub proof fn gaps_end_at_leaders(groups: Groups, gaps: Gaps, swept: [Pair], retests: [Retest]) {
+  require groups.are_indexed(), are_the_gaps(gaps, swept, retests, groups.leader_of)
+  claim every leaders, _ in gaps {
     groups.members.has(leaders.low) and groups.members.has(leaders.high)
   }
 }
 
-pub proof fn unread_pairs_have_gaps(groups: Groups, swept: [Pair], retests: [Retest]) {
-  require are_the_gaps(groups.gaps, swept, retests, groups.leader_of)
+pub proof fn unread_pairs_have_gaps(groups: Groups, gaps: Gaps, swept: [Pair], retests: [Retest]) {
+  require are_the_gaps(gaps, swept, retests, groups.leader_of)
   claim every pair in read_as(retests, :no_reading) {
-    not groups.are_unexplored(pair.low, pair.high)
+    not are_unexplored(pair.low, pair.high, groups, gaps)
   }
 }

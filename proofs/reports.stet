@@ -42,19 +42,24 @@ proof fn the_listed_groups_are_linked(
   }
 }
 
-proof fn groups_decide_the_verdict(groups: Groups, suspect: Suspect, retests: [Retest]) {
+proof fn groups_decide_the_verdict(
+  groups: Groups,
+  gaps: Gaps,
+  suspect: Suspect,
+  retests: [Retest],
+) {
   require not suspect.failed.is_empty(), suspect.has_no_stray_pad(), are_on_net(retests, suspect)
   require groups.are_linked_by(passes(suspect, retests), suspect.pads)
-  require are_the_gaps(groups.gaps, suspect.failed, retests, groups.leader_of)
+  require are_the_gaps(gaps, suspect.failed, retests, groups.leader_of)
   claim (groups.members.size == 1) == is_one_group(suspect, retests)
-  claim groups.gaps.any((_, gap) => gap.is_shown_apart()) == has_groups_apart(suspect, retests)
+  claim gaps.any((_, gap) => gap.is_shown_apart()) == has_groups_apart(suspect, retests)
   claim retests.count(
     retest => retest.reading == :failed and groups.leaders_of(retest.pair) is not none
   ) == failed_retests_joining_groups(suspect, retests)
 
   prove suspect.pads.has(suspect.failed[0].low)
 
-  gaps_end_at_leaders(groups, suspect.failed, retests)
+  gaps_end_at_leaders(groups, gaps, suspect.failed, retests)
   prove groups.members.has(groups.leader_of[suspect.pads[0]])
   prove every leader, _ in groups.members {
     suspect.pads.has(leader) and groups.leader_of[leader] == leader
@@ -65,20 +70,20 @@ proof fn groups_decide_the_verdict(groups: Groups, suspect: Suspect, retests: [R
     prove not are_linked(passes(suspect, retests), a, b)
   }
 
-  prove every leaders, gap in groups.gaps {
+  prove every leaders, gap in gaps {
     joins_two_groups(leaders, suspect, retests)
       and is_shown_apart(leaders, suspect, retests) == gap.is_shown_apart()
   } by {
-    leaders_stand_for_groups(groups, suspect, retests, leaders)
+    leaders_stand_for_groups(groups, gaps, suspect, retests, leaders)
   }
 
   prove every pair: Pair {
     if joins_two_groups(pair, suspect, retests) and is_shown_apart(pair, suspect, retests) {
-      any _, gap in groups.gaps { gap.is_shown_apart() }
+      any _, gap in gaps { gap.is_shown_apart() }
     }
   } by {
-    leaders_stand_for_groups(groups, suspect, retests, pair)
+    leaders_stand_for_groups(groups, gaps, suspect, retests, pair)
     leaders = Pair(groups.leader_of[pair.low], groups.leader_of[pair.high])
-    prove groups.gaps[leaders].is_shown_apart()
+    prove gaps[leaders].is_shown_apart()
   }
 }
