@@ -3,8 +3,7 @@
 
 part proofs/leaders
 
-import ./groups { Groups, leaders_joined_by, lies_across }
-import ./islands { spans }
+import ./groups { Groups, leaders_joined_by, lies_across, spans }
 import ./nets { Pad, Pair, Suspect }
 import ./terms {
   are_on_net, failed_retests_between, failures, has_failure_between, is_shown_apart,

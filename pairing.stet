@@ -2,8 +2,9 @@
 //
 // A break splits a net in two, and any pair on one side of it passes. So the choice matters: only a
 // pair that spans the suspected break can tell a false open from a real one.
-import ./islands { Islands, can_span, joins, spans_a_failure }
+import ./groups { Groups, joins }
 import ./nets { Pad, Pair, Suspect }
+import ./spanning { can_span, sides_to_span, spans_a_failure }
 import ./troubles { Troubles, trouble_of }
 import ./verdicts { Reason }
 
@@ -90,7 +91,7 @@ spec fn keeps_a_failed_pad(pair: Pair, suspect: Suspect) -> Bool {
 fn spanning_pair(suspect: Suspect, pads: [Pad], tried: Set<Pair>, troubles: Troubles) -> Pair? {
   proved require suspect.has_no_stray_pad(),
     every pad: Pad { pads.has(pad) == suspect.pads.has(pad) }
-  proved require troubles.are_in_order(pads)
+  proved require troubles.are_in_order(pads), pads.all_distinct(pad => pad)
   proved require every pair: Pair {
     tried.has(pair) == (suspect.failed.has(pair) or suspect.passed.has(pair))
   }
@@ -102,20 +103,22 @@ fn spanning_pair(suspect: Suspect, pads: [Pad], tried: Set<Pair>, troubles: Trou
     }
   }
 
-  Islands { members, gaps } = Islands(suspect, pads)
-  prove every _, island in members { troubles.are_in_order(island) }
+  groups = Groups(pads, suspect.passed)
+  members = groups.members
+  to_span = sides_to_span(suspect, groups)
+  prove every _, group in members { troubles.are_in_order(group) }
 
   var best: Pair? = none
-  for (from, to) in gaps {
+  for sides in to_span {
     invariant if best is some(found) {
       suspect.is_untried(found) and spans_a_failure(suspect, found)
     }
 
-    invariant every gap in gaps {
-      _rest.has(gap) or beats_all(best, members[gap.0], members[gap.1], tried, troubles)
+    invariant every done in to_span {
+      _rest.has(done) or beats_all(best, members[done.left], members[done.right], tried, troubles)
     }
 
-    pair = best_untried(members[from], members[to], tried, troubles) else continue
+    pair = best_untried(members[sides.left], members[sides.right], tried, troubles) else continue
     best = troubles.better(best, pair)
   }
 
@@ -134,7 +137,7 @@ pub fn best_untried(left: [Pad], right: [Pad], tried: Set<Pair>, troubles: Troub
     pair = best_untried_with(a, right, tried, troubles) else continue
     best = troubles.better(best, pair)
 
-    // No later pad can do better. This saves walking a large island once for each of its gaps.
+    // No later pad can do better. This saves walking a large group once for each of its neighbors.
     if a != right[0] and pair == Pair(a, right[0]) and not troubles.has_gone_unread(pair) { break }
   }
 

@@ -2,10 +2,11 @@
 
 part proofs/chains, proofs/failures, proofs/merges, proved_traces
 
-import ./islands { are_linked, can_span, joins, spans, spans_a_failure }
+import ./groups { are_linked, joins, spans }
 import ./pairing
 import ./retest { Finding, Mode, Pad, Pair, Queue, Reading, Retest, Suspect }
 import ./retesting { gets_a_second_look, is_sound }
+import ./spanning { can_span, spans_a_failure }
 import ./surveys
 import ./terms {
   are_on_net, failed_retests_between, failures, is_shown_apart, joins_two_groups, passes,

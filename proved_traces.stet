@@ -273,7 +273,7 @@ pub proof fn passing_retests_clear_a_traced_net(finding: Finding, suspect: Suspe
   prove every a in suspect.pads {
     every b in suspect.pads { are_linked(passes(suspect, retests), a, b) }
   } by {
-    labels_name_the_groups(passes(suspect, retests), pads)
+    leaders_name_the_groups(passes(suspect, retests), pads)
     if a != b { prove not joins_two_groups(Pair(a, b), suspect, retests) }
   }
 }

@@ -1,7 +1,7 @@
 // Retests an ordinary net, until it gets a reading or has to stop.
-import ./islands { can_span }
 import ./nets { Pad, Pair, Suspect }
 import ./pairing
+import ./spanning { can_span }
 import ./verdicts { Reading, Reason, Retest, Verdict }
 
 // What became of a net, with its retests in the order that they ran.

@@ -1,6 +1,6 @@
 // Defines the terms in which the rules for a trace are stated. Only claims use these, so they can
 // be slow and plain.
-import ./islands { are_linked, spans }
+import ./groups { are_linked, spans }
 import ./nets { Pair, Suspect }
 import ./verdicts { Retest, read_as }
 

@@ -3,8 +3,7 @@
 part proofs/reports
 
 import ./gaps { Gaps, are_the_gaps, gaps_end_at_leaders, leaders_stand_for_groups }
-import ./groups { Groups, leaders_joined_by }
-import ./islands { are_linked }
+import ./groups { Groups, are_linked, leaders_joined_by }
 import ./listings { are_in_rising_order, has_same_pads, list_groups }
 import ./nets { Pad, Pair, Suspect }
 import ./retesting { Finding, Trace, run_action }

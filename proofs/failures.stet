@@ -61,7 +61,7 @@ proof fn spanning_pairs_join_groups(suspect: Suspect, retests: [Retest], pair: P
   claim failed_retests_between(pair, suspect, retests)
     <= tracing.failed_retests_joining_groups(suspect, retests)
 
-  labels_name_the_groups(passes(suspect, retests), suspect.pads)
+  leaders_name_the_groups(passes(suspect, retests), suspect.pads)
 
   prove every retest in retests {
     if spans(pair, retest.pair, passes(suspect, retests)) {

@@ -2,30 +2,34 @@
 
 part of proved
 
-// The pad that names this pad's group. A pass gives its high pad's group the name of the other.
-spec fn label(passed: [Pair], pad: Pad) -> Pad {
+// A leader for this pad's group. A pass gives its high pad's group the leader of the other.
+spec fn leader(passed: [Pair], pad: Pad) -> Pad {
   last = passed.last() else return pad
   rest = passed[..passed.size - 1]
-  if label(rest, pad) == label(rest, last.high) { label(rest, last.low) } else { label(rest, pad) }
+  if leader(rest, pad) == leader(rest, last.high) {
+    leader(rest, last.low)
+  } else {
+    leader(rest, pad)
+  }
 }
 
 spec fn group_count(passed: [Pair], pads: [Pad]) -> Int {
-  pads.count(pad => label(passed, pad) == pad)
+  pads.count(pad => leader(passed, pad) == pad)
 }
 
-proof fn labels_name_the_groups(passed: [Pair], pads: [Pad]) {
+proof fn leaders_name_the_groups(passed: [Pair], pads: [Pad]) {
   require every pair in passed { pads.has(pair.low) and pads.has(pair.high) }
   claim every a in pads {
-    pads.has(label(passed, a)) and label(passed, label(passed, a)) == label(passed, a)
+    pads.has(leader(passed, a)) and leader(passed, leader(passed, a)) == leader(passed, a)
   }
 
   claim every a in pads {
     every b in pads {
-      are_linked(passed, a, b) == (label(passed, a) == label(passed, b))
+      are_linked(passed, a, b) == (leader(passed, a) == leader(passed, b))
     }
   }
 
-  if not passed.is_empty() { labels_name_the_groups(passed[..passed.size - 1], pads) }
+  if not passed.is_empty() { leaders_name_the_groups(passed[..passed.size - 1], pads) }
 }
 
 proof fn a_merge_leaves_one_group_fewer(passed: [Pair], pair: Pair, pads: [Pad]) {
@@ -38,10 +42,10 @@ proof fn a_merge_leaves_one_group_fewer(passed: [Pair], pair: Pair, pads: [Pad])
   claim group_count(merged, pads) == group_count(passed, pads) - 1
   claim group_count(merged, pads) >= 1
 
-  labels_name_the_groups(passed, pads)
-  (kept, lost) = (label(passed, pair.low), label(passed, pair.high))
+  leaders_name_the_groups(passed, pads)
+  (kept, lost) = (leader(passed, pair.low), leader(passed, pair.high))
   prove every pad in pads {
-    (label(merged, pad) == pad) == (label(passed, pad) == pad and pad != lost)
+    (leader(merged, pad) == pad) == (leader(passed, pad) == pad and pad != lost)
   }
 }
 

@@ -55,7 +55,7 @@ fn main() -> u8 {
     queue.defer(plane("every link", false, _ => true), _ => :failed)
     queue.defer(plane("hub cut off", true, _ => true), _ => :failed)
     queue.defer(with_repeated_pads(plane("hub repeated", true, _ => true)), _ => :failed)
-    queue.defer(plane("many gaps", true, pad => pad % 2 == 0), _ => :failed)
+    queue.defer(plane("many breaks", true, pad => pad % 2 == 0), _ => :failed)
     queue.defer(mesh(), _ => :failed)
     queue.defer(mesh_with_one_miss(), _ => :passed, second_look: true)
     for number in 0..net_count { queue.defer(signal(number), _ => :passed) }

@@ -153,16 +153,16 @@ test "a second look changes only a net that was swept on every pair and failed o
 fn code(a: Int, b: Int) -> Int { min(a, b) * 10 + max(a, b) }
 
 // For each pad, the pads that a chain of these passes links it to.
-fn islands_of(pad_count: Size, passed: [Pair]) -> List<Set<Pad>> {
+fn groups_of(pad_count: Size, passed: [Pair]) -> List<Set<Pad>> {
   List.filled_by(pad_count, start => {
-    var island = Set.of([start])
+    var group = Set.of([start])
     for _ in 0..pad_count {
       for pair in passed {
-        if island.has(pair.low) or island.has(pair.high) { island.extend([pair.low, pair.high]) }
+        if group.has(pair.low) or group.has(pair.high) { group.extend([pair.low, pair.high]) }
       }
     }
 
-    island
+    group
   })
 }
 
@@ -170,17 +170,17 @@ fn all_pairs(pad_count: Size) -> List<Pair> {
   numbered(pad_count).flat_map(high => List.filled_by(high, low => Pair(low, high)))
 }
 
-// The untried pairs that span a failure. A disproved one doesn't count while another stands.
+// The untried pairs that span a failure. A disproved one doesn't count while another isn't.
 fn spanning_pairs(pad_count: Size, failed: [Pair], passed: [Pair]) -> List<Pair> {
-  islands = islands_of(pad_count, passed)
-  standing = failed.filter(gap => not islands[gap.low].has(gap.high))
-  gaps = if standing.is_empty() { failed } else { standing }
+  groups = groups_of(pad_count, passed)
+  between = failed.filter(failure => not groups[failure.low].has(failure.high))
+  to_span = if between.is_empty() { failed } else { between }
   all_pairs(pad_count).filter(
     pair => not failed.has(pair)
       and not passed.has(pair)
-      and gaps.any(
-        gap => (islands[gap.low].has(pair.low) and islands[gap.high].has(pair.high))
-          or (islands[gap.low].has(pair.high) and islands[gap.high].has(pair.low))
+      and to_span.any(
+        failure => (groups[failure.low].has(pair.low) and groups[failure.high].has(pair.high))
+          or (groups[failure.low].has(pair.high) and groups[failure.high].has(pair.low))
       )
   )
 }
