@@ -1,6 +1,4 @@
-fn swept(pad_count: Size, take failed: List<Pair>, take passed: List<Pair> = []) -> Suspect {
-  Suspect { net: "CLK", pads: List.filled_by(pad_count, i => i + 1), failed, passed, limit: 3 }
-}
+import /test/samples { swept }
 
 test "a retest spans the failed pair, and avoids its pads if it can" {
   suspect = swept(4, [Pair(2, 3)], [Pair(1, 2), Pair(3, 4)])

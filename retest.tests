@@ -10,8 +10,8 @@ fn noting(net: Str, pair: Pair, reading: Reading) -> Reading {
   reading
 }
 
-// A chain of three pads, from `first` on, whose last link failed.
-fn chain(net: Str, first: Pad, limit: Size = 2) -> Suspect {
+// Each net gets its own pads, from `first` on, to show that an action is only given its own pairs.
+fn three_pads(net: Str, first: Pad, limit: Size = 2) -> Suspect {
   Suspect {
     net,
     pads: [first, first + 1, first + 2],
@@ -23,9 +23,9 @@ fn chain(net: Str, first: Pad, limit: Size = 2) -> Suspect {
 
 test "each net's own action runs after the sweep, in the order that they were queued" {
   findings = run((edit queue) => {
-    queue.defer(chain("RST", 10), pair => noting("RST", pair, :failed))
-    queue.defer(chain("CLK", 20), pair => noting("CLK", pair, :passed))
-    queue.defer(chain("SDA", 30), pair => noting("SDA", pair, :no_reading))
+    queue.defer(three_pads("RST", 10), pair => noting("RST", pair, :failed))
+    queue.defer(three_pads("CLK", 20), pair => noting("CLK", pair, :passed))
+    queue.defer(three_pads("SDA", 30), pair => noting("SDA", pair, :no_reading))
     Diary.note("swept")
   })
 
@@ -36,9 +36,9 @@ test "each net's own action runs after the sweep, in the order that they were qu
 
 test "traced and ordinary nets share the queue's order, and each keeps its own rules" {
   findings = run((edit queue) => {
-    queue.defer(chain("RST", 10), pair => noting("RST", pair, :failed), :traced)
-    queue.defer(chain("CLK", 20), pair => noting("CLK", pair, :failed))
-    queue.defer(chain("SDA", 30), pair => noting("SDA", pair, :passed), :traced)
+    queue.defer(three_pads("RST", 10), pair => noting("RST", pair, :failed), :traced)
+    queue.defer(three_pads("CLK", 20), pair => noting("CLK", pair, :failed))
+    queue.defer(three_pads("SDA", 30), pair => noting("SDA", pair, :passed), :traced)
     Diary.note("swept")
   })
 
@@ -81,8 +81,8 @@ data Jammed {}
 
 test "a sweep that fails runs no retest" {
   expect run((edit queue) => {
-    queue.defer(chain("CLK", 1), pair => noting("CLK", pair, :passed))
-    queue.defer(chain("RST", 10), pair => noting("RST", pair, :passed), :traced)
+    queue.defer(three_pads("CLK", 1), pair => noting("CLK", pair, :passed))
+    queue.defer(three_pads("RST", 10), pair => noting("RST", pair, :passed), :traced)
     fail Jammed {}
   }) fails Jammed {}
 
@@ -92,9 +92,9 @@ test "a sweep that fails runs no retest" {
 test "queuing a net again doesn't raise its limit or change its action" {
   (first, second) = (each(Mode.all), each(Mode.all))
   findings = run((edit queue) => {
-    queue.defer(chain("CLK", 1, limit: 1), pair => noting("first", pair, :no_reading), first)
+    queue.defer(three_pads("CLK", 1, limit: 1), pair => noting("first", pair, :no_reading), first)
     expect queue.defer(
-      chain("CLK", 1, limit: 9),
+      three_pads("CLK", 1, limit: 9),
       pair => noting("second", pair, :passed),
       second,
     ) fails Refused { net: "CLK", problem: :already_queued }
@@ -104,7 +104,7 @@ test "queuing a net again doesn't raise its limit or change its action" {
 }
 
 test "a net that's described wrongly is refused, and can be queued once it's mended" {
-  good = chain("CLK", 1)
+  good = three_pads("CLK", 1)
   (bad, problem) = each(
     (Suspect { ..good, failed: [] }, Problem.no_failed_pair),
     (Suspect { ..good, failed: [Pair(3, 9)] }, Problem.pad_not_on_net(9)),

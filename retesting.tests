@@ -1,31 +1,23 @@
-// A chain of four pads, whose last link failed.
-fn chain(limit: Size) -> Suspect {
-  Suspect {
-    net: "CLK",
-    pads: [1, 2, 3, 4],
-    failed: [Pair(3, 4)],
-    passed: [Pair(1, 2), Pair(2, 3)],
-    limit,
-  }
-}
+import /test/samples { chain, swept }
 
 fn must_not_run(_pair: Pair) -> Reading { panic("this net has no retest") }
 
 test "a pass clears the net at once" {
-  expect settle(chain(3), _ => :passed) == Finding {
-    net: "CLK",
+  expect settle(chain(4, [3], limit: 3), _ => :passed) == Finding {
+    net: "N",
     verdict: :clean,
     retests: [Retest { pair: Pair(1, 4), reading: :passed }],
   }
 }
 
 test "a failure confirms the open at once" {
-  finding = settle(chain(3), _ => :failed)
+  finding = settle(chain(4, [3], limit: 3), _ => :failed)
   expect finding.verdict == :confirmed_open and finding.retests.size == 1
 }
 
 test "a retest with no reading is followed by another" {
-  finding = settle(chain(2), pair => if pair == Pair(1, 4) { :no_reading } else { :passed })
+  finding =
+    settle(chain(4, [3], limit: 2), pair => if pair == Pair(1, 4) { :no_reading } else { :passed })
   expect finding.verdict == :clean
   expect finding.retests.map(retest => retest.pair) == [Pair(1, 4), Pair(2, 4)]
 }
@@ -33,7 +25,7 @@ test "a retest with no reading is followed by another" {
 test "retests stop at the limit" {
   limit = each(0, 1, 2, 5)
   var runs = 0
-  finding = settle(chain(limit), _ => {
+  finding = settle(chain(4, [3], limit), _ => {
     runs += 1
     :no_reading
   })
@@ -42,12 +34,12 @@ test "retests stop at the limit" {
 }
 
 test "a net of two pads is unresolved, whatever its limit" {
-  suspect = Suspect { net: "TX", pads: [1, 2], failed: [Pair(2, 1)], passed: [], limit: each(0, 3) }
+  suspect = swept(2, [Pair(2, 1)], limit: each(0, 3))
   expect settle(suspect, must_not_run).verdict == :unresolved(:no_untried_pair)
 }
 
 test "two failures in the sweep are settled only by a retest's reading" {
-  suspect = Suspect { ..chain(2), failed: [Pair(1, 2), Pair(2, 3)], passed: [Pair(3, 4)] }
+  suspect = chain(4, [1, 2], limit: 2)
   expect settle(suspect, _ => :passed).verdict == :clean
   expect settle(suspect, _ => :failed).verdict == :confirmed_open
   expect settle(suspect, _ => :no_reading).verdict == :unresolved(:limit_reached)
@@ -56,7 +48,7 @@ test "two failures in the sweep are settled only by a retest's reading" {
 }
 
 test "a pad that failed against every other isn't cleared by a pair that leaves it out" {
-  suspect = Suspect { ..chain(3), failed: [Pair(1, 2), Pair(1, 3), Pair(1, 4)], passed: [] }
+  suspect = swept(4, [Pair(1, 2), Pair(1, 3), Pair(1, 4)], limit: 3)
   expect settle(suspect, must_not_run).verdict == :unresolved(:no_spanning_pair)
 }
 
@@ -73,22 +65,18 @@ test "a net is retested however many of its pairs failed, if a pair spans one" {
   expect "{settle(suspect, _ => :passed)}" == "GND: clean ({count - 1}-{count + 1} passed)"
 }
 
-fn two_pads(limit: Size) -> Suspect {
-  Suspect { net: "TX", pads: [1, 2], failed: [Pair(1, 2)], passed: [], limit }
-}
-
 test "a second look that passes clears the net, even as its last allowed retest" {
-  finding = settle(two_pads(each(1, 3)), _ => :passed, second_look: true)
-  expect "{finding}" == "TX: clean (1-2 passed)"
+  finding = settle(chain(2, [1], limit: each(1, 3)), _ => :passed, second_look: true)
+  expect "{finding}" == "N: clean (1-2 passed)"
 }
 
 test "a second look that fails doesn't confirm the open, and isn't repeated" {
-  finding = settle(two_pads(3), _ => :failed, second_look: true)
-  expect "{finding}" == "TX: unresolved(no_untried_pair) (1-2 failed)"
+  finding = settle(chain(2, [1], limit: 3), _ => :failed, second_look: true)
+  expect "{finding}" == "N: unresolved(no_untried_pair) (1-2 failed)"
 }
 
 test "second looks with no reading stop at the limit, and the net still has no untried pair" {
   limit = each(0, 1, 3)
-  finding = settle(two_pads(limit), _ => :no_reading, second_look: true)
+  finding = settle(chain(2, [1], limit), _ => :no_reading, second_look: true)
   expect finding.retests.size == limit and finding.verdict == :unresolved(:no_untried_pair)
 }

@@ -1,16 +1,15 @@
 import ./listings { list_groups }
+import /test/samples { retested, swept }
 
 fn standing_after(take failed: List<Pair>, take passed: List<Pair>, retests: [Retest]) -> Standing {
-  suspect = Suspect { net: "CLK", pads: [1, 2, 3, 4], failed, passed, limit: 9 }
+  suspect = swept(4, failed, passed)
   var standing = Standing(suspect)
   for count in 1..=retests.size { standing.update(suspect, retests[..count]) }
   standing
 }
 
-fn retest(a: Int, b: Int, reading: Reading) -> Retest { Retest { pair: Pair(a, b), reading } }
-
 test "passes from the sweep and from retests both link pads, and no other reading does" {
-  retests = [retest(1, 3, :passed), retest(1, 4, each(:failed, :no_reading))]
+  retests = [retested(1, 3, :passed), retested(1, 4, each(:failed, :no_reading))]
   expect list_groups(standing_after([Pair(1, 2)], [Pair(2, 3)], retests).groups) == [[1, 2, 3], [4]]
 }
 

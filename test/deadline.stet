@@ -2,6 +2,7 @@
 // runtime stops a job that goes on trying to wait, and every finding would be lost with it.
 import retest { Pair, ProbeHead, Reading, Suspect }
 import tasks
+import ./samples { chain, named }
 
 // A head on a good board.
 type SlowHead {}
@@ -20,24 +21,12 @@ fn probe(pair: Pair) -> Reading {
   retest.reading_of(ProbeHead.measure(fixture))
 }
 
-// Pads 1 to `pad_count`, swept as a chain, in which one link in every `spacing` failed.
-fn chain(net: Str, pad_count: Size, spacing: Int, limit: Size) -> Suspect {
-  links = List.filled_by(pad_count - 1, i => Pair(i + 1, i + 2))
-  Suspect {
-    net,
-    pads: List.filled_by(pad_count, i => i + 1),
-    failed: links.filter(link => link.low % spacing == 0),
-    passed: links.filter(link => link.low % spacing != 0),
-    limit,
-  }
-}
-
 fn main() -> u8 {
   start = Clock.monotonic()
   findings = tasks.isolated(() => with ProbeHead = (SlowHead {}) {
     tasks.limit_waits(1s, () => retest.run((edit queue) => {
-      queue.defer(chain("CLK", 3, spacing: 2, limit: 9), probe)
-      queue.defer(chain("GND", 20_000, spacing: 100, limit: 39_800), probe, :traced)
+      queue.defer(named("CLK", chain(3, [2])), probe)
+      queue.defer(named("GND", samples.ground(limit: 39_800)), probe, :traced)
     }))
   })
 

@@ -1,17 +1,6 @@
 // Traces very large nets. Looking at every pair of pads, or of groups, would take hours here.
 import retest { Finding, Pair, Reading, Suspect }
-
-// A net of pads 1 to `pad_count` that was swept as a chain, or as a star from pad 1.
-fn plane(pad_count: Size, is_star: Bool, limit: Size, has_failed: fn(Pair) -> Bool) -> Suspect {
-  pads = List.filled_by(pad_count, i => i + 1)
-  var suspect = Suspect { net: "GND", pads, failed: [], passed: [], limit }
-  for pad in 2..=pad_count {
-    pair = Pair(if is_star { 1 } else { pad - 1 }, pad)
-    if has_failed(pair) { suspect.failed.push(pair) } else { suspect.passed.push(pair) }
-  }
-
-  suspect
-}
+import ./samples { Layout, ground, swept_as }
 
 fn traced(suspect: Suspect, reading: Reading, second_look: Bool = false) -> Finding {
   retest.run((edit queue) => queue.defer(suspect, _ => reading, :traced, second_look))[0]
@@ -43,19 +32,18 @@ fn group_count(finding: Finding) -> Int? { finding.trace.map(found => found.grou
 // build, and the rest of the time is for a slow or busy machine.
 fn ground_is_cleared() -> Bool {
   start = Clock.monotonic()
-  finding = traced(plane(20_000, false, 1_000, pair => pair.low % 100 == 0), :passed)
+  finding = traced(ground(limit: 1_000), :passed)
   finding.verdict == :clean and finding.retests.size == 199 and Clock.monotonic() - start < 10s
 }
 
 fn ground_survives_a_miss() -> Bool {
-  ground = plane(20_000, false, 39_800, pair => pair.low % 100 == 0)
-  finding = traced_by(ground, number => if number == 1 { :failed } else { :passed })
+  finding = traced_by(ground(limit: 39_800), number => if number == 1 { :failed } else { :passed })
   finding.verdict == :clean and finding.retests.size == 200
 }
 
 // Every pair of the sweep failed, so each pad starts in a group of its own.
-fn scattered_pads_are_traced(is_star: Bool) -> Bool {
-  suspect = plane(100_000, is_star, 10, _ => true)
+fn scattered_pads_are_traced(layout: Layout) -> Bool {
+  suspect = swept_as(layout, 100_000, 10, _ => true)
   findings = Reading.all.map(reading => traced(suspect, reading))
   findings.all(finding => finding.verdict == :unresolved(:limit_reached))
     and findings.all(finding => finding.retests.size == 10)
@@ -65,7 +53,7 @@ fn scattered_pads_are_traced(is_star: Bool) -> Bool {
 // Pad 1 failed against every other, and those are all linked.
 fn hub() -> Suspect {
   rim = List.filled_by(99_998, i => Pair(i + 2, i + 3))
-  Suspect { ..plane(100_000, true, 10, _ => true), passed: rim }
+  Suspect { ..swept_as(:star, 100_000, 10, _ => true), passed: rim }
 }
 
 // Finding that nothing is left has to rule out each of the hub's pairs.
@@ -83,17 +71,15 @@ fn a_hub_gets_a_second_look() -> Bool {
 
 // A good net failed on every pair, so each of its retests is a second look.
 fn a_mesh_is_cleared() -> Bool {
-  pads = List.filled_by(200, i => i)
-  failed = pads.flat_map(high => List.filled_by(high, low => Pair(low, high)))
-  suspect = Suspect { net: "GND", pads, failed, passed: [], limit: 199 }
+  suspect = swept_as(:mesh, 200, 199, _ => true)
   traced(suspect, :passed, second_look: true).verdict == :clean
 }
 
 fn main() -> u8 {
   is_right = ground_is_cleared()
     and ground_survives_a_miss()
-    and scattered_pads_are_traced(is_star: false)
-    and scattered_pads_are_traced(is_star: true)
+    and scattered_pads_are_traced(:chain)
+    and scattered_pads_are_traced(:star)
     and a_hub_is_left_apart()
     and a_hub_gets_a_second_look()
     and a_mesh_is_cleared()

@@ -2,17 +2,11 @@
 // proportion to the net's size, however many retests have run.
 import random
 import retest { Pair, Reading, Suspect }
+import ./samples { swept_as }
 
 // Pads 1 to 300 were swept as a chain, and are all cut off from each other.
 fn a_missing_plane_is_traced() -> Bool {
-  suspect = Suspect {
-    net: "GND",
-    pads: List.filled_by(300, i => i + 1),
-    failed: List.filled_by(299, i => Pair(i + 1, i + 2)),
-    passed: [],
-    limit: 89_700,
-  }
-
+  suspect = swept_as(:chain, 300, 89_700, _ => true)
   start = Clock.monotonic()
   finding = retest.run((edit queue) => queue.defer(suspect, _ => :failed, :traced))[0]
   time = Clock.monotonic() - start

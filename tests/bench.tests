@@ -9,7 +9,7 @@ pub fn probe(pair: Pair) -> Reading {
 
 // Measures each of these pairs. Returns none if they all pass.
 pub fn sweep(pads: [Pad], pairs: [Pair], limit: Size) -> Suspect? {
-  var suspect = Suspect { net: "CLK", pads, failed: [], passed: [], limit }
+  var suspect = Suspect { net: "N", pads, failed: [], passed: [], limit }
   for pair in pairs {
     match probe(pair) {
       :passed => suspect.passed.push(pair)
@@ -19,18 +19,6 @@ pub fn sweep(pads: [Pad], pairs: [Pair], limit: Size) -> Suspect? {
   }
 
   if suspect.failed.is_empty() { none } else { suspect }
-}
-
-// A net N of pads 1 to `pad_count`, swept as a chain. These are the lower pads of its failed links.
-pub fn chain(pad_count: Size, failed_at: [Pad], limit: Size = 9) -> Suspect {
-  links = List.filled_by(pad_count - 1, i => Pair(i + 1, i + 2))
-  Suspect {
-    net: "N",
-    pads: List.filled_by(pad_count, i => i + 1),
-    failed: links.filter(link => failed_at.has(link.low)),
-    passed: links.filter(link => not failed_at.has(link.low)),
-    limit,
-  }
 }
 
 pub fn retest_one(suspect: Suspect, second_look: Bool = false) -> Finding {

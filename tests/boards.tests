@@ -2,6 +2,7 @@
 import random
 import retest { Pad, Pair, ProbeHead, Reading, Retest, Suspect }
 import ./bench { probe, retest_one, sweep }
+import /test/samples { all_pairs }
 
 with retest
 
@@ -64,7 +65,7 @@ test "with a second look, one missed probe is cleared on a net of any size" (
 ) {
   pads = numbered(parents.size + 1)
   ProbeHead.spoil(Int(missed) % pads.size)
-  pairs = each(tree(parents), all_pairs(min(pads.size, 5)) + tree(parents))
+  pairs = each(tree(parents), all_pairs(pads.first_items(5)) + tree(parents))
   suspect = sweep(pads, pairs, 1) else return
 
   expect retest_one(suspect, second_look: true).verdict == :clean
@@ -123,7 +124,7 @@ test "the spec's rules hold for any sweep and any readings" (
 test "a second look changes only a net that was swept on every pair and failed on one" {
   pads = numbered(each(2..=4))
   var failed = List<Pair>(), passed = List<Pair>()
-  for pair in all_pairs(pads.size) {
+  for pair in all_pairs(pads) {
     match each(Reading.all) {
       :passed => passed.push(pair)
       :failed => failed.push(pair)
@@ -138,7 +139,7 @@ test "a second look changes only a net that was swept on every pair and failed o
     plain = retest.run((edit queue) => queue.defer(suspect, _ => reading))[0]
     asked = retest.run((edit queue) => queue.defer(suspect, _ => reading, second_look: true))[0]
 
-    if failed.size == 1 and passed.size == all_pairs(pads.size).size - 1 {
+    if failed.size == 1 and passed.size == all_pairs(pads).size - 1 {
       count = if reading == :no_reading { 3 } else { 1 }
       expect plain.retests.is_empty()
       expect asked.retests == List.filled(count, Retest { pair: failed[0], reading })
@@ -166,16 +167,12 @@ fn groups_of(pad_count: Size, passed: [Pair]) -> List<Set<Pad>> {
   })
 }
 
-fn all_pairs(pad_count: Size) -> List<Pair> {
-  numbered(pad_count).flat_map(high => List.filled_by(high, low => Pair(low, high)))
-}
-
 // The untried pairs that span a failure. A disproved one doesn't count while another isn't.
 fn spanning_pairs(pad_count: Size, failed: [Pair], passed: [Pair]) -> List<Pair> {
   groups = groups_of(pad_count, passed)
   between = failed.filter(failure => not groups[failure.low].has(failure.high))
   to_span = if between.is_empty() { failed } else { between }
-  all_pairs(pad_count).filter(
+  all_pairs(numbered(pad_count)).filter(
     pair => not failed.has(pair)
       and not passed.has(pair)
       and to_span.any(
@@ -201,7 +198,7 @@ fn shared_pads(a: Pair, b: Pair) -> Int {
 test "each retest takes the least troubled pair that spans a failure" (seed: Int) {
   var rng = random.new(seed)
   pads = numbered(8)
-  pairs = all_pairs(pads.size)
+  pairs = all_pairs(pads)
   failed = List.filled_by(1 + rng.below(5), _ => pairs[rng.below(pairs.size)])
   passed = List.filled_by(rng.below(9), _ => pairs[rng.below(pairs.size)])
 

@@ -2,22 +2,19 @@
 import retest { Pair, ProbeHead, Suspect }
 import tasks
 import ./bench { retest_one }
+import /test/samples { swept }
 
 with retest
 
-fn four_pads(take failed: List<Pair>, take passed: List<Pair>, limit: Size) -> Suspect {
-  Suspect { net: "CLK", pads: [1, 2, 3, 4], failed, passed, limit }
-}
-
 test "two misses in a sweep of every pair leave a net unresolved" {
   passed = [Pair(1, 3), Pair(1, 4), Pair(2, 3), Pair(2, 4)].list()
-  suspect = four_pads([Pair(1, 2), Pair(3, 4)], passed, 3)
-  expect "{retest_one(suspect)}" == "CLK: unresolved(no_untried_pair)"
+  suspect = swept(4, [Pair(1, 2), Pair(3, 4)], passed, limit: 3)
+  expect "{retest_one(suspect)}" == "N: unresolved(no_untried_pair)"
   expect ProbeHead.move never called
 }
 
 test "two misses and a broken tester leave a net unresolved" {
-  suspect = four_pads([Pair(1, 2), Pair(3, 4)], [Pair(2, 3)], 2)
+  suspect = swept(4, [Pair(1, 2), Pair(3, 4)], [Pair(2, 3)], limit: 2)
   for _ in 0..2 { ProbeHead.measure.answer_next(:device_error) }
   finding = retest_one(suspect)
   expect finding.verdict == :unresolved(:limit_reached)
@@ -25,7 +22,7 @@ test "two misses and a broken tester leave a net unresolved" {
 }
 
 test "two misses and a canceled program leave a net unresolved" {
-  suspect = four_pads([Pair(1, 2), Pair(3, 4)], [Pair(2, 3)], 3)
+  suspect = swept(4, [Pair(1, 2), Pair(3, 4)], [Pair(2, 3)], limit: 3)
   finding = tasks.cancel_when(
     () => {
       _ = tasks.sleep(1s)
@@ -38,45 +35,45 @@ test "two misses and a canceled program leave a net unresolved" {
 }
 
 test "two misses and a limit of 0 leave a net unresolved" {
-  suspect = four_pads([Pair(1, 2), Pair(3, 4)], [Pair(2, 3)], 0)
-  expect "{retest_one(suspect)}" == "CLK: unresolved(limit_reached)"
+  suspect = swept(4, [Pair(1, 2), Pair(3, 4)], [Pair(2, 3)], limit: 0)
+  expect "{retest_one(suspect)}" == "N: unresolved(limit_reached)"
   expect ProbeHead.move never called
 }
 
 test "two misses are cleared by one retest on a working tester" {
-  finding = retest_one(four_pads([Pair(1, 2), Pair(3, 4)], [Pair(2, 3)], 3))
+  finding = retest_one(swept(4, [Pair(1, 2), Pair(3, 4)], [Pair(2, 3)], limit: 3))
   expect finding.verdict == :clean and finding.retests.size == 1
 }
 
 test "a sweep from one dirty pad leaves a net unresolved, whatever its limit" {
-  suspect = four_pads([Pair(1, 2), Pair(1, 3), Pair(1, 4)], [], each(0, 3))
-  expect "{retest_one(suspect)}" == "CLK: unresolved(no_spanning_pair)"
+  suspect = swept(4, [Pair(1, 2), Pair(1, 3), Pair(1, 4)], [], limit: each(0, 3))
+  expect "{retest_one(suspect)}" == "N: unresolved(no_spanning_pair)"
   expect ProbeHead.move never called
 }
 
 test "a dirty pad in the middle of three leaves a net unresolved, though a pair is untried" {
   failed = [Pair(1, 2), Pair(2, 3)].list()
-  suspect = Suspect { net: "CLK", pads: [1, 2, 3], failed, passed: [], limit: 3 }
-  expect "{retest_one(suspect)}" == "CLK: unresolved(no_spanning_pair)"
+  suspect = swept(3, failed, limit: 3)
+  expect "{retest_one(suspect)}" == "N: unresolved(no_spanning_pair)"
   expect ProbeHead.move never called
 }
 
 test "untried pairs that span only a disproved failure leave a net unresolved" {
   suspect = Suspect {
-    net: "CLK",
+    net: "N",
     pads: [1, 2, 3, 4, 5],
     failed: [Pair(1, 2), Pair(1, 3), Pair(1, 4), Pair(1, 5), Pair(2, 4)],
     passed: [Pair(2, 3), Pair(3, 4), Pair(4, 5)],
     limit: 3,
   }
 
-  expect "{retest_one(suspect)}" == "CLK: unresolved(no_spanning_pair)"
+  expect "{retest_one(suspect)}" == "N: unresolved(no_spanning_pair)"
   expect ProbeHead.move never called
 }
 
 test "a net's only failure is retested though nothing spans it, if its limit allows" {
   failed = each([Pair(1, 2)].list(), [Pair(1, 2), Pair(2, 1)].list())
-  suspect = Suspect { net: "CLK", pads: [1, 2, 3], failed, passed: [], limit: 3 }
-  expect "{retest_one(suspect)}" == "CLK: clean (1-3 passed)"
-  expect "{retest_one(Suspect { ..suspect, limit: 0 })}" == "CLK: unresolved(limit_reached)"
+  suspect = swept(3, failed, limit: 3)
+  expect "{retest_one(suspect)}" == "N: clean (1-3 passed)"
+  expect "{retest_one(Suspect { ..suspect, limit: 0 })}" == "N: unresolved(limit_reached)"
 }

@@ -1,6 +1,7 @@
 // A probe can miss in a retest just as it can in the sweep.
 import retest { Pair, ProbeHead, Suspect, Trace }
-import ./bench { chain, trace_one }
+import ./bench { trace_one }
+import /test/samples { chain, swept }
 
 with retest
 
@@ -40,7 +41,7 @@ test "a second look clears a good net whose only untried pair missed" {
 fn cut_off_two_pads() -> Suspect {
   for pad in [1, 2] { ProbeHead.cut([pad]) }
   failed = [1, 2].flat_map(low => [3, 4, 5].map(high => Pair(low, high)))
-  Suspect { net: "N", pads: [1, 2, 3, 4, 5], failed, passed: [], limit: 9 }
+  swept(5, failed)
 }
 
 test "a miss that ends up inside a group doesn't help to confirm an open" {

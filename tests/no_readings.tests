@@ -1,6 +1,7 @@
 // Retests that give no reading, because the head is broken, blocked or out of time.
 import retest { Mode, Pair, Reading, Suspect, Verdict }
-import ./bench { chain, scripted }
+import ./bench { scripted }
+import /test/samples { chain, named, swept }
 
 test "a net that gives no reading has 50 retests, whatever its limit" {
   finding = scripted(chain(4, [2], limit: 40_000), each(Mode.all), false, _ => :no_reading)
@@ -18,8 +19,7 @@ test "second looks stop too, and the net still has no untried pair" {
 }
 
 test "a reading resets the count" {
-  failed = [Pair(1, 2), Pair(1, 3), Pair(1, 4)].list()
-  suspect = Suspect { net: "N", pads: [1, 2, 3, 4], failed, passed: [], limit: 200 }
+  suspect = swept(4, [Pair(1, 2), Pair(1, 3), Pair(1, 4)], limit: 200)
   finding =
     scripted(suspect, :traced, true, at => if at % 50 == 49 { :passed } else { :no_reading })
   expect finding.verdict == :clean and finding.retests.size == 150
@@ -35,9 +35,9 @@ test "groups that were shown apart before the readings stopped still confirm the
 test "each net has its own count" {
   (suspect, mode) = (chain(4, [2], limit: 99), each(Mode.all))
   findings = retest.run((edit queue) => {
-    queue.defer(Suspect { ..suspect, net: "A" }, _ => :no_reading, mode)
-    queue.defer(Suspect { ..suspect, net: "B" }, _ => :no_reading, mode)
-    queue.defer(Suspect { ..suspect, net: "C" }, _ => :passed, mode)
+    queue.defer(named("A", suspect), _ => :no_reading, mode)
+    queue.defer(named("B", suspect), _ => :no_reading, mode)
+    queue.defer(named("C", suspect), _ => :passed, mode)
   })
 
   expect findings.map(finding => finding.retests.size) == [50, 50, 1]

@@ -1,7 +1,8 @@
 // Nets with pads that the head can't reach.
 import random
 import retest { Finding, Mode, Pad, Pair, ProbeHead, Retest, Suspect }
-import ./bench { chain, probe }
+import ./bench { probe }
+import /test/samples { chain, swept }
 
 with retest
 
@@ -25,7 +26,7 @@ test "a pair that spans no failure comes no sooner on an ordinary net" {
 }
 
 test "if nothing spans an ordinary net's failure, it goes round the pairs that keep a pad of it" {
-  suspect = Suspect { ..chain(4, [3], limit: 9), passed: [] }
+  suspect = swept(4, [Pair(3, 4)])
   pairs = pairs_of(blocking([3, 4], suspect, :ordinary))
   expect pairs.size == 9 and not pairs.has(Pair(1, 2))
   expect Set.of(pairs[..4]).size == 4
@@ -58,7 +59,7 @@ test "a good net is cleared if any untried pair across its false open is in reac
 }
 
 test "an ordinary net keeps to the pads of its one failure, though they never give a reading" {
-  suspect = Suspect { ..chain(4, [3], limit: 60), passed: [] }
+  suspect = swept(4, [Pair(3, 4)], limit: 60)
   finding = blocking([3, 4], suspect, :ordinary)
   pairs = pairs_of(finding)
   expect finding.verdict == :unresolved(:no_readings) and pairs.size == 50
@@ -67,8 +68,7 @@ test "an ordinary net keeps to the pads of its one failure, though they never gi
 }
 
 test "a pad out of reach can stop a trace before its second looks" {
-  failed = [Pair(1, 2), Pair(1, 3), Pair(1, 4)].list()
-  suspect = Suspect { net: "N", pads: [1, 2, 3, 4], failed, passed: [], limit: 60 }
+  suspect = swept(4, [Pair(1, 2), Pair(1, 3), Pair(1, 4)], limit: 60)
   finding = blocking([4], suspect, :traced, second_look: true)
   expect finding.retests.size == 51
   expect finding.retests[0] == Retest { pair: Pair(2, 3), reading: :passed }

@@ -35,23 +35,23 @@ test "a real open that failed twice in the sweep is confirmed by one retest" {
   pairs = [Pair(1, 2), Pair(1, 3), Pair(1, 4)]
   suspect = sweep([1, 2, 3, 4], pairs, 3) else panic("the sweep found no open")
   expect suspect.failed == [Pair(1, 3), Pair(1, 4)]
-  expect "{retest_one(suspect)}" == "CLK: confirmed_open (2-3 failed)"
+  expect "{retest_one(suspect)}" == "N: confirmed_open (2-3 failed)"
 }
 
 test "a real open that failed three times in the sweep still waits for a retest's reading" {
   ProbeHead.cut([3, 4, 5])
   ProbeHead.block(5)
   suspect = Suspect {
-    net: "CLK",
+    net: "N",
     pads: [1, 2, 3, 4, 5],
     failed: [Pair(1, 2), Pair(2, 3), Pair(4, 5)],
     passed: [Pair(3, 4)],
     limit: 3,
   }
 
-  expect "{retest_one(suspect)}" == "CLK: confirmed_open (3-5 no_reading) (2-4 failed)"
+  expect "{retest_one(suspect)}" == "N: confirmed_open (3-5 no_reading) (2-4 failed)"
   expect "{retest_one(Suspect { ..suspect, limit: 1 })}"
-    == "CLK: unresolved(limit_reached) (3-5 no_reading)"
+    == "N: unresolved(limit_reached) (3-5 no_reading)"
 }
 
 test "a false open that the sweep has disproved doesn't get a real one cleared" {
@@ -60,7 +60,7 @@ test "a false open that the sweep has disproved doesn't get a real one cleared" 
   pairs = [Pair(1, 3), Pair(1, 2), Pair(2, 3), Pair(3, 4), Pair(4, 5)]
   suspect = sweep([1, 2, 3, 4, 5], pairs, 3) else panic("the sweep found no open")
   expect suspect.failed == [Pair(1, 3), Pair(4, 5)]
-  expect "{retest_one(suspect)}" == "CLK: confirmed_open (2-5 failed)"
+  expect "{retest_one(suspect)}" == "N: confirmed_open (2-5 failed)"
 }
 
 test "a pad that failed against every other isn't cleared by a false open elsewhere" {
@@ -70,7 +70,7 @@ test "a pad that failed against every other isn't cleared by a false open elsewh
   // The sweep measures 1-2 again, and it passes.
   pairs = [Pair(1, 2), Pair(1, 2), Pair(2, 3), Pair(1, 4), Pair(2, 4), Pair(3, 4)]
   suspect = sweep([1, 2, 3, 4], pairs, 3) else panic("the sweep found no open")
-  expect "{retest_one(suspect)}" == "CLK: unresolved(no_spanning_pair)"
+  expect "{retest_one(suspect)}" == "N: unresolved(no_spanning_pair)"
 }
 
 test "the retests go round a pad that the head can't reach" {
@@ -87,7 +87,7 @@ test "a pad out of reach doesn't condemn a good net that has another pair to try
   pairs = [Pair(1, 2), Pair(2, 3), Pair(3, 4), Pair(4, 5)]
   suspect = sweep([1, 2, 3, 4, 5], pairs, 3) else panic("the sweep found no open")
   ProbeHead.block(1)
-  expect "{retest_one(suspect)}" == "CLK: clean (1-3 no_reading) (3-5 passed)"
+  expect "{retest_one(suspect)}" == "N: clean (1-3 no_reading) (3-5 passed)"
 }
 
 test "a fault in the tester neither condemns a net nor clears it" {

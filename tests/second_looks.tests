@@ -2,15 +2,12 @@
 import retest { Finding, Pair, ProbeHead, Suspect }
 import tasks
 import ./bench { retest_one, trace_one }
+import /test/samples { swept }
 
 with retest
 
 fn tx(limit: Size = 9) -> Suspect {
   Suspect { net: "TX", pads: [11, 12], failed: [Pair(11, 12)], passed: [], limit }
-}
-
-fn swept(pad_count: Size, take failed: List<Pair>, take passed: List<Pair> = []) -> Suspect {
-  Suspect { net: "N", pads: List.filled_by(pad_count, i => i + 1), failed, passed, limit: 9 }
 }
 
 fn ordinary(suspect: Suspect) -> Finding { retest_one(suspect, second_look: true) }
@@ -62,8 +59,7 @@ test "a second look confirms that a pad which failed against every other is cut 
 
 test "a good traced net whose every pair failed is cleared in one retest fewer than its pads" {
   failed = [Pair(1, 2), Pair(1, 3), Pair(1, 4), Pair(2, 3), Pair(2, 4), Pair(3, 4)].list()
-  expect "{traced(Suspect { ..swept(4, failed), limit: 3 })}"
-    == "N: clean (1-2 passed) (1-3 passed) (1-4 passed)"
+  expect "{traced(swept(4, failed, limit: 3))}" == "N: clean (1-2 passed) (1-3 passed) (1-4 passed)"
 }
 
 test "a trace that untried pairs can finish takes no second look" {
@@ -93,6 +89,6 @@ test "a program that's canceled before its second looks neither condemns a net n
 }
 
 test "a net that was swept on every pair has no untried pair, even if its limit stopped it" {
-  suspect = Suspect { ..swept(3, [Pair(1, 2), Pair(1, 3), Pair(2, 3)]), limit: 1 }
+  suspect = swept(3, [Pair(1, 2), Pair(1, 3), Pair(2, 3)], limit: 1)
   expect "{traced(suspect)}" == "N: unresolved(no_untried_pair) (1-2 passed) groups so far: 1 2 | 3"
 }

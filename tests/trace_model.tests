@@ -2,6 +2,7 @@
 import random
 import retest { Finding, Pad, Pair, ProbeHead, Reading, Retest, Suspect, Trace, Verdict }
 import ./bench { scripted, sweep, trace_one }
+import /test/samples { all_pairs }
 
 with retest
 
@@ -91,10 +92,6 @@ fn Model.has_to_stop(self) -> Bool {
   unread_in_a_row =
     @retests.reversed().find_where(done => done.reading != :no_reading) else @retests.size
   @retests.size == @suspect.limit or unread_in_a_row == 50
-}
-
-fn all_pairs(pads: [Pad]) -> List<Pair> {
-  Set.of(pads.flat_map(a => pads.filter(b => a < b).map(b => Pair(a, b)))).keys()
 }
 
 fn times_in(pairs: [Pair], pair: Pair) -> Int {

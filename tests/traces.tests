@@ -1,17 +1,12 @@
 // Traces nets on the fake probe head.
 import retest { Pair, ProbeHead, Refused, Suspect, Trace }
 import tasks
-import ./bench { chain, probe, retest_one, scripted, trace_one }
+import ./bench { probe, retest_one, scripted, trace_one }
+import /test/samples { chain, swept }
 
 with retest
 
-fn four_pads(take failed: List<Pair>, take passed: List<Pair>, limit: Size = 9) -> Suspect {
-  Suspect { net: "N", pads: [1, 2, 3, 4], failed, passed, limit }
-}
-
-fn both_ends_failed(limit: Size = 9) -> Suspect {
-  four_pads([Pair(1, 2), Pair(3, 4)], [Pair(2, 3)], limit)
-}
+fn both_ends_failed(limit: Size = 9) -> Suspect { chain(4, [1, 3], limit) }
 
 test "a missed probe hides a break from an ordinary retest, but not from a trace" {
   ProbeHead.cut([4])
@@ -26,7 +21,7 @@ test "two missed probes take two passes to clear" {
 
 test "a pad that the sweep never reached is traced too" {
   ProbeHead.cut([2])
-  suspect = Suspect { net: "N", pads: [1, 2, 3], failed: [Pair(1, 2)], passed: [], limit: 9 }
+  suspect = swept(3, [Pair(1, 2)])
   expect "{trace_one(suspect)}" == "N: confirmed_open (1-3 passed) (2-3 failed) groups: 1 3 | 2"
 }
 
@@ -38,12 +33,12 @@ test "a trace goes on after an open is confirmed, as far as its limit allows" {
     (0, "N: unresolved(limit_reached) groups so far: 1 2 | 3 | 4"),
   )
 
-  expect "{trace_one(four_pads([Pair(1, 3), Pair(1, 4)], [Pair(1, 2)], limit))}" == printed
+  expect "{trace_one(swept(4, [Pair(1, 3), Pair(1, 4)], [Pair(1, 2)], limit))}" == printed
 }
 
 test "a pad that failed against every other in the sweep is left unresolved, in its own group" {
   ProbeHead.cut([1])
-  expect "{trace_one(four_pads([Pair(1, 2), Pair(1, 3), Pair(1, 4)], []))}"
+  expect "{trace_one(swept(4, [Pair(1, 2), Pair(1, 3), Pair(1, 4)]))}"
     == "N: unresolved(no_spanning_pair) (2-3 passed) (2-4 passed) groups: 1 | 2 3 4"
 }
 
@@ -78,7 +73,7 @@ test "a pad out of reach leaves a good net unresolved" {
 
 test "the sweep's passes can clear a net with no retest, and it can't be queued again" {
   passed = [Pair(1, 3), Pair(1, 4), Pair(2, 3), Pair(2, 4)].list()
-  suspect = four_pads([Pair(1, 2), Pair(3, 4)], passed, limit: 0)
+  suspect = swept(4, [Pair(1, 2), Pair(3, 4)], passed, limit: 0)
   again = each(retest.Mode.all)
   findings = retest.run((edit queue) => {
     queue.defer(suspect, probe, :traced)
@@ -111,7 +106,7 @@ test "a program that's canceled after its sweep neither condemns a traced net no
 }
 
 test "a net that the sweep's passes link can be confirmed open only if it's ordinary" {
-  suspect = four_pads([Pair(1, 3)], [Pair(1, 2), Pair(2, 3), Pair(3, 4)])
+  suspect = swept(4, [Pair(1, 3)], [Pair(1, 2), Pair(2, 3), Pair(3, 4)])
   expect "{scripted(suspect, :ordinary, false, _ => :failed)}" == "N: confirmed_open (2-4 failed)"
   expect "{scripted(suspect, :traced, false, _ => :failed)}" == "N: clean"
 }
