@@ -2,6 +2,7 @@
 // runtime stops a job that goes on trying to wait, and every finding would be lost with it.
 import retest { Pair, ProbeHead, Reading, Suspect }
 import tasks
+import ./bench { probe }
 import ./samples { chain, named }
 
 // A head on a good board.
@@ -13,12 +14,6 @@ SlowHead is ProbeHead {
   }
 
   fn measure(self, _fixture: Path) -> ProbeHead.measure { :connected }
-}
-
-fn probe(pair: Pair) -> Reading {
-  fixture: Path = "fixture0"
-  :placed = ProbeHead.move(fixture, pair) else return :no_reading
-  retest.reading_of(ProbeHead.measure(fixture))
 }
 
 fn main() -> u8 {

@@ -2,13 +2,14 @@
 // proportion to the net's size, however many retests have run.
 import random
 import retest { Pair, Reading, Suspect }
+import ./bench { scripted }
 import ./samples { swept_as }
 
 // Pads 1 to 300 were swept as a chain, and are all cut off from each other.
 fn a_missing_plane_is_traced() -> Bool {
   suspect = swept_as(:chain, 300, 89_700, _ => true)
   start = Clock.monotonic()
-  finding = retest.run((edit queue) => queue.defer(suspect, _ => :failed, :traced))[0]
+  finding = scripted(suspect, :traced, _ => :failed)
   time = Clock.monotonic() - start
   Console.print("a missing plane: {finding.retests.size} retests in {time}")
 

@@ -1,7 +1,7 @@
 // Tries the package on generated nets, and judges it by what the head really measured.
 import random
 import retest { Pad, Pair, ProbeHead, Reading, Retest, Suspect }
-import ./bench { probe, retest_one, sweep }
+import /test/bench { probed, sweep }
 import /test/samples { all_pairs }
 
 with retest
@@ -25,7 +25,7 @@ test "a real open is confirmed if the sweep linked every pad, and any pair passe
   for cut in cuts { ProbeHead.cut(cut.map(pad => Int(pad) % pads.size)) }
   suspect = sweep(pads, tree(parents), 1) else return
 
-  verdict = retest_one(suspect).verdict
+  verdict = probed(suspect, :ordinary).verdict
   if pads.size == 2 {
     expect verdict == :unresolved(:no_untried_pair)
   } else if suspect.passed.is_empty() {
@@ -46,7 +46,7 @@ test "pads out of reach never get a real open cleared" (
   suspect = sweep(pads, tree(parents), limit) else return
   for pad in blocked { ProbeHead.block(Int(pad) % pads.size) }
 
-  expect retest_one(suspect, second_look: each(false, true)).verdict != :clean
+  expect probed(suspect, :ordinary, second_look: each(false, true)).verdict != :clean
 }
 
 // The next is a good board that's scrapped.
@@ -55,7 +55,7 @@ test "one missed probe is cleared if the sweep linked every pad" (parents: List<
   ProbeHead.spoil(Int(missed) % pads.size)
   suspect = sweep(pads, tree(parents), 1) else return
 
-  expect retest_one(suspect).verdict
+  expect probed(suspect, :ordinary).verdict
     == if pads.size == 2 { :unresolved(:no_untried_pair) } else { :clean }
 }
 
@@ -68,7 +68,7 @@ test "with a second look, one missed probe is cleared on a net of any size" (
   pairs = each(tree(parents), all_pairs(pads.first_items(5)) + tree(parents))
   suspect = sweep(pads, pairs, 1) else return
 
-  expect retest_one(suspect, second_look: true).verdict == :clean
+  expect probed(suspect, :ordinary, second_look: true).verdict == :clean
 }
 
 data Swept { a: SmallPad, b: SmallPad, has_passed: Bool }
@@ -96,27 +96,27 @@ test "the spec's rules hold for any sweep and any readings" (
   pads = spare_pads.map(pad => Int(pad)) + rows.flat_map(row => [Int(row.a), row.b].list())
   failed = rows.filter(row => not row.has_passed).map(row => Pair(row.a, row.b))
   passed = rows.filter(row => row.has_passed).map(row => Pair(row.a, row.b))
-  finding = retest_one(Suspect { net: "CLK", pads, failed, passed, limit })
+  finding = probed(Suspect { net: "CLK", pads, failed, passed, limit }, :ordinary)
 
   tried = Set.of(rows.map(row => code(row.a, row.b)))
-  probed = ProbeHead.move.calls.map(call => call.args.pair)
-  expect probed.size <= limit and finding.retests.map(each_one => each_one.pair) == probed
-  for at, pair in probed {
+  chosen = ProbeHead.move.calls.map(call => call.args.pair)
+  expect chosen.size <= limit and finding.retests.map(each_one => each_one.pair) == chosen
+  for at, pair in chosen {
     expect pads.has(pair.low) and pads.has(pair.high) and not tried.has(code(pair.low, pair.high))
     expect finding.retests[at].reading == readings[at]
   }
 
   has_untried = pads.any(a => pads.any(b => a != b and not tried.has(code(a, b))))
-  if readings[..probed.size].has(:passed) {
+  if readings[..chosen.size].has(:passed) {
     expect finding.verdict == :clean
-  } else if readings[..probed.size].has(:failed) {
+  } else if readings[..chosen.size].has(:failed) {
     expect finding.verdict == :confirmed_open
   } else if not has_untried {
     expect finding.verdict == :unresolved(:no_untried_pair)
   } else if failures.size >= 2 and spanning_pairs(5, failed, passed).is_empty() {
-    expect finding.verdict == :unresolved(:no_spanning_pair) and probed.is_empty()
+    expect finding.verdict == :unresolved(:no_spanning_pair) and chosen.is_empty()
   } else {
-    expect finding.verdict == :unresolved(:limit_reached) and probed.size == limit
+    expect finding.verdict == :unresolved(:limit_reached) and chosen.size == limit
   }
 }
 
@@ -206,11 +206,11 @@ test "each retest takes the least troubled pair that spans a failure" (seed: Int
   if spanning.is_empty() { return }
 
   for pad in pads { ProbeHead.block(pad) }
-  probed = retest_one(Suspect { net: "CLK", pads, failed, passed, limit: 6 }).retests
-    .map(retest => retest.pair)
-  expect probed.size == 6
-  for at, pair in probed {
-    least = spanning.map(other => trouble_of(other, probed[..at], Set.of(failed))).min()
-    expect spanning.has(pair) and trouble_of(pair, probed[..at], Set.of(failed)) == least
+  finding = probed(Suspect { net: "CLK", pads, failed, passed, limit: 6 }, :ordinary)
+  chosen = finding.retests.map(retest => retest.pair)
+  expect chosen.size == 6
+  for at, pair in chosen {
+    least = spanning.map(other => trouble_of(other, chosen[..at], Set.of(failed))).min()
+    expect spanning.has(pair) and trouble_of(pair, chosen[..at], Set.of(failed)) == least
   }
 }

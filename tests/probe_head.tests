@@ -1,6 +1,5 @@
 import retest { Pair, ProbeHead, Suspect }
-import tasks
-import ./bench { probe, retest_one, sweep }
+import /test/bench { after_cancel, probe, probed, sweep }
 
 with retest
 
@@ -10,23 +9,23 @@ fn sweep_chain() -> Suspect {
 
 test "a false open on any pad is cleared" {
   ProbeHead.spoil(each(1..=4))
-  expect retest_one(sweep_chain()).verdict == :clean
+  expect probed(sweep_chain(), :ordinary).verdict == :clean
 }
 
 test "a dirty pad that spoiled both of its links is cleared" {
   ProbeHead.spoil(2, times: 2)
   suspect = sweep_chain()
-  expect suspect.failed.size == 2 and retest_one(suspect).verdict == :clean
+  expect suspect.failed.size == 2 and probed(suspect, :ordinary).verdict == :clean
 }
 
 test "a pad that stays dirty can't be told from one that's cut off" {
   ProbeHead.spoil(4, times: 100)
-  expect retest_one(sweep_chain()).verdict == :confirmed_open
+  expect probed(sweep_chain(), :ordinary).verdict == :confirmed_open
 }
 
 test "a real open is confirmed on a different pair" {
   ProbeHead.cut([3, 4])
-  expect retest_one(sweep_chain()).verdict == :confirmed_open
+  expect probed(sweep_chain(), :ordinary).verdict == :confirmed_open
   expect ProbeHead.measured == [Pair(1, 2), Pair(2, 3), Pair(3, 4), Pair(1, 4)]
 }
 
@@ -35,7 +34,7 @@ test "a real open that failed twice in the sweep is confirmed by one retest" {
   pairs = [Pair(1, 2), Pair(1, 3), Pair(1, 4)]
   suspect = sweep([1, 2, 3, 4], pairs, 3) else panic("the sweep found no open")
   expect suspect.failed == [Pair(1, 3), Pair(1, 4)]
-  expect "{retest_one(suspect)}" == "N: confirmed_open (2-3 failed)"
+  expect "{probed(suspect, :ordinary)}" == "N: confirmed_open (2-3 failed)"
 }
 
 test "a real open that failed three times in the sweep still waits for a retest's reading" {
@@ -49,8 +48,8 @@ test "a real open that failed three times in the sweep still waits for a retest'
     limit: 3,
   }
 
-  expect "{retest_one(suspect)}" == "N: confirmed_open (3-5 no_reading) (2-4 failed)"
-  expect "{retest_one(Suspect { ..suspect, limit: 1 })}"
+  expect "{probed(suspect, :ordinary)}" == "N: confirmed_open (3-5 no_reading) (2-4 failed)"
+  expect "{probed(Suspect { ..suspect, limit: 1 }, :ordinary)}"
     == "N: unresolved(limit_reached) (3-5 no_reading)"
 }
 
@@ -60,7 +59,7 @@ test "a false open that the sweep has disproved doesn't get a real one cleared" 
   pairs = [Pair(1, 3), Pair(1, 2), Pair(2, 3), Pair(3, 4), Pair(4, 5)]
   suspect = sweep([1, 2, 3, 4, 5], pairs, 3) else panic("the sweep found no open")
   expect suspect.failed == [Pair(1, 3), Pair(4, 5)]
-  expect "{retest_one(suspect)}" == "N: confirmed_open (2-5 failed)"
+  expect "{probed(suspect, :ordinary)}" == "N: confirmed_open (2-5 failed)"
 }
 
 test "a pad that failed against every other isn't cleared by a false open elsewhere" {
@@ -70,14 +69,14 @@ test "a pad that failed against every other isn't cleared by a false open elsewh
   // The sweep measures 1-2 again, and it passes.
   pairs = [Pair(1, 2), Pair(1, 2), Pair(2, 3), Pair(1, 4), Pair(2, 4), Pair(3, 4)]
   suspect = sweep([1, 2, 3, 4], pairs, 3) else panic("the sweep found no open")
-  expect "{retest_one(suspect)}" == "N: unresolved(no_spanning_pair)"
+  expect "{probed(suspect, :ordinary)}" == "N: unresolved(no_spanning_pair)"
 }
 
 test "the retests go round a pad that the head can't reach" {
   ProbeHead.cut([3, 4])
   suspect = sweep_chain()
   ProbeHead.block(1)
-  finding = retest_one(suspect)
+  finding = probed(suspect, :ordinary)
   expect finding.verdict == :confirmed_open
   expect finding.retests.map(retest => retest.reading) == [:no_reading, :failed]
 }
@@ -87,7 +86,7 @@ test "a pad out of reach doesn't condemn a good net that has another pair to try
   pairs = [Pair(1, 2), Pair(2, 3), Pair(3, 4), Pair(4, 5)]
   suspect = sweep([1, 2, 3, 4, 5], pairs, 3) else panic("the sweep found no open")
   ProbeHead.block(1)
-  expect "{retest_one(suspect)}" == "N: clean (1-3 no_reading) (3-5 passed)"
+  expect "{probed(suspect, :ordinary)}" == "N: clean (1-3 no_reading) (3-5 passed)"
 }
 
 test "a fault in the tester neither condemns a net nor clears it" {
@@ -105,19 +104,13 @@ test "a fault in the tester neither condemns a net nor clears it" {
     )
   )
 
-  expect retest_one(suspect).verdict == :unresolved(:limit_reached)
+  expect probed(suspect, :ordinary).verdict == :unresolved(:limit_reached)
 }
 
 test "a program that's canceled after its sweep neither condemns a net nor clears it" {
   ProbeHead.spoil(4, times: each(1, 100))
   suspect = sweep_chain()
-  finding = tasks.cancel_when(
-    () => {
-      _ = tasks.sleep(1s)
-      retest_one(suspect)
-    },
-    () => {},
-  )
+  finding = after_cancel(() => probed(suspect, :ordinary))
 
   expect finding.verdict == :unresolved(:limit_reached)
 }

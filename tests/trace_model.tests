@@ -1,7 +1,7 @@
 // Checks traces of generated nets against a slow model of NOTES.md's rules, and against the board.
 import random
 import retest { Finding, Pad, Pair, ProbeHead, Reading, Retest, Suspect, Trace, Verdict }
-import ./bench { scripted, sweep, trace_one }
+import /test/bench { probed, scripted, sweep }
 import /test/samples { all_pairs }
 
 with retest
@@ -190,7 +190,7 @@ test "with a second look, the same bounds hold however many pairs failed" (seed:
 
 // Traces the net with a meter that gives these answers in turn.
 fn trace_with(suspect: Suspect, second_look: Bool, answers: [Reading]) -> Finding {
-  scripted(suspect, :traced, second_look, at => answers[at])
+  scripted(suspect, :traced, at => answers[at], second_look)
 }
 
 const eight_pads: List<Pad> = [0, 1, 2, 3, 4, 5, 6, 7]
@@ -205,7 +205,7 @@ test "a broken net is never clean, whatever was swept, missed or out of reach" (
   suspect = sweep(eight_pads, pairs, rng.below(30)) else return
   for _ in 0..rng.below(3) { ProbeHead.block(rng.below(8)) }
 
-  expect trace_one(suspect, second_look: each(false, true)).verdict != :clean
+  expect probed(suspect, :traced, second_look: each(false, true)).verdict != :clean
 }
 
 // The next is a good board that's scrapped.
@@ -233,7 +233,7 @@ test "with true readings and a retest for every pair, the groups are the copper"
   pairs = some_of(all_pairs(eight_pads), 1 + rng.below(12), edit rng)
   suspect = sweep(eight_pads, pairs, all_pairs(eight_pads).size) else return
 
-  finding = trace_one(suspect, second_look: each(false, true))
+  finding = probed(suspect, :traced, second_look: each(false, true))
   expect finding.trace == Trace { groups: pieces, is_finished: true }
 }
 
@@ -249,5 +249,5 @@ test "with true readings and a second look, a broken net of three or more pads i
   pairs = some_of(all_pairs(pads), 1 + rng.below(30), edit rng)
   suspect = sweep(pads, pairs, all_pairs(pads).size) else return
 
-  expect trace_one(suspect, second_look: true).verdict == :confirmed_open
+  expect probed(suspect, :traced, second_look: true).verdict == :confirmed_open
 }

@@ -1,5 +1,6 @@
-// A small test program, which sees only what an importer would.
+// A small test program for the tests and scripts, which sees only what an importer would.
 import retest { Finding, Mode, Pad, Pair, ProbeHead, Reading, Suspect }
+import tasks
 
 pub fn probe(pair: Pair) -> Reading {
   fixture: Path = "fixture0"
@@ -21,20 +22,17 @@ pub fn sweep(pads: [Pad], pairs: [Pair], limit: Size) -> Suspect? {
   if suspect.failed.is_empty() { none } else { suspect }
 }
 
-pub fn retest_one(suspect: Suspect, second_look: Bool = false) -> Finding {
-  retest.run((edit queue) => queue.defer(suspect, probe, :ordinary, second_look))[0]
+// Queues just this net, and retests it on the probe head.
+pub fn probed(suspect: Suspect, mode: Mode, second_look: Bool = false) -> Finding {
+  retest.run((edit queue) => queue.defer(suspect, probe, mode, second_look))[0]
 }
 
-pub fn trace_one(suspect: Suspect, second_look: Bool = false) -> Finding {
-  retest.run((edit queue) => queue.defer(suspect, probe, :traced, second_look))[0]
-}
-
-// Retests the net with an action that answers by how many retests came before.
+// The same with no head. The action answers by how many retests came before, so the first is 0.
 pub fn scripted(
   suspect: Suspect,
   mode: Mode,
-  second_look: Bool,
   reading_at: fn(Size) -> Reading,
+  second_look: Bool = false,
 ) -> Finding {
   with Counter = (Tally {}) {
     retest.run((edit queue) => {
@@ -54,4 +52,15 @@ Tally is Counter {
     @count += 1
     @count - 1
   }
+}
+
+// Does the work in a task that has already been canceled.
+pub fn after_cancel<T: Owned>(work: concurrent fn() -> T) -> T {
+  tasks.cancel_when(
+    () => {
+      _ = tasks.sleep(1s)
+      work()
+    },
+    () => {},
+  )
 }
