@@ -3,6 +3,7 @@
 import retest { Pair, ProbeHead, Reading, Suspect }
 import tasks
 import ./bench { probe }
+import ./checks { check }
 import ./samples { chain, named }
 
 // A head on a good board.
@@ -16,7 +17,7 @@ SlowHead is ProbeHead {
   fn measure(self, _fixture: Path) -> ProbeHead.measure { :connected }
 }
 
-fn main() -> u8 {
+fn main() {
   start = Clock.monotonic()
   findings = tasks.isolated(() => with ProbeHead = (SlowHead {}) {
     tasks.limit_waits(1s, () => retest.run((edit queue) => {
@@ -25,13 +26,15 @@ fn main() -> u8 {
     }))
   })
 
-  [clock, ground] = findings else return 1
-  is_right = Clock.monotonic() - start < 3s
-    and clock.verdict == :clean
-    and ground.verdict == :unresolved(:no_readings)
-    and ground.trace?.is_finished == false
-    and ground.retests.count(retest => retest.reading == :no_reading) == 50
-    and ground.retests.last_items(50).all(retest => retest.reading == :no_reading)
+  check("the job ends within 3 s", Clock.monotonic() - start < 3s)
+  check("both nets are reported", findings.size == 2)
+  check("CLK is clean", findings[0].verdict == :clean)
 
-  if is_right { 0 } else { 1 }
+  ground = findings[1]
+  check("GND has no readings", ground.verdict == :unresolved(:no_readings))
+  check("GND's trace isn't finished", ground.trace?.is_finished == false)
+
+  readings = ground.retests.map(retest => retest.reading)
+  check("50 retests gave no reading", readings.count(reading => reading == :no_reading) == 50)
+  check("those came last", readings.last_items(50).all(reading => reading == :no_reading))
 }

@@ -1,6 +1,7 @@
 // Runs a board far larger than a real one. Work that grew with the square of the number of nets, or
 // of a net's pads, would take hours here.
 import retest { Pair, Suspect }
+import ./checks { check }
 import ./samples { Layout, chain, named, swept_as }
 
 const net_count = 100_000
@@ -18,7 +19,7 @@ fn with_repeated_pads(suspect: Suspect) -> Suspect {
   Suspect { ..suspect, pads: pairs.flat_map(pair => [pair.low, pair.high].list()) }
 }
 
-fn main() -> u8 {
+fn main() {
   findings = retest.run((edit queue) => {
     queue.defer(large_net("one break", :chain, pair => pair.high == 500), _ => :no_reading)
     queue.defer(large_net("every link", :chain, _ => true), _ => :failed)
@@ -36,15 +37,19 @@ fn main() -> u8 {
     }
   })
 
-  is_right = findings.size == net_count + 7
-    and findings[0].verdict == :unresolved(:limit_reached)
-    and findings[0].retests.size == 3
-    and findings[0].retests.all(retest => retest.pair.low < 500 <= retest.pair.high)
-    and findings[1..4].all(finding => finding.verdict == :unresolved(:no_spanning_pair))
-    and findings[4].verdict == :confirmed_open
-    and findings[4].retests.size == 1
-    and findings[5].verdict == :unresolved(:no_untried_pair)
-    and findings[6..].all(finding => finding.verdict == :clean)
+  check("every net is reported", findings.size == net_count + 7)
 
-  if is_right { 0 } else { 1 }
+  one_break = findings[0]
+  check("one break reaches its limit", one_break.verdict == :unresolved(:limit_reached))
+  check("one break has three retests", one_break.retests.size == 3)
+  check("each spans it", one_break.retests.all(done => done.pair.low < 500 <= done.pair.high))
+
+  for finding in findings[1..4] {
+    check("{finding.net} has no spanning pair", finding.verdict == :unresolved(:no_spanning_pair))
+  }
+
+  check("many breaks is confirmed open", findings[4].verdict == :confirmed_open)
+  check("many breaks has one retest", findings[4].retests.size == 1)
+  check("the mesh has no untried pair", findings[5].verdict == :unresolved(:no_untried_pair))
+  for finding in findings[6..] { check("{finding.net} is clean", finding.verdict == :clean) }
 }

@@ -1,16 +1,18 @@
 // Traces very large nets. Looking at every pair of pads, or of groups, would take hours here.
 import retest { Finding, Pair, Reading, Suspect }
 import ./bench { scripted }
+import ./checks { check }
 import ./samples { Layout, ground, swept_as }
 
 fn group_count(finding: Finding) -> Int? { finding.trace.map(found => found.groups.size) }
 
 // A good ground net, whose every hundredth link was missed. It takes about a second in a test
 // build, and the rest of the time is for a slow or busy machine.
-fn ground_is_cleared() -> Bool {
+fn check_the_ground_net() {
   start = Clock.monotonic()
   finding = scripted(ground(limit: 1_000), :traced, _ => :passed)
-  finding.verdict == :clean and finding.retests.size == 199 and Clock.monotonic() - start < 10s
+  check("the ground net is cleared", finding.verdict == :clean and finding.retests.size == 199)
+  check("the ground net takes under 10 s", Clock.monotonic() - start < 10s)
 }
 
 fn ground_survives_a_miss() -> Bool {
@@ -52,14 +54,12 @@ fn a_mesh_is_cleared() -> Bool {
   scripted(suspect, :traced, _ => :passed, second_look: true).verdict == :clean
 }
 
-fn main() -> u8 {
-  is_right = ground_is_cleared()
-    and ground_survives_a_miss()
-    and scattered_pads_are_traced(:chain)
-    and scattered_pads_are_traced(:star)
-    and a_hub_is_left_apart()
-    and a_hub_gets_a_second_look()
-    and a_mesh_is_cleared()
-
-  if is_right { 0 } else { 1 }
+fn main() {
+  check_the_ground_net()
+  check("the ground net survives a miss", ground_survives_a_miss())
+  check("the scattered pads of a chain are traced", scattered_pads_are_traced(:chain))
+  check("the scattered pads of a star are traced", scattered_pads_are_traced(:star))
+  check("a hub is left apart", a_hub_is_left_apart())
+  check("a hub gets a second look", a_hub_gets_a_second_look())
+  check("a mesh is cleared", a_mesh_is_cleared())
 }

@@ -3,6 +3,7 @@
 import random
 import retest { Pair, Reading, Suspect }
 import ./bench { scripted }
+import ./checks { check }
 import ./samples { swept_as }
 
 // Pads 1 to 300 were swept as a chain, and are all cut off from each other.
@@ -86,6 +87,7 @@ SeededDice is Dice {
   fn percent(edit self) -> Int { @rng.below(100) }
 }
 
-fn main() -> u8 {
-  if shapes.all(keeps_its_pace) and a_missing_plane_is_traced() { 0 } else { 1 }
+fn main() {
+  for shape in shapes { check("{shape} keeps its pace", keeps_its_pace(shape)) }
+  check("a missing plane is traced", a_missing_plane_is_traced())
 }
