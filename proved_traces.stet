@@ -326,7 +326,7 @@ pub proof fn every_traced_pair_has_its_turn(finding: Finding, suspect: Suspect, 
     }
   } by {
     prove every other: Pair {
-      surveys.rank(other, suspect, retests[..at]).0
+      surveys.rank(other, suspect, retests[..at]).is_repeat
         == read_as(retests[..at], :no_reading).has(other)
     }
   }

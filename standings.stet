@@ -6,13 +6,10 @@ import ./gaps {
 import ./groups { Groups, leaders_joined_by }
 import ./nets { Pad, Pair, Suspect }
 import ./pairing { best_untried }
+import ./preferences { PairTrouble, Rank }
 import ./terms { are_on_net, failures, passes }
 import ./troubles { Troubles, a_failure_counts_once }
 import ./verdicts { Reading, Retest, has_been_read, pairs_with, read_as }
-
-// Whether a pair has gone unread, how often its pads have, whether no pair has failed between its
-// groups, and how many failed pairs its pads were in. A lower rank is preferred.
-pub type Rank = (Bool, Int, Bool, Int)
 
 // Where a trace stands after its retests so far.
 pub type Standing {
@@ -134,17 +131,18 @@ pub fn Standing.are_unexplored(self, a: Pad, b: Pad) -> Bool {
 }
 
 // The pair's rank, with sums that can't overflow.
-pub spec fn Standing.exact_rank(self, pair: Pair) -> (Bool, Int, Bool, Int) {
-  (is_repeat, unread, failed) = @troubles.sum_for(pair)
+pub spec fn Standing.exact_rank(self, pair: Pair) -> Rank {
+  PairTrouble { is_repeat, unread, failed } = @troubles.sum_for(pair)
   has_failure = gap_across(pair, @groups, @gaps) is some(gap) and not gap.failed.is_empty()
-  (is_repeat, unread, not has_failure, failed)
+  Rank { is_repeat, unread, has_no_failure_between: not has_failure, failed }
 }
 
 pub fn Standing.rank_of(self, pair: Pair) -> Rank {
   claim result == @exact_rank(pair)
 
-  (is_repeat, unread, failed) = @troubles.of_pair(pair)
-  (is_repeat, unread, not has_failure_across(pair, @groups, @gaps), failed)
+  PairTrouble { is_repeat, unread, failed } = @troubles.of_pair(pair)
+  has_failure = has_failure_across(pair, @groups, @gaps)
+  Rank { is_repeat, unread, has_no_failure_between: not has_failure, failed }
 }
 
 // Returns the pair of lower rank, or the first if they tie.

@@ -2,15 +2,16 @@
 
 part proofs/candidates
 
-import ./agendas { Agenda }
+import ./agendas { Agenda, Item }
 import ./gaps { leaders_stand_for_groups }
 import ./groups { leaders_joined_by }
 import ./nets { Pad, Pair, Suspect }
+import ./preferences { PadTrouble, PairTrouble, Rank }
 import ./standings { Standing }
 import ./terms {
   are_on_net, failed_retests_between, failures, has_failure_between, joins_two_groups,
 }
-import ./troubles { Trouble, Troubles, trouble_of }
+import ./troubles { Troubles, trouble_of }
 import ./verdicts { Retest, has_been_read, read_as }
 
 pub spec fn is_worth_measuring(
@@ -67,11 +68,12 @@ pub spec fn is_well_chosen(
   }
 }
 
-// A lower rank is preferred.
-pub spec fn rank(pair: Pair, suspect: Suspect, retests: [Retest]) -> (Bool, Int, Bool, Int) {
-  (is_repeat, unread, failed) =
+// A pair's rank, by the rules.
+pub spec fn rank(pair: Pair, suspect: Suspect, retests: [Retest]) -> Rank {
+  PairTrouble { is_repeat, unread, failed } =
     trouble_of(pair, failures(suspect, retests), read_as(retests, :no_reading))
-  (is_repeat, unread, not has_failure_between(pair, suspect, retests), failed)
+  has_failure = has_failure_between(pair, suspect, retests)
+  Rank { is_repeat, unread, has_no_failure_between: not has_failure, failed }
 }
 
 // Where a trace stands, and what its earlier searches found. Until a pass, a retest can only make
@@ -86,7 +88,7 @@ pub type Survey {
   claim are_partners_true(@partners, @standing)
 
 // What's left for a pad to pair with, in the groups that its own has no gap with.
-type Partners = none_left | no_better_than(Trouble)
+type Partners = none_left | no_better_than(PadTrouble)
 
 // Whether each candidate across a gap is no better than that gap's floor.
 spec fn has_every_floor(agenda: Agenda, standing: Standing) -> Bool {
@@ -215,9 +217,9 @@ fn best_across_a_gap(edit agenda: Agenda, standing: Standing) -> Pair? {
   }
 
   loop {
-    (leaders, lowest) = try agenda.first()
+    Item { leaders, floor } = try agenda.first()
     best = refresh(edit agenda, leaders, standing) else continue
-    if standing.rank_of(best) <= lowest { return best }
+    if standing.rank_of(best) <= floor { return best }
   }
 }
 
@@ -280,5 +282,11 @@ fn may_beat(best: Pair?, pad: Pad, partners: Partners, troubles: Troubles) -> Bo
   :no_better_than(floor) = partners else return false
   pair = best else return true
   own = troubles.of_pad(pad)
-  (false, own.0 + floor.0, own.1 + floor.1) < troubles.of_pair(pair)
+  at_best = PairTrouble {
+    is_repeat: false,  // A pair that had gone unread would have given its groups a gap.
+    unread: own.unread + floor.unread,
+    failed: own.failed + floor.failed,
+  }
+
+  at_best < troubles.of_pair(pair)
 }

@@ -1,22 +1,16 @@
-// Ranks a net's pads, and its pairs, by the trouble that they've given.
+// Counts the trouble that a net's pads and pairs have given.
 import ./nets { Pad, Pair }
+import ./preferences { PadTrouble, PairTrouble }
 
-// A number of retests with no reading, and then of failed pairs. Less is better. A pad that has
-// gone unread may be out of reach. One that has failed may be dirty, but is likelier to give a
-// reading.
-pub type Trouble = (Int, Int)
-
-// Whether the pair itself has gone unread, and then the trouble of its two pads, added. The pads
-// alone won't do, since one in reach goes unread whenever it's tried with one that isn't. A failed
-// pair counts once, however often it's listed.
-pub spec fn trouble_of(pair: Pair, failures: [Pair], unread: [Pair]) -> (Bool, Int, Int) {
+// A pair's trouble, by the rules. A failed pair counts once, however often it's listed.
+pub spec fn trouble_of(pair: Pair, failures: [Pair], unread: [Pair]) -> PairTrouble {
   opaque
 
-  (
-    unread.has(pair),
-    times_in(unread, pair.low) + times_in(unread, pair.high),
-    times_failed(failures, pair.low) + times_failed(failures, pair.high),
-  )
+  PairTrouble {
+    is_repeat: unread.has(pair),
+    unread: times_in(unread, pair.low) + times_in(unread, pair.high),
+    failed: times_failed(failures, pair.low) + times_failed(failures, pair.high),
+  }
 }
 
 spec fn times_in(pairs: [Pair], pad: Pad) -> Int {
@@ -60,7 +54,8 @@ pub spec fn Troubles.are_of(self, failures: [Pair], unread: [Pair]) -> Bool {
     @failed_pairs.has(pair) == failures.has(pair) and @has_gone_unread(pair) == unread.has(pair)
   })
     and every pad: Pad {
-      @of_pad(pad) == (times_in(unread, pad), times_failed(failures, pad))
+      @of_pad(pad)
+        == PadTrouble { unread: times_in(unread, pad), failed: times_failed(failures, pad) }
     }
 }
 
@@ -77,18 +72,19 @@ pub fn Troubles.add_unread(edit self, pair: Pair) {
   @unread.increment(pair.high)
 }
 
-pub fn Troubles.of_pad(self, pad: Pad) -> Trouble {
-  (@unread.get(pad) else 0, @failed.get(pad) else 0)
+pub fn Troubles.of_pad(self, pad: Pad) -> PadTrouble {
+  PadTrouble { unread: @unread.get(pad) else 0, failed: @failed.get(pad) else 0 }
 }
 
 pub fn Troubles.has_gone_unread(self, pair: Pair) -> Bool { @unread_pairs.has(pair) }
 
-pub spec fn Troubles.sum_for(self, pair: Pair) -> (Bool, Int, Int) {
-  (
-    @has_gone_unread(pair),
-    @of_pad(pair.low).0 + @of_pad(pair.high).0,
-    @of_pad(pair.low).1 + @of_pad(pair.high).1,
-  )
+// The same as `of_pair`, with sums that can't overflow.
+pub spec fn Troubles.sum_for(self, pair: Pair) -> PairTrouble {
+  PairTrouble {
+    is_repeat: @has_gone_unread(pair),
+    unread: @of_pad(pair.low).unread + @of_pad(pair.high).unread,
+    failed: @of_pad(pair.low).failed + @of_pad(pair.high).failed,
+  }
 }
 
 pub spec fn Troubles.is_no_worse(self, best: Pair?, other: Pair) -> Bool {
@@ -101,10 +97,14 @@ pub spec fn Troubles.are_in_order(self, pads: [Pad]) -> Bool {
   }
 }
 
-pub fn Troubles.of_pair(self, pair: Pair) -> (Bool, Int, Int) {
+pub fn Troubles.of_pair(self, pair: Pair) -> PairTrouble {
   low = @of_pad(pair.low)
   high = @of_pad(pair.high)
-  (@has_gone_unread(pair), low.0 + high.0, low.1 + high.1)
+  PairTrouble {
+    is_repeat: @has_gone_unread(pair),
+    unread: low.unread + high.unread,
+    failed: low.failed + high.failed,
+  }
 }
 
 // Returns each of these pads once, with the least troubled first.

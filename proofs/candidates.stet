@@ -33,7 +33,9 @@ proof fn the_standing_knows_the_candidates(
 
   // So the pairs that are worth a second look tie on whether they have a failure between groups.
   claim every pair in suspect.failed {
-    if standing.is_second_look_candidate(pair) { not standing.exact_rank(pair).2 }
+    if standing.is_second_look_candidate(pair) {
+      not standing.exact_rank(pair).has_no_failure_between
+    }
   } by {
     leaders_stand_for_groups(standing.groups, standing.gaps, suspect, retests, pair)
   }
