@@ -5,11 +5,11 @@ part proofs/leaders
 
 import ./groups { Groups, leaders_joined_by, lies_across, spans }
 import ./nets { Pad, Pair, Suspect }
+import ./readings { Retest, read_as }
 import ./terms {
   are_on_net, failed_retests_between, failures, has_failure_between, is_shown_apart,
   joins_two_groups, passes,
 }
-import ./verdicts { Retest, read_as }
 
 // Each gap, by the leaders of its two groups.
 pub type Gaps = Map<Pair, Gap>
@@ -21,7 +21,7 @@ pub data Gap {
 }
 
 pub fn Gap.is_shown_apart(self) -> Bool {
-  @failed_retests > 0 and verdicts.has_different_pairs(@failed)
+  @failed_retests > 0 and nets.has_different_pairs(@failed)
 }
 
 // One failed retest may be no more than a missed probe, so it takes two to end the measuring.

@@ -22,6 +22,14 @@ pub proof fn pairs_are_unordered(a: Pad, b: Pad) {
   claim Pair(a, b) == Pair(b, a)
 }
 
+pub fn has_different_pairs(pairs: [Pair]) -> Bool {
+  claim result == any a in pairs {
+    any b in pairs { a != b }
+  }
+
+  pairs.any(pair => pair != pairs[0])
+}
+
 // A net that failed continuity in the sweep.
 pub data Suspect {
   net: Text,
@@ -69,4 +77,11 @@ pub spec fn Suspect.is_untried(self, pair: Pair) -> Bool {
 
 pub spec fn Suspect.has_tried_all(self) -> Bool {
   every pair: Pair { not @is_untried(pair) }
+}
+
+// Whether two different pairs failed in the sweep.
+pub spec fn failed_on_two_pairs(suspect: Suspect) -> Bool {
+  any a in suspect.failed {
+    any b in suspect.failed { a != b }
+  }
 }

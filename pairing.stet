@@ -2,11 +2,12 @@
 //
 // A break splits a net in two, and any pair on one side of it passes. So the choice matters: only a
 // pair that spans the suspected break can tell a false open from a real one.
+import ./findings { Reason }
 import ./groups { Groups, joins }
-import ./nets { Pad, Pair, Suspect }
+import ./nets { Pad, Pair, Suspect, failed_on_two_pairs, has_different_pairs }
+import ./searches { beats_all, best_untried }
 import ./spanning { can_span, sides_to_span, spans_a_failure }
 import ./troubles { Troubles, trouble_of }
-import ./verdicts { Reason }
 
 // Returns a pair that the sweep didn't try, or fails with the reason that none is worth a retest.
 // `unread` has the pairs of the earlier retests, which gave no reading.
@@ -26,7 +27,7 @@ pub fn choose(suspect: Suspect, unread: [Pair]) -> Pair fails Reason {
   untried = best_untried(pads, pads, tried, troubles) else fail Reason.no_untried_pair
 
   // A pass that spans none of the failures would clear the net without refuting any of them.
-  if verdicts.has_different_pairs(suspect.failed) { fail Reason.no_spanning_pair }
+  if has_different_pairs(suspect.failed) { fail Reason.no_spanning_pair }
 
   ends = pads.filter(pad => suspect.failed.any(pair => pad == pair.low or pad == pair.high))
   prove every pair: Pair {
@@ -43,23 +44,19 @@ pub fn choose_second_look(suspect: Suspect) -> Pair? {
   claim (result is not none) == allows_a_second_look(suspect)
   claim if result is some(pair) { suspect.failed.has(pair) }
 
-  if verdicts.has_different_pairs(suspect.failed) or suspect.has_untried_pair() { return none }
+  if has_different_pairs(suspect.failed) or suspect.has_untried_pair() { return none }
 
   suspect.failed.first()
 }
 
 pub spec fn allows_a_second_look(suspect: Suspect) -> Bool {
-  suspect.has_tried_all() and not verdicts.failed_on_two_pairs(suspect)
+  suspect.has_tried_all() and not failed_on_two_pairs(suspect)
 }
 
 // A net that failed on one pair is retested on any pair that's left. One that failed on two is only
 // retested on a pair that spans a failure.
 pub spec fn is_worth_retesting(suspect: Suspect) -> Bool {
-  if verdicts.failed_on_two_pairs(suspect) {
-    can_span(suspect)
-  } else {
-    not suspect.has_tried_all()
-  }
+  if failed_on_two_pairs(suspect) { can_span(suspect) } else { not suspect.has_tried_all() }
 }
 
 // Whether a retest may take this pair, if the net is worth retesting.
@@ -123,59 +120,4 @@ fn spanning_pair(suspect: Suspect, pads: [Pad], tried: Set<Pair>, troubles: Trou
   }
 
   best
-}
-
-// Returns the least troubled untried pair that has a pad from each list. Both lists have their
-// least troubled pads first.
-pub fn best_untried(left: [Pad], right: [Pad], tried: Set<Pair>, troubles: Troubles) -> Pair? {
-  proved require troubles.are_in_order(left), troubles.are_in_order(right)
-  claim if result is some(pair) { not tried.has(pair) and joins(pair, left, right) }
-  claim beats_all(result, left, right, tried, troubles)
-
-  var best: Pair? = none
-  for a in left {
-    pair = best_untried_with(a, right, tried, troubles) else continue
-    best = troubles.better(best, pair)
-
-    // No later pad can do better. This saves walking a large group once for each of its neighbors.
-    if a != right[0] and pair == Pair(a, right[0]) and not troubles.has_gone_unread(pair) { break }
-  }
-
-  best
-}
-
-// Returns the least troubled untried pair of this pad and one of `others`, which are in order.
-fn best_untried_with(pad: Pad, others: [Pad], tried: Set<Pair>, troubles: Troubles) -> Pair? {
-  proved require troubles.are_in_order(others)
-  claim if result is some(pair) { not tried.has(pair) and joins(pair, [pad], others) }
-  claim beats_all(result, [pad], others, tried, troubles)
-
-  var repeat: Pair? = none
-  for at, other in others {
-    invariant if repeat is some(pair) { not tried.has(pair) and joins(pair, [pad], others[..at]) }
-    invariant beats_all(repeat, [pad], others[..at], tried, troubles)
-    invariant if repeat is some(pair) { troubles.has_gone_unread(pair) }
-
-    if other == pad { continue }
-
-    pair = Pair(pad, other)
-    if tried.has(pair) { continue }
-    if not troubles.has_gone_unread(pair) { return pair }
-    if repeat is none { repeat = pair }
-  }
-
-  repeat
-}
-
-// Whether `best` is no worse than any untried pair that has a pad from each list.
-pub spec fn beats_all(
-  best: Pair?,
-  left: [Pad],
-  right: [Pad],
-  tried: Set<Pair>,
-  troubles: Troubles,
-) -> Bool {
-  every other: Pair {
-    if joins(other, left, right) and not tried.has(other) { troubles.is_no_worse(best, other) }
-  }
 }

@@ -3,16 +3,17 @@
 part proofs/chains, proofs/failures, proofs/merges, proved_traces
 
 import ./groups { are_linked, joins, spans }
+import ./nets { failed_on_two_pairs }
+import ./ordinary { gets_a_second_look, is_sound }
 import ./pairing
+import ./readings { has_been_read, read_as }
 import ./retest { Finding, Mode, Pad, Pair, Queue, Reading, Retest, Suspect }
-import ./retesting { gets_a_second_look, is_sound }
 import ./spanning { can_span, spans_a_failure }
 import ./surveys
 import ./terms {
   are_on_net, failed_retests_between, failures, is_shown_apart, joins_two_groups, passes,
 }
 import ./tracing
-import ./verdicts { failed_on_two_pairs, has_been_read, read_as }
 
 // Nothing provides this, so the proofs cover any readings, and not just those of the demo.
 pub port Meter {
@@ -58,7 +59,7 @@ pub fn retest_net(suspect: Suspect, second_look: Bool) -> Finding {
     Meter.read.calls[at].args.pair == retest.pair and Meter.read.calls[at].result == retest.reading
   }
 
-  retesting.settle(suspect, pair => Meter.read(suspect.net, pair), second_look)
+  ordinary.settle(suspect, pair => Meter.read(suspect.net, pair), second_look)
 }
 
 // The same holds of a traced net.

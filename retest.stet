@@ -8,20 +8,21 @@
 pub module
 
 import runs
+import ./findings
 import ./nets
-import ./retesting
+import ./ordinary
+import ./readings
 import ./tracing
-import ./verdicts
 
 pub type Pad = nets.Pad
 pub type Pair = nets.Pair
 pub type Suspect = nets.Suspect
-pub type Reading = verdicts.Reading
-pub type Retest = verdicts.Retest
-pub type Verdict = verdicts.Verdict
-pub type Reason = verdicts.Reason
-pub type Finding = retesting.Finding
-pub type Trace = retesting.Trace
+pub type Reading = readings.Reading
+pub type Retest = readings.Retest
+pub type Verdict = findings.Verdict
+pub type Reason = findings.Reason
+pub type Finding = findings.Finding
+pub type Trace = findings.Trace
 
 // The tester's probe head, on the fixture device at this path. A program provides it, and calls it
 // from its sweep and its actions. The package never does, so it needs no access to the device.
@@ -85,7 +86,7 @@ Refused is Shown {
 // Calls `sweep`, and once it has returned, retests the nets that it queued. Returns a finding for
 // each, in the order that they were queued. If the sweep fails, no retest runs.
 pub fn run<E>(sweep: scope fn(edit Queue) fails E) -> List<Finding> fails E {
-  claim before retesting.run_action(_) { collect returned _ }
+  claim before readings.run_action(_) { collect returned _ }
   claim if succeeds {
     result.map(finding => some(finding)) == settle.calls.map(call => call.result)
   }
@@ -124,7 +125,7 @@ pub fn Queue.defer(
   claim @modes() == if succeeds { (old self).modes() + [mode] } else { (old self).modes() }
   claim @second_looks()
     == if succeeds { (old self).second_looks() + [second_look] } else { (old self).second_looks() }
-  claim never uses retesting.run_action
+  claim never uses readings.run_action
 
   net = suspect.net
   if @names.has(net) { fail Refused { net, problem: :already_queued } }
@@ -162,7 +163,7 @@ fn settle(suspect: Suspect, mode: Mode, second_look: Bool, action: fn(Pair) -> R
   claim keeps_the_rules(result, suspect, mode, second_look)
 
   match mode {
-    :ordinary => retesting.settle(suspect, action, second_look)
+    :ordinary => ordinary.settle(suspect, action, second_look)
     :traced => tracing.settle(suspect, action, second_look)
   }
 }
@@ -184,7 +185,7 @@ pub spec fn keeps_the_rules(
   second_look: Bool,
 ) -> Bool {
   match mode {
-    :ordinary => retesting.is_sound(finding, suspect, second_look)
+    :ordinary => ordinary.is_sound(finding, suspect, second_look)
     :traced => tracing.is_sound(finding, suspect, second_look)
   }
 }

@@ -5,11 +5,11 @@ import ./gaps {
 }
 import ./groups { Groups, leaders_joined_by }
 import ./nets { Pad, Pair, Suspect }
-import ./pairing { best_untried }
 import ./preferences { PairTrouble, Rank }
+import ./readings { Reading, Retest, has_been_read, pairs_with, read_as }
+import ./searches { best_untried }
 import ./terms { are_on_net, failures, passes }
 import ./troubles { Troubles, a_failure_counts_once }
-import ./verdicts { Reading, Retest, has_been_read, pairs_with, read_as }
 
 // Where a trace stands after its retests so far.
 pub type Standing {

@@ -1,5 +1,5 @@
-import ./listings { list_groups }
 import /test/samples { retested, swept }
+import ./listings { list_groups }
 
 fn standing_after(take failed: List<Pair>, take passed: List<Pair>, retests: [Retest]) -> Standing {
   suspect = swept(4, failed, passed)

@@ -7,12 +7,12 @@ import ./gaps { leaders_stand_for_groups }
 import ./groups { leaders_joined_by }
 import ./nets { Pad, Pair, Suspect }
 import ./preferences { PadTrouble, PairTrouble, Rank }
+import ./readings { Retest, has_been_read, read_as }
 import ./standings { Standing }
 import ./terms {
   are_on_net, failed_retests_between, failures, has_failure_between, joins_two_groups,
 }
 import ./troubles { Troubles, trouble_of }
-import ./verdicts { Retest, has_been_read, read_as }
 
 pub spec fn is_worth_measuring(
   pair: Pair,

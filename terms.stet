@@ -2,7 +2,7 @@
 // be slow and plain.
 import ./groups { are_linked, spans }
 import ./nets { Pair, Suspect }
-import ./verdicts { Retest, read_as }
+import ./readings { Retest, read_as }
 
 // The pairs that have passed, in the sweep or in a retest.
 pub spec fn passes(suspect: Suspect, retests: [Retest]) -> [Pair] {

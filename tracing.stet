@@ -2,14 +2,14 @@
 
 part proofs/reports
 
+import ./findings { Finding, Reason, Trace, Verdict }
 import ./gaps { Gaps, are_the_gaps, gaps_end_at_leaders, leaders_stand_for_groups }
 import ./groups { Groups, are_linked, leaders_joined_by }
 import ./listings { are_in_rising_order, has_same_pads, list_groups }
 import ./nets { Pad, Pair, Suspect }
-import ./retesting { Finding, Trace, run_action }
+import ./readings { Reading, Retest, run_action }
 import ./surveys { Survey }
 import ./terms { are_on_net, is_shown_apart, joins_two_groups, passes }
-import ./verdicts { Reading, Reason, Retest, Verdict }
 
 pub fn settle(suspect: Suspect, action: fn(Pair) -> Reading, second_look: Bool = false) -> Finding {
   proved require not suspect.failed.is_empty(), suspect.has_no_stray_pad()
@@ -21,12 +21,12 @@ pub fn settle(suspect: Suspect, action: fn(Pair) -> Reading, second_look: Bool =
   var retests = List<Retest>(), survey = Survey(suspect)
   loop {
     decreases suspect.limit - retests.size
-    invariant verdicts.stopped_in_time(suspect, retests)
+    invariant readings.stopped_in_time(suspect, retests)
     invariant are_well_chosen(retests, suspect, second_look)
       and survey.standing.describes(suspect, retests)
 
     next = survey.next_pair(suspect, proof_only(retests), second_look)
-    stop = verdicts.reason_to_stop(suspect, retests)
+    stop = readings.reason_to_stop(suspect, retests)
     if next is some(pair) and stop is none {
       retests.push(run_action(pair, action))
       survey.update(suspect, retests)
@@ -86,8 +86,8 @@ pub spec fn is_sound(finding: Finding, suspect: Suspect, second_look: Bool) -> B
 
   finding.net == suspect.net
     and are_well_chosen(retests, suspect, second_look)
-    and verdicts.stopped_in_time(suspect, retests)
-    and (is_finished or verdicts.has_to_stop(suspect, retests))
+    and readings.stopped_in_time(suspect, retests)
+    and (is_finished or readings.has_to_stop(suspect, retests))
     and finding.verdict == verdict_for(suspect, retests, second_look)
     and finding.trace is some(found)
     and found.is_finished == is_finished

@@ -1,6 +1,6 @@
 // Tests a board as an isolated job, whose deadline passes during the trace of a ground net. The
 // runtime stops a job that goes on trying to wait, and every finding would be lost with it.
-import retest { Pair, ProbeHead, Reading, Suspect }
+import retest { Pair, ProbeHead }
 import tasks
 import ./bench { probe }
 import ./checks { check }

@@ -1,5 +1,5 @@
 // Retests that give no reading, because the head is broken, blocked or out of time.
-import retest { Mode, Pair, Reading, Suspect, Verdict }
+import retest { Mode, Pair, Reading, Verdict }
 import /test/bench { scripted }
 import /test/samples { chain, named, swept }
 

@@ -1,4 +1,5 @@
-// Decides what a net's measurements show.
+// Takes a retest's reading on a net of either kind, and says when its retests have to stop.
+import ./findings { Reason }
 import ./nets { Pair, Suspect }
 
 // A retest has no reading if the head couldn't be placed, or the meter didn't answer.
@@ -6,8 +7,10 @@ pub type Reading = passed | failed | no_reading
 
 pub data Retest { pair: Pair, reading: Reading }
 
-pub type Verdict = clean | confirmed_open | unresolved(Reason)
-pub type Reason = no_untried_pair | limit_reached | no_spanning_pair | no_readings
+// This is a function of its own so that claims can count its calls.
+pub fn run_action(pair: Pair, action: fn(Pair) -> Reading) -> Retest {
+  Retest { pair, reading: action(pair) }
+}
 
 // A package with no grants can't ask whether its program was canceled, so it counts instead.
 const most_unread_in_a_row = 50
@@ -26,35 +29,11 @@ pub fn reason_to_stop(suspect: Suspect, retests: [Retest]) -> Reason? {
   if latest.all(retest => retest.reading == :no_reading) { :no_readings } else { none }
 }
 
-// Returns the verdict that the retests support, or none if they don't settle it. Failures in the
-// sweep never do, however many there are, since one dirty pad can cause them all.
-pub fn judge(suspect: Suspect, retests: [Retest]) -> Verdict? {
-  claim (result == :clean) == has_pass(retests)
-  claim (result == :confirmed_open) == (has_new_failure(suspect, retests) and not has_pass(retests))
-  claim result is not some(:unresolved(_))
-
-  if retests.any(retest => retest.reading == :passed) { return :clean }
-
-  is_confirmed = retests.any(
-    retest => retest.reading == :failed and suspect.failed.any(pair => pair != retest.pair)
-  )
-
-  if is_confirmed { :confirmed_open } else { none }
-}
-
 // The pairs of the retests that gave this reading, in order.
 pub fn pairs_with(retests: [Retest], reading: Reading) -> List<Pair> {
   claim result == read_as(retests, reading)
 
   retests.filter(retest => retest.reading == reading).map(retest => retest.pair)
-}
-
-pub fn has_different_pairs(pairs: [Pair]) -> Bool {
-  claim result == any a in pairs {
-    any b in pairs { a != b }
-  }
-
-  pairs.any(pair => pair != pairs[0])
 }
 
 // Whether the last 50 retests gave no reading.
@@ -76,24 +55,6 @@ pub spec fn has_to_stop(suspect: Suspect, retests: [Retest]) -> Bool {
 // Whether a retest of this pair has given a reading.
 pub spec fn has_been_read(pair: Pair, retests: [Retest]) -> Bool {
   any retest in retests { retest.pair == pair and retest.reading != :no_reading }
-}
-
-pub spec fn has_pass(retests: [Retest]) -> Bool {
-  any retest in retests { retest.reading == :passed }
-}
-
-// Whether a retest failed, on a different pair from one that failed in the sweep.
-pub spec fn has_new_failure(suspect: Suspect, retests: [Retest]) -> Bool {
-  any retest in retests {
-    retest.reading == :failed and any pair in suspect.failed { pair != retest.pair }
-  }
-}
-
-// Whether two different pairs failed in the sweep.
-pub spec fn failed_on_two_pairs(suspect: Suspect) -> Bool {
-  any a in suspect.failed {
-    any b in suspect.failed { a != b }
-  }
 }
 
 pub spec fn read_as(retests: [Retest], reading: Reading) -> [Pair] {

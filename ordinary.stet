@@ -1,37 +1,9 @@
 // Retests an ordinary net, until it gets a reading or has to stop.
-import ./nets { Pad, Pair, Suspect }
+import ./findings { Finding, Reason, Verdict }
+import ./nets { Pair, Suspect, failed_on_two_pairs }
 import ./pairing
+import ./readings { Reading, Retest, run_action }
 import ./spanning { can_span }
-import ./verdicts { Reading, Reason, Retest, Verdict }
-
-// What became of a net, with its retests in the order that they ran.
-pub data Finding {
-  net: Text,
-  verdict: Verdict,
-  retests: List<Retest>,
-  trace: Trace? = none,  // Only a traced net has one.
-}
-
-// How far a net was traced.
-pub data Trace {
-  groups: List<List<Pad>>,  // The pads that passes link, rising, in order of their lowest pads.
-  is_finished: Bool,        // Whether no pair is left that's worth measuring.
-}
-
-Trace is Shown {
-  fn text(self) -> Text {
-    groups = @groups.map(group => group.map(pad => "{pad}").join(" "))
-    "{if @is_finished { "groups" } else { "groups so far" }}: {groups.join(" | ")}"
-  }
-}
-
-Finding is Shown {
-  fn text(self) -> Text {
-    retests = @retests.map(retest => " ({retest.pair} {retest.reading})")
-    groups = if @trace is some(traced) and @verdict != :clean { " {traced}" } else { "" }
-    "{@net}: {@verdict}{retests.join("")}{groups}"
-  }
-}
 
 pub fn settle(suspect: Suspect, action: fn(Pair) -> Reading, second_look: Bool = false) -> Finding {
   proved require not suspect.failed.is_empty(), suspect.has_no_stray_pad()
@@ -50,7 +22,7 @@ pub fn settle(suspect: Suspect, action: fn(Pair) -> Reading, second_look: Bool =
     decreases suspect.limit - retests.size
     invariant are_well_chosen(retests, suspect, second_look)
     invariant every done in retests { done.reading == :no_reading }
-    invariant verdicts.stopped_in_time(suspect, retests)
+    invariant readings.stopped_in_time(suspect, retests)
 
     unread = retests.map(retest => retest.pair)
     pair = (second_look_pair else pairing.choose(suspect, unread)) catch no_pair {
@@ -58,7 +30,7 @@ pub fn settle(suspect: Suspect, action: fn(Pair) -> Reading, second_look: Bool =
       break
     }
 
-    if verdicts.reason_to_stop(suspect, retests) is some(stop) {
+    if readings.reason_to_stop(suspect, retests) is some(stop) {
       if second_look_pair is none { reason = stop }
       break
     }
@@ -70,13 +42,24 @@ pub fn settle(suspect: Suspect, action: fn(Pair) -> Reading, second_look: Bool =
     if retest.reading != :no_reading { break }
   }
 
-  verdict = verdicts.judge(suspect, retests) else :unresolved(reason)
+  verdict = judge(suspect, retests) else :unresolved(reason)
   Finding { net: suspect.net, verdict, retests }
 }
 
-// This is a function of its own so that claims can count its calls.
-pub fn run_action(pair: Pair, action: fn(Pair) -> Reading) -> Retest {
-  Retest { pair, reading: action(pair) }
+// Returns the verdict that the retests support, or none if they don't settle it. Failures in the
+// sweep never do, however many there are, since one dirty pad can cause them all.
+fn judge(suspect: Suspect, retests: [Retest]) -> Verdict? {
+  claim (result == :clean) == has_pass(retests)
+  claim (result == :confirmed_open) == (has_new_failure(suspect, retests) and not has_pass(retests))
+  claim result is not some(:unresolved(_))
+
+  if retests.any(retest => retest.reading == :passed) { return :clean }
+
+  is_confirmed = retests.any(
+    retest => retest.reading == :failed and suspect.failed.any(pair => pair != retest.pair)
+  )
+
+  if is_confirmed { :confirmed_open } else { none }
 }
 
 // The rules that the finding of an ordinary net keeps.
@@ -108,17 +91,17 @@ spec fn ran_when_due(retests: [Retest], suspect: Suspect, second_look: Bool) -> 
   is_due = pairing.is_worth_retesting(suspect) or gets_a_second_look(suspect, second_look)
   if not is_due { return retests.is_empty() }
 
-  verdicts.stopped_in_time(suspect, retests)
+  readings.stopped_in_time(suspect, retests)
     and (every at in 0..retests.size - 1 { retests[at].reading == :no_reading })
-    and (verdicts.has_to_stop(suspect, retests)
+    and (readings.has_to_stop(suspect, retests)
       or any retest in retests { retest.reading != :no_reading })
 }
 
 // The only reading that can leave a net unresolved is a failure in a second look.
 spec fn is_supported(verdict: Verdict, retests: [Retest], suspect: Suspect) -> Bool {
-  (verdict == :clean) == verdicts.has_pass(retests) and match verdict {
+  (verdict == :clean) == has_pass(retests) and match verdict {
     :clean => true
-    :confirmed_open => verdicts.has_new_failure(suspect, retests)
+    :confirmed_open => has_new_failure(suspect, retests)
     :unresolved(reason) => retests.all(
       retest => retest.reading == :no_reading or suspect.failed.has(retest.pair)
     ) and is_first_reason(reason, retests, suspect)
@@ -129,11 +112,22 @@ spec fn is_supported(verdict: Verdict, retests: [Retest], suspect: Suspect) -> B
 spec fn is_first_reason(reason: Reason, retests: [Retest], suspect: Suspect) -> Bool {
   if suspect.has_tried_all() {
     reason == :no_untried_pair
-  } else if verdicts.failed_on_two_pairs(suspect) and not can_span(suspect) {
+  } else if failed_on_two_pairs(suspect) and not can_span(suspect) {
     reason == :no_spanning_pair
   } else if retests.size == suspect.limit {
     reason == :limit_reached
   } else {
-    reason == :no_readings and verdicts.have_readings_stopped(retests)
+    reason == :no_readings and readings.have_readings_stopped(retests)
+  }
+}
+
+spec fn has_pass(retests: [Retest]) -> Bool {
+  any retest in retests { retest.reading == :passed }
+}
+
+// Whether a retest failed, on a different pair from one that failed in the sweep.
+spec fn has_new_failure(suspect: Suspect, retests: [Retest]) -> Bool {
+  any retest in retests {
+    retest.reading == :failed and any pair in suspect.failed { pair != retest.pair }
   }
 }
