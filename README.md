@@ -217,7 +217,7 @@ A pair *spans* a failed pair if it has a pad for each end of it: the end itself,
 - They assume that a sweep only adds nets to its queue, and that neither it nor an action calls `run`.
 - A broken ordinary net can be reported clean if it also has a false open that wasn't disproved, or if the sweep's pairs don't link all of its pads.
 
-proved.stet and proved_traces.stet have the claims from an importer's side, and `is_sound` in ordinary.stet and in tracing.stet has the rules for a finding.
+proved.stet and proved_traces.stet have the claims from an importer's side, and `is_sound` in ordinary/ordinary.stet and in traced/tracing.stet has the rules for a finding.
 
 ## What's only tested
 - That the queue gives each net its own action, passes pairs and readings on unchanged, and calls no action at any other time.

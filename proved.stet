@@ -4,16 +4,16 @@ part proofs/chains, proofs/failures, proofs/merges, proved_traces
 
 import ./groups { are_linked, joins, spans }
 import ./nets { failed_on_two_pairs }
-import ./ordinary { gets_a_second_look, is_sound }
-import ./pairing
+import ./ordinary/ordinary { gets_a_second_look, is_sound }
+import ./ordinary/pairing
+import ./ordinary/spanning { can_span, spans_a_failure }
 import ./readings { has_been_read, read_as }
 import ./retest { Finding, Mode, Pad, Pair, Queue, Reading, Retest, Suspect }
-import ./spanning { can_span, spans_a_failure }
-import ./surveys
-import ./terms {
+import ./traced/surveys
+import ./traced/terms {
   are_on_net, failed_retests_between, failures, is_shown_apart, joins_two_groups, passes,
 }
-import ./tracing
+import ./traced/tracing
 
 // Nothing provides this, so the proofs cover any readings, and not just those of the demo.
 pub port Meter {

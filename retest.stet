@@ -10,9 +10,9 @@ pub module
 import runs
 import ./findings
 import ./nets
-import ./ordinary
+import ./ordinary/ordinary
 import ./readings
-import ./tracing
+import ./traced/tracing
 
 pub type Pad = nets.Pad
 pub type Pair = nets.Pair

@@ -1,8 +1,8 @@
 // Defines the terms in which the rules for a trace are stated. Only claims use these, so they can
 // be slow and plain.
-import ./groups { are_linked, spans }
-import ./nets { Pair, Suspect }
-import ./readings { Retest, read_as }
+import ../groups { are_linked, spans }
+import ../nets { Pair, Suspect }
+import ../readings { Retest, read_as }
 
 // The pairs that have passed, in the sweep or in a retest.
 pub spec fn passes(suspect: Suspect, retests: [Retest]) -> [Pair] {

@@ -1,15 +1,15 @@
 // Keeps what a trace's measurements show, so that choosing a pair needn't go over them again.
+import ../groups { Groups, leaders_joined_by }
+import ../nets { Pad, Pair, Suspect }
+import ../preferences { PairTrouble, Rank }
+import ../readings { Reading, Retest, has_been_read, pairs_with, read_as }
+import ../searches { best_untried }
+import ../troubles { Troubles, a_failure_counts_once }
 import ./gaps {
   Gaps, are_the_gaps, find_gaps, gap_across, gaps_end_at_leaders, has_failure_across,
   noting_keeps_the_gaps, unread_pairs_have_gaps,
 }
-import ./groups { Groups, leaders_joined_by }
-import ./nets { Pad, Pair, Suspect }
-import ./preferences { PairTrouble, Rank }
-import ./readings { Reading, Retest, has_been_read, pairs_with, read_as }
-import ./searches { best_untried }
 import ./terms { are_on_net, failures, passes }
-import ./troubles { Troubles, a_failure_counts_once }
 
 // Where a trace stands after its retests so far.
 pub type Standing {

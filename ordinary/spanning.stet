@@ -1,6 +1,6 @@
 // Finds the groups that an ordinary net's retest has to join, if it's to span a failure.
-import ./groups { Groups, are_linked, joins, spans }
-import ./nets { Pad, Pair, Suspect }
+import ../groups { Groups, are_linked, joins, spans }
+import ../nets { Pad, Pair, Suspect }
 
 // The sweep has disproved a failure if its passes link the two ends. A retest of that one would
 // pass whatever else is broken, so it only counts if the net's other failures are disproved too.

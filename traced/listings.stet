@@ -1,6 +1,6 @@
 // Lists a net's groups in the order that a finding reports them.
-import ./groups { Groups }
-import ./nets { Pad }
+import ../groups { Groups }
+import ../nets { Pad }
 
 // Returns each group's pads in rising order, with the groups in order of their lowest pads.
 pub fn list_groups(groups: Groups) -> List<List<Pad>> {

@@ -2,17 +2,17 @@
 
 part proofs/candidates
 
+import ../groups { leaders_joined_by }
+import ../nets { Pad, Pair, Suspect }
+import ../preferences { PadTrouble, PairTrouble, Rank }
+import ../readings { Retest, has_been_read, read_as }
+import ../troubles { Troubles, trouble_of }
 import ./agendas { Agenda, Item }
 import ./gaps { leaders_stand_for_groups }
-import ./groups { leaders_joined_by }
-import ./nets { Pad, Pair, Suspect }
-import ./preferences { PadTrouble, PairTrouble, Rank }
-import ./readings { Retest, has_been_read, read_as }
 import ./standings { Standing }
 import ./terms {
   are_on_net, failed_retests_between, failures, has_failure_between, joins_two_groups,
 }
-import ./troubles { Troubles, trouble_of }
 
 pub spec fn is_worth_measuring(
   pair: Pair,

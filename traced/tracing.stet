@@ -1,13 +1,27 @@
 // Traces a net, until every pad is accounted for or it has to stop.
+//
+// `settle` asks a Survey for the next pair, runs the action on it, and updates the Survey with the
+// reading. The Survey is made of these:
+// - A Standing, which holds what the measurements show so far. It has three parts:
+//   - Groups, the pads that passes link.
+//   - Gaps, what has failed or gone unread between each two groups. They decide which pairs are
+//     still worth measuring, and whether two groups are shown apart.
+//   - Troubles, how often each pad has failed or gone unread. With the gaps, they give each pair
+//     its Rank.
+// - An Agenda, which keeps the gaps in order of the best rank that each could offer, and a like
+//   record of each pad's partners in groups that it has no gap with. These only save searching.
+//
+// A pass merges two groups, so all but the Troubles are then made afresh. Any other reading is just
+// added to what's there. When the trace ends, its verdict comes from the Groups and the Gaps.
 
 part proofs/reports
 
-import ./findings { Finding, Reason, Trace, Verdict }
+import ../findings { Finding, Reason, Trace, Verdict }
+import ../groups { Groups, are_linked, leaders_joined_by }
+import ../nets { Pad, Pair, Suspect }
+import ../readings { Reading, Retest, run_action }
 import ./gaps { Gaps, are_the_gaps, gaps_end_at_leaders, leaders_stand_for_groups }
-import ./groups { Groups, are_linked, leaders_joined_by }
 import ./listings { are_in_rising_order, has_same_pads, list_groups }
-import ./nets { Pad, Pair, Suspect }
-import ./readings { Reading, Retest, run_action }
 import ./surveys { Survey }
 import ./terms { are_on_net, is_shown_apart, joins_two_groups, passes }
 

@@ -2,12 +2,12 @@
 //
 // A break splits a net in two, and any pair on one side of it passes. So the choice matters: only a
 // pair that spans the suspected break can tell a false open from a real one.
-import ./findings { Reason }
-import ./groups { Groups, joins }
-import ./nets { Pad, Pair, Suspect, failed_on_two_pairs, has_different_pairs }
-import ./searches { beats_all, best_untried }
+import ../findings { Reason }
+import ../groups { Groups, joins }
+import ../nets { Pad, Pair, Suspect, failed_on_two_pairs, has_different_pairs }
+import ../searches { beats_all, best_untried }
+import ../troubles { Troubles, trouble_of }
 import ./spanning { can_span, sides_to_span, spans_a_failure }
-import ./troubles { Troubles, trouble_of }
 
 // Returns a pair that the sweep didn't try, or fails with the reason that none is worth a retest.
 // `unread` has the pairs of the earlier retests, which gave no reading.

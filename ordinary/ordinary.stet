@@ -1,8 +1,8 @@
 // Retests an ordinary net, until it gets a reading or has to stop.
-import ./findings { Finding, Reason, Verdict }
-import ./nets { Pair, Suspect, failed_on_two_pairs }
+import ../findings { Finding, Reason, Verdict }
+import ../nets { Pair, Suspect, failed_on_two_pairs }
+import ../readings { Reading, Retest, run_action }
 import ./pairing
-import ./readings { Reading, Retest, run_action }
 import ./spanning { can_span }
 
 pub fn settle(suspect: Suspect, action: fn(Pair) -> Reading, second_look: Bool = false) -> Finding {

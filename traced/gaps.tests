@@ -1,5 +1,5 @@
+import ../readings { pairs_with }
 import /test/samples { retested }
-import ./readings { pairs_with }
 
 // The gaps of a net of four pads, whose groups are each led by their lowest pad.
 fn gaps_after(failed: [Pair], passed: [Pair], retests: [Retest]) -> Gaps {

@@ -3,9 +3,9 @@
 
 part proofs/leaders
 
-import ./groups { Groups, leaders_joined_by, lies_across, spans }
-import ./nets { Pad, Pair, Suspect }
-import ./readings { Retest, read_as }
+import ../groups { Groups, leaders_joined_by, lies_across, spans }
+import ../nets { Pad, Pair, Suspect }
+import ../readings { Retest, read_as }
 import ./terms {
   are_on_net, failed_retests_between, failures, has_failure_between, is_shown_apart,
   joins_two_groups, passes,

@@ -1,7 +1,7 @@
 // Keeps a trace's gaps in order, so that the best can be found without looking at them all.
 import sorted { SortedMap }
-import ./nets { Pair }
-import ./preferences { Rank }
+import ../nets { Pair }
+import ../preferences { Rank }
 
 // Holds each gap's floor, which is a rank that none of its pairs can beat. A gap is named by its
 // leaders, and those whose floors tie are in the order that they were added.

@@ -1,4 +1,4 @@
-import ./nets { Pair }
+import ../nets { Pair }
 
 test "groups are listed in rising order, whichever pads lead them" {
   groups = Groups([9, 5, -1, 7], [Pair(9, 5), Pair(7, -1)])
