@@ -13,6 +13,14 @@ pub data Finding {
 pub type Verdict = clean | confirmed_open | unresolved(Reason)
 pub type Reason = no_untried_pair | limit_reached | no_spanning_pair | no_readings
 
+// Why a net is unresolved, if it's neither clean nor confirmed open. The first row that fits wins.
+pub table first_reason(has_untried_pair: Bool, has_next_pair: Bool, is_at_limit: Bool) -> Reason {
+  false | _     | _     => :no_untried_pair
+  true  | false | _     => :no_spanning_pair
+  true  | true  | true  => :limit_reached
+  true  | true  | false => :no_readings
+}
+
 // How far a net was traced.
 pub data Trace {
   groups: List<List<Pad>>,  // The pads that passes link, rising, in order of their lowest pads.

@@ -1,5 +1,4 @@
 // Takes a retest's reading on a net of either kind, and says when its retests have to stop.
-import ./findings { Reason }
 import ./nets { Pair, Suspect }
 
 // A retest has no reading if the head couldn't be placed, or the meter didn't answer.
@@ -15,18 +14,14 @@ pub fn run_action(pair: Pair, action: fn(Pair) -> Reading) -> Retest {
 // A package with no grants can't ask whether its program was canceled, so it counts instead.
 const most_unread_in_a_row = 50
 
-// Returns why the net may have no more retests, whatever pairs are left, or none if it may.
-pub fn reason_to_stop(suspect: Suspect, retests: [Retest]) -> Reason? {
-  claim (result == :limit_reached) == (retests.size >= suspect.limit)
-  claim (result == :no_readings)
-    == (retests.size < suspect.limit and have_readings_stopped(retests))
-  claim result is none | some(:limit_reached) | some(:no_readings)
+// Whether the net may have another retest, if it has a pair left for one.
+pub fn may_retest(suspect: Suspect, retests: [Retest]) -> Bool {
+  claim result == (retests.size < suspect.limit and not have_readings_stopped(retests))
 
-  if retests.size >= suspect.limit { return :limit_reached }
-  if retests.size < most_unread_in_a_row { return none }
+  if retests.size >= suspect.limit { return false }
+  if retests.size < most_unread_in_a_row { return true }
 
-  latest = retests.last_items(most_unread_in_a_row)
-  if latest.all(retest => retest.reading == :no_reading) { :no_readings } else { none }
+  retests.last_items(most_unread_in_a_row).any(retest => retest.reading != :no_reading)
 }
 
 // The pairs of the retests that gave this reading, in order.

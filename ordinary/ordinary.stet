@@ -1,5 +1,5 @@
 // Retests an ordinary net, until it gets a reading or has to stop.
-import ../findings { Finding, Reason, Verdict }
+import ../findings { Finding, Reason, Verdict, first_reason }
 import ../nets { Pair, Suspect, failed_on_two_pairs }
 import ../readings { Reading, Retest, run_action }
 import ./pairing
@@ -12,38 +12,34 @@ pub fn settle(suspect: Suspect, action: fn(Pair) -> Reading, second_look: Bool =
   // The finding lists just the retests that ran.
   claim run_action.calls.map(call => call.result) == result.retests.map(retest => some(retest))
 
-  second_look_pair = if second_look { pairing.choose_second_look(suspect) } else { none }
+  second_look_choice = if second_look { pairing.choose_second_look(suspect) } else { none }
+  prove (second_look_choice is not none) == gets_a_second_look(suspect, second_look)
 
-  // A second look means that the sweep tried every pair, which comes first among the reasons.
-  var reason: Reason = :no_untried_pair
   var retests = List<Retest>()
-  prove (second_look_pair is not none) == gets_a_second_look(suspect, second_look)
   loop {
     decreases suspect.limit - retests.size
     invariant are_well_chosen(retests, suspect, second_look)
     invariant every done in retests { done.reading == :no_reading }
     invariant readings.stopped_in_time(suspect, retests)
 
-    unread = retests.map(retest => retest.pair)
-    pair = (second_look_pair else pairing.choose(suspect, unread)) catch no_pair {
-      reason = no_pair
-      break
+    choice = second_look_choice else pairing.choose(suspect, retests.map(retest => retest.pair))
+    if choice.pair is some(pair) and readings.may_retest(suspect, retests) {
+      retest = run_action(pair, action)
+      retests.push(retest)
+
+      // Any reading ends the retests. If it doesn't settle the net, it was a failed second look.
+      if retest.reading == :no_reading { continue }
     }
 
-    if readings.reason_to_stop(suspect, retests) is some(stop) {
-      if second_look_pair is none { reason = stop }
-      break
-    }
+    reason = first_reason(
+      has_untried_pair: choice.has_untried_pair,
+      has_next_pair: choice.pair is not none,
+      is_at_limit: retests.size == suspect.limit,
+    )
 
-    retest = run_action(pair, action)
-    retests.push(retest)
-
-    // A failure on a new pair settles the net, and one in a second look leaves no pair to try.
-    if retest.reading != :no_reading { break }
+    verdict = judge(suspect, retests) else :unresolved(reason)
+    return Finding { net: suspect.net, verdict, retests }
   }
-
-  verdict = judge(suspect, retests) else :unresolved(reason)
-  Finding { net: suspect.net, verdict, retests }
 }
 
 // Returns the verdict that the retests support, or none if they don't settle it. Failures in the

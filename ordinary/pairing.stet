@@ -2,51 +2,59 @@
 //
 // A break splits a net in two, and any pair on one side of it passes. So the choice matters: only a
 // pair that spans the suspected break can tell a false open from a real one.
-import ../findings { Reason }
 import ../groups { Groups, joins }
 import ../nets { Pad, Pair, Suspect, failed_on_two_pairs, has_different_pairs }
 import ../searches { beats_all, best_untried }
 import ../troubles { Troubles, trouble_of }
 import ./spanning { can_span, sides_to_span, spans_a_failure }
 
-// Returns a pair that the sweep didn't try, or fails with the reason that none is worth a retest.
-// `unread` has the pairs of the earlier retests, which gave no reading.
-pub fn choose(suspect: Suspect, unread: [Pair]) -> Pair fails Reason {
+// What the sweep has left for the next retest.
+pub data Choice {
+  pair: Pair?,             // This is none if no pair is worth a retest.
+  has_untried_pair: Bool,  // Whether the sweep left any pair untried, worth a retest or not.
+}
+
+// Chooses a pair that the sweep didn't try. `unread` has the pairs of the earlier retests, which
+// gave no reading.
+pub fn choose(suspect: Suspect, unread: [Pair]) -> Choice {
   proved require suspect.has_no_stray_pad()  // Each measured pad is looked up among the net's.
-  claim if succeeds { is_well_chosen(result, suspect, unread) }
-  claim succeeds == is_worth_retesting(suspect)
-  claim if fails reason {
-    reason == if suspect.has_tried_all() { :no_untried_pair } else { :no_spanning_pair }
-  }
+  claim if result.pair is some(pair) { is_well_chosen(pair, suspect, unread) }
+  claim (result.pair is not none) == is_worth_retesting(suspect)
+  claim result.has_untried_pair == not suspect.has_tried_all()
 
   tried = Set.of(suspect.failed + suspect.passed)
   troubles = Troubles(suspect.failed, unread)
   pads = troubles.least_first(suspect.pads)
-  if spanning_pair(suspect, pads, tried, troubles) is some(pair) { return pair }
+  if spanning_pair(suspect, pads, tried, troubles) is some(pair) {
+    return Choice { pair, has_untried_pair: true }
+  }
 
-  untried = best_untried(pads, pads, tried, troubles) else fail Reason.no_untried_pair
+  untried = best_untried(pads, pads, tried, troubles)
+    else return Choice { pair: none, has_untried_pair: false }
 
   // A pass that spans none of the failures would clear the net without refuting any of them.
-  if has_different_pairs(suspect.failed) { fail Reason.no_spanning_pair }
+  if has_different_pairs(suspect.failed) { return Choice { pair: none, has_untried_pair: true } }
 
   ends = pads.filter(pad => suspect.failed.any(pair => pad == pair.low or pad == pair.high))
   prove every pair: Pair {
     if suspect.is_untried(pair) { keeps_a_failed_pad(pair, suspect) == joins(pair, ends, pads) }
   }
 
-  best_untried(ends, pads, tried, troubles) else untried
+  Choice { pair: best_untried(ends, pads, tried, troubles) else untried, has_untried_pair: true }
 }
 
-// Returns the pair that failed, if the sweep tried every pair and no other did. One pass mustn't
+// Chooses the pair that failed, if the sweep tried every pair and no other did. One pass mustn't
 // excuse several failures.
-pub fn choose_second_look(suspect: Suspect) -> Pair? {
+pub fn choose_second_look(suspect: Suspect) -> Choice? {
   proved require not suspect.failed.is_empty()
   claim (result is not none) == allows_a_second_look(suspect)
-  claim if result is some(pair) { suspect.failed.has(pair) }
+  claim if result is some(choice) {
+    choice.pair is some(pair) and suspect.failed.has(pair) and not choice.has_untried_pair
+  }
 
   if has_different_pairs(suspect.failed) or suspect.has_untried_pair() { return none }
 
-  suspect.failed.first()
+  Choice { pair: suspect.failed.first(), has_untried_pair: false }
 }
 
 pub spec fn allows_a_second_look(suspect: Suspect) -> Bool {

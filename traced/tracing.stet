@@ -16,7 +16,7 @@
 
 part proofs/reports
 
-import ../findings { Finding, Reason, Trace, Verdict }
+import ../findings { Finding, Trace, Verdict, first_reason }
 import ../groups { Groups, are_linked, leaders_joined_by }
 import ../nets { Pad, Pair, Suspect }
 import ../readings { Reading, Retest, run_action }
@@ -40,8 +40,7 @@ pub fn settle(suspect: Suspect, action: fn(Pair) -> Reading, second_look: Bool =
       and survey.standing.describes(suspect, retests)
 
     next = survey.next_pair(suspect, proof_only(retests), second_look)
-    stop = readings.reason_to_stop(suspect, retests)
-    if next is some(pair) and stop is none {
+    if next is some(pair) and readings.may_retest(suspect, retests) {
       retests.push(run_action(pair, action))
       survey.update(suspect, retests)
       continue
@@ -55,30 +54,34 @@ pub fn settle(suspect: Suspect, action: fn(Pair) -> Reading, second_look: Bool =
     proof groups_decide_the_verdict(groups, gaps, suspect, retests)
     return Finding {
       net: suspect.net,
-      verdict: judge(suspect, retests, groups, gaps, if is_finished { none } else { stop }),
+      verdict: judge(suspect, retests, groups, gaps, is_finished),
       retests,
       trace: Trace { groups: listed, is_finished },
     }
   }
 }
 
-// `stop` says what cut the trace short, and is none if it finished.
 fn judge(
   suspect: Suspect,
   retests: [Retest],
   groups: Groups,
   gaps: Gaps,
-  stop: Reason?,
+  is_finished: Bool,
 ) -> Verdict {
   if groups.members.size == 1 { return :clean }
   if gaps.any((_, gap) => gap.is_shown_apart()) { return :confirmed_open }
 
   // Only one pair joins two lone pads, so they're never shown apart. Until the trace is finished,
   // though, passes may yet link the ends of its failures.
-  if stop is none and count_joining_failures(retests, groups) >= 2 { return :confirmed_open }
-  if not suspect.has_untried_pair() { return :unresolved(:no_untried_pair) }
+  if is_finished and count_joining_failures(retests, groups) >= 2 { return :confirmed_open }
 
-  :unresolved(stop else :no_spanning_pair)
+  reason = first_reason(
+    has_untried_pair: suspect.has_untried_pair(),
+    has_next_pair: not is_finished,
+    is_at_limit: retests.size == suspect.limit,
+  )
+
+  :unresolved(reason)
 }
 
 // Counts the failed retests that join two groups.
