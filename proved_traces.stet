@@ -64,7 +64,7 @@ pub proof fn a_traced_break_is_never_missed(
 }
 
 // A confirmed open has two different failed pairs, and one of them was a retest.
-pub proof fn a_traced_open_failed_on_two_pairs(
+pub proof fn a_traced_open_has_two_failed_pairs(
   finding: Finding,
   suspect: Suspect,
   second_look: Bool,
@@ -86,9 +86,13 @@ pub proof fn a_traced_open_failed_on_two_pairs(
   }
 }
 
-// Two such pairs are between the same two reported groups, unless the trace finished with two
-// failed retests that join groups.
-pub proof fn a_traced_open_failed_twice(finding: Finding, suspect: Suspect, second_look: Bool) {
+// This says where they failed. They're between the same two reported groups, unless the trace
+// finished with two failed retests that each join two groups.
+pub proof fn a_traced_open_failed_between_reported_groups(
+  finding: Finding,
+  suspect: Suspect,
+  second_look: Bool,
+) {
   require tracing.is_sound(finding, suspect, second_look), suspect.has_no_stray_pad()
   claim if finding.verdict == :confirmed_open {
     (finding.trace is some(found)
@@ -194,10 +198,10 @@ pub proof fn a_good_traced_net_is_not_condemned(
   }
 }
 
-// Nor is it scrapped for one missed retest, while there's another pair to measure. If a trace
-// finishes with at most one failed retest, every pair that joins two of its groups has failed, and
-// a net that asked for a second look isn't confirmed open.
-pub proof fn one_miss_is_never_the_last_word(
+// If a trace finishes with at most one failed retest, every pair that joins two of its groups has
+// failed, and a net that asked for a second look isn't confirmed open. One miss can still condemn a
+// net whose trace stops first, or that didn't ask.
+pub proof fn a_trace_measures_on_after_one_miss(
   finding: Finding,
   suspect: Suspect,
   second_look: Bool,

@@ -189,8 +189,3 @@ pub spec fn keeps_the_rules(
     :traced => tracing.is_sound(finding, suspect, second_look)
   }
 }
-
-// The same, for a net that didn't ask for a second look.
-pub spec fn is_sound(finding: Finding, suspect: Suspect, mode: Mode) -> Bool {
-  keeps_the_rules(finding, suspect, mode, second_look: false)
-}

@@ -57,7 +57,7 @@ test "a sweep of every pair doesn't confirm an open, however many failed" {
   expect "{settle(suspect, _ => :failed)}" == "N: unresolved(no_untried_pair) groups: 1 2 | 3"
 }
 
-test "a failed second look confirms an open only if another pair has failed between its groups" {
+test "a net's only pair failing again leaves it unresolved, but two failed second looks don't" {
   two = chain(2, [1])
   expect "{settle(two, _ => :failed, second_look: true)}"
     == "N: unresolved(no_untried_pair) (1-2 failed) groups: 1 | 2"
