@@ -25,18 +25,17 @@ pub data Rank { is_repeat: Bool, unread: Int, has_no_failure_between: Bool, fail
 
 Rank is Ordered
 
-// The code and the rules for choosing both compare these records, so reordering the fields would
-// change both. These claims keep the order that NOTES.md gives.
-claim every a: PairTrouble {
-  every b: PairTrouble {
-    (a <= b) == ((a.is_repeat, a.unread, a.failed) <= (b.is_repeat, b.unread, b.failed))
-  }
-}
+// Claims state the rules for choosing with these two, whose sums can't overflow. They keep their
+// own order of fields, so a slip in a record above fails a proof.
+pub spec data ExactTrouble { is_repeat: Bool, unread: Int, failed: Int }
 
-claim every a: Rank {
-  every b: Rank {
-    (a <= b)
-      == ((a.is_repeat, a.unread, a.has_no_failure_between, a.failed)
-        <= (b.is_repeat, b.unread, b.has_no_failure_between, b.failed))
-  }
+ExactTrouble is Ordered
+
+pub spec data ExactRank { is_repeat: Bool, unread: Int, has_no_failure_between: Bool, failed: Int }
+
+ExactRank is Ordered
+
+pub spec fn Rank.exact(self) -> ExactRank {
+  Rank { is_repeat, unread, has_no_failure_between, failed } = self
+  ExactRank { is_repeat, unread, has_no_failure_between, failed }
 }

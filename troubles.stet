@@ -1,12 +1,12 @@
 // Counts the trouble that a net's pads and pairs have given.
 import ./nets { Pad, Pair }
-import ./preferences { PadTrouble, PairTrouble }
+import ./preferences { ExactTrouble, PadTrouble, PairTrouble }
 
 // A pair's trouble, by the rules. A failed pair counts once, however often it's listed.
-pub spec fn trouble_of(pair: Pair, failures: [Pair], unread: [Pair]) -> PairTrouble {
+pub spec fn trouble_of(pair: Pair, failures: [Pair], unread: [Pair]) -> ExactTrouble {
   opaque
 
-  PairTrouble {
+  ExactTrouble {
     is_repeat: unread.has(pair),
     unread: times_in(unread, pair.low) + times_in(unread, pair.high),
     failed: times_failed(failures, pair.low) + times_failed(failures, pair.high),
@@ -54,8 +54,8 @@ pub spec fn Troubles.are_of(self, failures: [Pair], unread: [Pair]) -> Bool {
     @failed_pairs.has(pair) == failures.has(pair) and @has_gone_unread(pair) == unread.has(pair)
   })
     and every pad: Pad {
-      @of_pad(pad)
-        == PadTrouble { unread: times_in(unread, pad), failed: times_failed(failures, pad) }
+      @of_pad(pad).unread == times_in(unread, pad)
+        and @of_pad(pad).failed == times_failed(failures, pad)
     }
 }
 
@@ -79,8 +79,8 @@ pub fn Troubles.of_pad(self, pad: Pad) -> PadTrouble {
 pub fn Troubles.has_gone_unread(self, pair: Pair) -> Bool { @unread_pairs.has(pair) }
 
 // The same as `of_pair`, with sums that can't overflow.
-pub spec fn Troubles.sum_for(self, pair: Pair) -> PairTrouble {
-  PairTrouble {
+pub spec fn Troubles.sum_for(self, pair: Pair) -> ExactTrouble {
+  ExactTrouble {
     is_repeat: @has_gone_unread(pair),
     unread: @of_pad(pair.low).unread + @of_pad(pair.high).unread,
     failed: @of_pad(pair.low).failed + @of_pad(pair.high).failed,

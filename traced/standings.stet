@@ -1,7 +1,7 @@
 // Keeps what a trace's measurements show, so that choosing a pair needn't go over them again.
 import ../groups { Groups, leaders_joined_by }
 import ../nets { Pad, Pair, Suspect }
-import ../preferences { PairTrouble, Rank }
+import ../preferences { ExactRank, ExactTrouble, PairTrouble, Rank }
 import ../readings { Reading, Retest, has_been_read, pairs_with, read_as }
 import ../searches { best_untried }
 import ../troubles { Troubles, a_failure_counts_once }
@@ -131,14 +131,14 @@ pub fn Standing.are_unexplored(self, a: Pad, b: Pad) -> Bool {
 }
 
 // The pair's rank, with sums that can't overflow.
-pub spec fn Standing.exact_rank(self, pair: Pair) -> Rank {
-  PairTrouble { is_repeat, unread, failed } = @troubles.sum_for(pair)
+pub spec fn Standing.exact_rank(self, pair: Pair) -> ExactRank {
+  ExactTrouble { is_repeat, unread, failed } = @troubles.sum_for(pair)
   has_failure = gap_across(pair, @groups, @gaps) is some(gap) and not gap.failed.is_empty()
-  Rank { is_repeat, unread, has_no_failure_between: not has_failure, failed }
+  ExactRank { is_repeat, unread, has_no_failure_between: not has_failure, failed }
 }
 
 pub fn Standing.rank_of(self, pair: Pair) -> Rank {
-  claim result == @exact_rank(pair)
+  claim result.exact() == @exact_rank(pair)
 
   PairTrouble { is_repeat, unread, failed } = @troubles.of_pair(pair)
   has_failure = has_failure_across(pair, @groups, @gaps)

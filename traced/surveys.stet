@@ -4,7 +4,7 @@ part proofs/candidates
 
 import ../groups { leaders_joined_by }
 import ../nets { Pad, Pair, Suspect }
-import ../preferences { PadTrouble, PairTrouble, Rank }
+import ../preferences { ExactRank, ExactTrouble, PadTrouble, PairTrouble, Rank }
 import ../readings { Retest, has_been_read, read_as }
 import ../troubles { Troubles, trouble_of }
 import ./agendas { Agenda, Item }
@@ -69,11 +69,11 @@ pub spec fn is_well_chosen(
 }
 
 // A pair's rank, by the rules.
-pub spec fn rank(pair: Pair, suspect: Suspect, retests: [Retest]) -> Rank {
-  PairTrouble { is_repeat, unread, failed } =
+pub spec fn rank(pair: Pair, suspect: Suspect, retests: [Retest]) -> ExactRank {
+  ExactTrouble { is_repeat, unread, failed } =
     trouble_of(pair, failures(suspect, retests), read_as(retests, :no_reading))
   has_failure = has_failure_between(pair, suspect, retests)
-  Rank { is_repeat, unread, has_no_failure_between: not has_failure, failed }
+  ExactRank { is_repeat, unread, has_no_failure_between: not has_failure, failed }
 }
 
 // Where a trace stands, and what its earlier searches found. Until a pass, a retest can only make
@@ -102,7 +102,7 @@ spec fn has_every_floor(agenda: Agenda, standing: Standing) -> Bool {
 spec fn has_a_floor(pair: Pair, agenda: Agenda, standing: Standing) -> Bool {
   standing.groups.leaders_of(pair) is some(leaders)
     and agenda.floor_of(leaders) is some(floor)
-    and floor <= standing.exact_rank(pair)
+    and floor.exact() <= standing.exact_rank(pair)
 }
 
 spec fn are_partners_true(partners: Map<Pad, Partners>, standing: Standing) -> Bool {
