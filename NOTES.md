@@ -10,8 +10,8 @@ A *group* is a set of pads that passes link, directly or through other pads, in 
 2. Every queued net is reported, once.
 3. No net is retested more often than its limit, or once 50 of its retests in a row have given no reading. Every retest counts, whatever its reading, and so does a second look.
 4. A retest uses two pads of its own net, in a pair that the sweep didn't try, unless it's a second look on a net that asked for one. Pads 1 and 2 are the same pair as pads 2 and 1.
-5. A pair is retested again only if it has given no reading, and each other pair that the retest may take has been retested too.
-6. A fault in the tester, or a canceled measurement, is neither a pass nor a failure. So no net is confirmed open without a reading from a retest. Nor is one cleared, unless it's traced and the sweep's own passes link all of its pads.
+5. A pair is retested again only if no retest of it has given a reading, and each other pair that the retest may take has been retested too.
+6. A fault in the tester, or a canceled measurement, is neither a pass nor a failure. So no net is confirmed open without a reading from a retest. Nor is a net cleared without one, unless it's traced and the sweep's own passes link all of its pads.
 7. A net that's neither clean nor confirmed open is unresolved, for the first of these reasons that's true of it:
    1. No untried pair: the sweep tried every pair of its pads.
    2. No spanning pair: it's traced and its trace is finished, or it's ordinary, two or more different pairs failed in the sweep, and no untried pair spans a failure.
